@@ -1,0 +1,90 @@
+// The things that the farmer can set, and the options that she has for each.
+import ./dates { Day }
+import ./farm { Paddock, paddock_count }
+
+pub type Cows = Int where 2 <= it <= 40 and it % 2 == 0
+pub type Heifers = Int where 0 <= it <= 38 and it % 2 == 0
+pub type Rest = Int where 16 <= it <= 35
+pub type Place = Int where 0 <= it < paddock_count
+pub type Strips = Int where 1 <= it <= 4
+pub type Days = Int where 2 <= it <= 8
+
+pub table Hay | label: Str | phrase: Str {
+  no_cut      | "No"       | "no hay"
+  june        | "Jun"      | "June hay"
+  july        | "Jul"      | "July hay"
+  both        | "Both"     | "two hay cuts"
+}
+
+// A crop of hay grows from the day that its paddock is shut up until it's cut.
+pub data Crop { shut: Day, cut: Day }
+
+const june_crop = Crop { shut: 0, cut: 40 }
+const july_crop = Crop { shut: 40, cut: 80 }
+
+pub fn Hay.crops(self) -> List<Crop> {
+  match self {
+    :no_cut => []
+    :june => [june_crop]
+    :july => [july_crop]
+    :both => [june_crop, july_crop]
+  }
+}
+
+pub type Setting =
+  | cows
+  | heifers
+  | rest
+  | place(Paddock)
+  | strips(Paddock)
+  | days(Paddock)
+  | hay(Paddock)
+
+// One option for one setting.
+pub type Choice =
+  | cows(Cows)
+  | heifers(Heifers)
+  | rest(Rest)
+  | place(Paddock, Place)
+  | strips(Paddock, Strips)
+  | days(Paddock, Days)
+  | hay(Paddock, Hay)
+
+pub fn Choice.setting(self) -> Setting {
+  match self {
+    :cows(_) => :cows
+    :heifers(_) => :heifers
+    :rest(_) => :rest
+    :place(paddock, _) => :place(paddock)
+    :strips(paddock, _) => :strips(paddock)
+    :days(paddock, _) => :days(paddock)
+    :hay(paddock, _) => :hay(paddock)
+  }
+}
+
+pub fn all_choices() -> List<Choice> {
+  claim every choice: Choice { result.has(choice) }
+
+  var choices = List<Choice>()
+  for pairs in 1..21 { choices.push(:cows(2 * pairs)) }
+  for pairs in 0..20 { choices.push(:heifers(2 * pairs)) }
+  for days in 16..36 { choices.push(:rest(days)) }
+  for paddock in Paddock.all {
+    for place in 0..paddock_count { choices.push(:place(paddock, place)) }
+    for strips in 1..5 { choices.push(:strips(paddock, strips)) }
+    for days in 2..9 { choices.push(:days(paddock, days)) }
+    for hay in Hay.all { choices.push(:hay(paddock, hay)) }
+  }
+
+  choices
+}
+
+pub fn Setting.options(self) -> List<Choice> {
+  all_choices().filter(choice => choice.setting() == self)
+}
+
+expect all_choices().size == 3 * 20 + 8 * (8 + 4 + 7 + 4)
+
+test "each choice is among its setting's options, once" (choice: Choice) {
+  expect choice.setting().options().count(option => option == choice) == 1
+}

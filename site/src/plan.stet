@@ -1,0 +1,124 @@
+// A plan has one choice for every setting. It needn't work, since plans are also made just to see
+// what would happen.
+import ./choices { Choice, Cows, Days, Hay, Heifers, Place, Rest, Setting, Strips }
+import ./farm { Paddock, paddock_count }
+
+// How one paddock is managed. `days` is the length of each of the herd's turns there.
+pub data Usage { days: Days, strips: Strips = 1, hay: Hay = :no_cut }
+
+pub type Plan {
+  pub readonly cows: Cows,
+  pub readonly heifers: Heifers,
+  // The fewest days for which grass is left alone after it's grazed or cut.
+  pub readonly rest: Rest,
+  pub readonly order: List<Paddock>,
+  pub readonly usages: [Usage; paddock_count],
+}
+  claim is_permutation(@order, Paddock.all)
+
+pub const example_plan = Plan {
+  cows: 24,
+  heifers: 12,
+  rest: 24,
+  order: Paddock.all,
+  usages: [
+    Usage { days: 5, strips: 2 },
+    Usage { days: 6, strips: 3, hay: :june },
+    Usage { days: 4 },
+    Usage { days: 4 },
+    Usage { days: 4, strips: 2 },
+    Usage { days: 5, strips: 2 },
+    Usage { days: 6, strips: 3 },
+    Usage { days: 3 },
+  ],
+}
+
+pub fn Plan.usage(self, paddock: Paddock) -> Usage { @usages[Int(paddock)] }
+
+pub fn Plan.place(self, paddock: Paddock) -> Place {
+  @order.find(paddock) else panic("every paddock is in the order")
+}
+
+pub fn Plan.chosen(self, setting: Setting) -> Choice {
+  match setting {
+    :cows => :cows(@cows)
+    :heifers => :heifers(@heifers)
+    :rest => :rest(@rest)
+    :place(paddock) => :place(paddock, @place(paddock))
+    :strips(paddock) => :strips(paddock, @usage(paddock).strips)
+    :days(paddock) => :days(paddock, @usage(paddock).days)
+    :hay(paddock) => :hay(paddock, @usage(paddock).hay)
+  }
+}
+
+pub fn Plan.has(self, choice: Choice) -> Bool { @chosen(choice.setting()) == choice }
+
+// This plan with one choice made, and nothing else changed. Moving a paddock renumbers those that
+// it passes, but they keep their order.
+pub fn Plan.after(self, choice: Choice) -> Plan {
+  claim result.has(choice)
+  claim every setting: Setting {
+    if setting != choice.setting() and setting is not :place(_) {
+      result.chosen(setting) == @chosen(setting)
+    }
+  }
+
+  claim match choice {
+    :place(moved, _) => result.order.filter(it => it != moved) == @order.filter(it => it != moved)
+    else => result.order == @order
+  }
+
+  var plan = self
+  match choice {
+    :cows(cows) => plan.cows = cows
+    :heifers(heifers) => plan.heifers = heifers
+    :rest(rest) => plan.rest = rest
+    :place(paddock, place) => plan.order = reordered(@order, @place(paddock), place)
+    :strips(paddock, strips) => plan.usages[Int(paddock)].strips = strips
+    :days(paddock, days) => plan.usages[Int(paddock)].days = days
+    :hay(paddock, hay) => plan.usages[Int(paddock)].hay = hay
+  }
+
+  plan
+}
+
+fn reordered(order: [Paddock], from: Place, to: Place) -> List<Paddock> {
+  proved require is_permutation(order, Paddock.all)
+  claim is_permutation(result, order)
+  claim result.find(order[from]) == to
+  claim result.filter(it => it != order[from]) == order.filter(it => it != order[from])
+
+  var paddocks: List<Paddock> = order
+  moved = paddocks.remove(from)
+  spec others = paddocks
+  paddocks.insert(to, moved)
+  proof occurs_once(order, from, moved, others)
+  proof occurs_once(paddocks, to, moved, others)
+  paddocks
+}
+
+proof fn occurs_once(order: [Paddock], at: Int, paddock: Paddock, others: [Paddock]) {
+  require is_permutation(order, Paddock.all) and 0 <= at < order.size and order[at] == paddock
+  require others == order[..at] + order[at + 1..]
+  claim order.find(paddock) == at
+  claim order.filter(it => it != paddock) == others
+
+  proof permutation_count_of(order, Paddock.all, paddock)
+  prove Paddock.all.count_of(paddock) == 1 by { cases paddock }
+  prove order == order[..at] + [paddock] + order[at + 1..]
+  prove order[..at].count_of(paddock) == 0 and order[at + 1..].count_of(paddock) == 0
+  prove not order[..at].has(paddock) and not order[at + 1..].has(paddock)
+}
+
+test "a paddock moves to its new place, and the others close up" {
+  order = example_plan.after(:place(:home_field, 2)).order
+  expect order[..4] == [:long_meadow, :spring_bank, :home_field, :top_moor]
+}
+
+test "choices give the same plan in either order" (first: Choice, second: Choice) {
+  // Two moves are both choices about the same thing, which is the order.
+  are_both_moves = first is :place(_, _) and second is :place(_, _)
+  if first.setting() != second.setting() and not are_both_moves {
+    expect example_plan.after(first).after(second) == example_plan.after(second).after(first)
+  }
+}
