@@ -47,17 +47,17 @@ pub data Farm {
 
 pub const example_farm = Farm {
   lands: [
-    Land { area: 42, vigor: 105 },
-    Land { area: 48 },
-    Land { area: 32, vigor: 95, dry_from: 92 },
-    Land { area: 45, vigor: 75, dry_from: 71 },
-    Land { area: 36, vigor: 90 },
-    Land { area: 44 },
-    Land { area: 40, vigor: 120 },
-    Land { area: 26, vigor: 110 },
+    Land { area: 34, vigor: 105 },
+    Land { area: 46 },
+    Land { area: 28, vigor: 95, dry_from: 92 },
+    Land { area: 35, vigor: 75, dry_from: 71 },
+    Land { area: 29, vigor: 90 },
+    Land { area: 33 },
+    Land { area: 31, vigor: 120 },
+    Land { area: 22, vigor: 110 },
   ],
-  growth: [60, 48, 34, 24, 20],
-  opening_grass: 1100,
+  growth: [55, 44, 30, 21, 18],
+  opening_grass: 1400,
   cow_appetite: 15,
   heifer_appetite: 8,
 }
@@ -76,9 +76,9 @@ pub fn Farm.regrown(self, paddock: Paddock, grass: Grass, from: Day, to: Day) ->
 }
 
 test "regrowth follows the month and the paddock, up to a limit" {
-  expect example_farm.regrown(:long_meadow, 100, 29, 34) == 100 + 2 * 60 + 3 * 48
-  expect example_farm.regrown(:long_meadow, 100, 123, 128) == 100 + 5 * 20
-  expect example_farm.regrown(:top_moor, 0, 0, 10) == 450
+  expect example_farm.regrown(:long_meadow, 100, 29, 34) == 100 + 2 * 55 + 3 * 44
+  expect example_farm.regrown(:long_meadow, 100, 123, 128) == 100 + 5 * 18
+  expect example_farm.regrown(:top_moor, 0, 0, 10) == 412
   expect example_farm.regrown(:river_flat, 2900, 0, 10) == 3000
 }
 

@@ -17,19 +17,19 @@ pub type Plan {
   claim is_permutation(@order, Paddock.all)
 
 pub const example_plan = Plan {
-  cows: 24,
+  cows: 22,
   heifers: 12,
-  rest: 24,
+  rest: 22,
   order: Paddock.all,
   usages: [
     Usage { days: 5, strips: 2 },
-    Usage { days: 6, strips: 3, hay: :june },
+    Usage { days: 5, strips: 3, hay: :june },
     Usage { days: 4 },
     Usage { days: 4 },
     Usage { days: 4, strips: 2 },
     Usage { days: 5, strips: 2 },
     Usage { days: 6, strips: 3 },
-    Usage { days: 3 },
+    Usage { days: 4, strips: 2 },
   ],
 }
 

@@ -19,15 +19,23 @@ pub data Round { stays: List<Stay> = [], passes: List<Pass> = [], end: Day = 0 }
 
 pub fn Stay.covers(self, day: Int) -> Bool { @from <= day < @to }
 
+pub fn Stay.is_on(self, paddock: Paddock, strip: Strip) -> Bool {
+  @paddock == paddock and @strip == strip
+}
+
 // Whether the stays follow one another from the first day until `end`, with no gap or overlap.
 pub spec fn is_unbroken(stays: [Stay], end: Int) -> Bool {
   (every day in 0..season_days {
     stays.count(it => it.covers(day)) == if day < end { 1 } else { 0 }
   })
     and (every stay in stays { stay.to <= end })
-    and every later in 0..stays.size {
-      every earlier in 0..later { stays[earlier].to <= stays[later].from }
-    }
+    and are_in_order(stays)
+}
+
+pub spec fn are_in_order(stays: [Stay]) -> Bool {
+  every later in 0..stays.size {
+    every earlier in 0..later { stays[earlier].to <= stays[later].from }
+  }
 }
 
 pub spec fn is_open(farm: Farm, plan: Plan, stay: Stay) -> Bool {

@@ -17,12 +17,12 @@ test "five days on two strips are three and then two" {
 
 test "shutting a paddock up for hay brings the herd back sooner" {
   expect arrivals(example_plan.after(:hay(:long_meadow, :no_cut)), :home_field)[1] == 37
-  expect arrivals(example_plan, :home_field)[1] == 31
+  expect arrivals(example_plan, :home_field)[1] == 32
 }
 
 test "a hay paddock opens again once its stubble has rested" {
-  expect is_shut(example_plan, :long_meadow, 63, 69)
-  expect not is_shut(example_plan, :long_meadow, 64, 70)
+  expect is_shut(example_plan, :long_meadow, 61, 66)
+  expect not is_shut(example_plan, :long_meadow, 62, 67)
 }
 
 test "a paddock is passed by unless its water lasts the whole turn" {

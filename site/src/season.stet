@@ -1,0 +1,67 @@
+// Plays a plan through the whole season, and finds whatever goes wrong.
+import ./dates { Day, season_days }
+import ./farm { Farm, Paddock }
+import ./grass { Visit }
+import ./plan { Plan }
+import ./round { Round }
+
+pub type Fault =
+  // With more strips than days, the herd would have two places on one day.
+  | too_many_strips(Paddock)
+  | unrested(Visit)
+  | hungry(Visit)
+  // Every paddock is dry or shut up.
+  | stranded(Day)
+
+// `fault` is the first thing that goes wrong.
+pub data Season { round: Round, visits: List<Visit>, fault: Fault? }
+
+// What it means for a season to work, in the brief's terms.
+pub spec fn keeps_the_rules(farm: Farm, plan: Plan, season: Season) -> Bool {
+  stays = season.round.stays
+  (every day in 0..season_days { stays.count(it => it.covers(day)) == 1 })
+    and (every stay in stays { round.is_open(farm, plan, stay) })
+    and (every paddock in Paddock.all { plan.usage(paddock).strips <= plan.usage(paddock).days })
+    and (every at in 0..stays.size { grass.keeps_rest(plan, stays, at) })
+    and (every visit in season.visits { visit.offered >= visit.needed })
+}
+
+pub fn forecast(farm: Farm, plan: Plan) -> Season {
+  claim (result.fault is none) == keeps_the_rules(farm, plan, result)
+
+  // Cattle never go thirsty, even in a plan that's only being tried.
+  claim every stay in result.round.stays {
+    every day in stay.from..stay.to { farm.has_water(stay.paddock, day) }
+  }
+
+  // No stay escapes the budget, and a working plan never counts on grass that isn't there.
+  claim result.visits.map(visit => visit.stay) == result.round.stays
+  claim if result.fault is none {
+    every visit in result.visits { grass.has_enough_standing(farm, plan, visit) }
+  }
+
+  walked = round.walk(farm, plan)
+  visits = grass.budget(farm, plan, walked.stays)
+  fault = first_fault(plan, visits, walked.end)
+  Season { round: walked, visits, fault }
+}
+
+pub fn works(farm: Farm, plan: Plan) -> Bool { forecast(farm, plan).fault is none }
+
+fn first_fault(plan: Plan, visits: [Visit], end: Day) -> Fault? {
+  claim (result is none)
+    == (end == season_days
+      and (every paddock in Paddock.all { plan.usage(paddock).strips <= plan.usage(paddock).days })
+      and every visit in visits { visit.is_rested(plan) and visit.is_fed() })
+
+  for paddock in Paddock.all {
+    if plan.usage(paddock).strips > plan.usage(paddock).days { return :too_many_strips(paddock) }
+  }
+
+  for visit in visits {
+    if not visit.is_rested(plan) { return :unrested(visit) }
+    if not visit.is_fed() { return :hungry(visit) }
+  }
+
+  if end < season_days { :stranded(end) } else { none }
+}

@@ -1,0 +1,125 @@
+import ./choices { Choice }
+import ./farm { example_farm }
+import ./plan { example_plan }
+
+test "the example works, and its first stay is as worked out by hand" {
+  season = forecast(example_farm, example_plan)
+  expect season.fault is none
+
+  // Three fifths of 3.4 ha at 1,400 kg is 2,856 kg, of which 70% is eaten.
+  expect season.visits[0].offered == 1999
+  expect season.visits[0].needed == 3 * (22 * 15 + 12 * 8)
+  expect season.visits[0].left == 504
+}
+
+test "a rest of exactly the rest period is enough" {
+  // Late on, the round takes 29 days, and Home Field's first strip is grazed for 3 of them.
+  expect works(example_farm, example_plan.after(:rest(26)))
+  fault = forecast(example_farm, example_plan.after(:rest(27))).fault
+  expect fault is some(:unrested(visit)) and visit.days_rested() == 26
+}
+
+test "exactly enough grass is enough" {
+  var farm = Farm { ..example_farm, growth: [150; 5], opening_grass: 896 }
+  expect forecast(farm, example_plan).visits[0].offered == 1278 and works(farm, example_plan)
+  farm.opening_grass = 895
+  expect forecast(farm, example_plan).fault is some(:hungry(visit)) and visit.stay.from == 0
+}
+
+test "a paddock can't have more strips than days" {
+  plan = example_plan.after(:days(:river_flat, 2))
+  expect forecast(example_farm, plan).fault == some(:too_many_strips(:river_flat))
+}
+
+test "a herd with no water on the last day is stranded" {
+  var farm = example_farm
+  for edit land in farm.lands { land.dry_from = min(land.dry_from, 152) }
+  expect forecast(farm, example_plan).fault is some(:stranded(_))
+}
+
+// A strip in the slow model. `growth` is what a paddock of 100% has grown since it was cleared.
+data Plot { grass: Int, growth: Int = 0, idle_days: Int = 1000 }
+
+// A second opinion, which lives through the season a day at a time, and shares no rule's code.
+fn works_day_by_day(farm: Farm, plan: Plan) -> Bool {
+  if plan.usages.any(usage => usage.strips > usage.days) { return false }
+  var plots = List.filled(8, List.filled(4, Plot { grass: farm.opening_grass }))
+  var ahead = List<(Int, Int)>(), next = 0, yesterday = (-1, -1)
+  for day in 0..153 {
+    for _ in 0..8 {
+      if not ahead.is_empty() { break }
+      ahead = turn_if_open(farm, plan, Int(plan.order[next % 8]), day)
+      next += 1
+      yesterday = (-1, -1)
+    }
+
+    here = ahead.first() else return false
+    days = ahead.count(place => place == here)
+    if here != yesterday and not eat(farm, plan, here.0, day, days, edit plots[here.0][here.1]) {
+      return false
+    }
+
+    pass_a_day(farm, plan, day, edit plots)
+    plots[here.0][here.1] = Plot { grass: plots[here.0][here.1].grass, idle_days: 0 }
+    yesterday = ahead.remove(0)
+  }
+
+  true
+}
+
+// The paddock and the strip for each day of a turn.
+fn turn_if_open(farm: Farm, plan: Plan, paddock: Int, start: Int) -> List<(Int, Int)> {
+  usage = plan.usages[paddock]
+  for day in start..min(start + usage.days, 153) {
+    if day >= farm.lands[paddock].dry_from { return [] }
+    if usage.hay is :june | :both and day < 40 + plan.rest { return [] }
+    if usage.hay is :july | :both and 40 <= day < 80 + plan.rest { return [] }
+  }
+
+  List.filled_by(usage.days, day => (paddock, day * usage.strips / usage.days))
+}
+
+fn eat(farm: Farm, plan: Plan, paddock: Int, day: Int, days: Int, edit plot: Plot) -> Bool {
+  (land, usage) = (farm.lands[paddock], plan.usages[paddock])
+  found = min(3000, plot.grass + plot.growth * land.vigor / 100)
+  offered = found * land.area * days / (10 * usage.days) * [60, 70, 76, 80][usage.strips - 1] / 100
+  appetite = plan.cows * farm.cow_appetite + plan.heifers * farm.heifer_appetite
+  needed = appetite * min(days, 153 - day)
+  if plot.idle_days < plan.rest or offered < needed { return false }
+  plot.grass = found * (offered - needed) / offered
+  true
+}
+
+fn pass_a_day(farm: Farm, plan: Plan, day: Int, edit plots: List<List<Plot>>) {
+  month = [31, 61, 92, 123].count(first => first <= day)
+  for paddock, usage in plan.usages {
+    is_cut =
+      (day == 39 and usage.hay is :june | :both) or (day == 79 and usage.hay is :july | :both)
+    for edit plot in plots[paddock] {
+      plot.growth += farm.growth[month]
+      plot.idle_days += 1
+      if is_cut { plot = Plot { grass: 0, idle_days: 0 } }
+    }
+  }
+}
+
+test "the slow model agrees along any run of choices" (wishes: List<Choice>, august: farm.Growth) {
+  var farm = example_farm, plan = example_plan
+  farm.growth[3] = august
+  for wish in wishes {
+    expect works(farm, plan.after(wish)) == works_day_by_day(farm, plan.after(wish))
+    if works(farm, plan.after(wish)) { plan = plan.after(wish) }
+  }
+}
+
+test "the slow model agrees on each of the example's options" {
+  for choice in choices.all_choices() {
+    plan = example_plan.after(choice)
+    expect works(example_farm, plan) == works_day_by_day(example_farm, plan)
+  }
+}
+
+test "the slow model agrees on any farm" (farm: Farm, choice: Choice) {
+  plan = example_plan.after(:cows(2)).after(:heifers(0)).after(choice)
+  expect works(farm, plan) == works_day_by_day(farm, plan)
+}
