@@ -68,7 +68,7 @@ pub fn Plan.after(self, choice: Choice) -> Plan {
     else => result.order == @order
   }
 
-  var plan = self
+  var plan = copy self
   match choice {
     :cows(cows) => plan.cows = cows
     :heifers(heifers) => plan.heifers = heifers
