@@ -10,10 +10,10 @@ pub type Strips = Int where 1 <= it <= 4
 pub type Days = Int where 2 <= it <= 8
 
 pub table Hay | label: Str | phrase: Str {
-  no_cut      | "No"       | "no hay"
+  no_cut      | "No"       | "No hay"
   june        | "Jun"      | "June hay"
   july        | "Jul"      | "July hay"
-  both        | "Both"     | "two hay cuts"
+  both        | "Both"     | "2 hay cuts"
 }
 
 // A crop of hay grows from the day that its paddock is shut up until it's cut.

@@ -1,0 +1,59 @@
+// The grid of choices, with a row for each paddock in the order that it's grazed.
+import extra/sortable { Sortable }
+import ./choices { Setting }
+import ./dates { date_text, season_days }
+import ./farm { Paddock }
+import ./options_view { Options }
+import ./planner
+import ./words
+
+pub view Board() {
+  <section class="board" aria-label="The plan">
+    <div class="band">
+      <div class="herd">
+        for setting in [Setting.cows, :heifers, :rest] key setting {
+          <span>{words.setting_name(setting)}</span>
+          <Options setting={setting}/>
+        }
+      </div>
+    </div>
+    <div class="band headings">
+      <div class="controls" aria-hidden="true">
+        for heading in ["Paddock", "Place in the round", "Strips", "Days of grazing", "Hay cut"] {
+          <span>{heading}</span>
+        }
+      </div>
+    </div>
+    <Sortable
+      class="paddocks"
+      items={planner.accepted.plan.order}
+      id={paddock => paddock}
+      name={paddock => paddock.label}
+      label="Paddocks, in grazing order"
+      by_handle_only
+      on.move={planner.select(:place(value.id, value.to.index))}
+    >
+      view row(paddock) { <PaddockRow paddock={paddock}/> }
+    </Sortable>
+  </section>
+}
+
+view PaddockRow(paddock: Paddock) {
+  live land = planner.accepted.farm.land(paddock)
+
+  <div class="band paddock">
+    <div class="controls">
+      <div class="name">
+        <strong>{paddock.label}</strong>
+        <small>
+          {words.hectares(@land.area)}
+          if @land.dry_from < season_days { <span>" · dry {date_text(@land.dry_from)}"</span> }
+        </small>
+      </div>
+      <div data-heading="Place in the round"><Options setting={:place(paddock)}/></div>
+      <div data-heading="Strips"><Options setting={:strips(paddock)}/></div>
+      <div data-heading="Days of grazing"><Options setting={:days(paddock)}/></div>
+      <div data-heading="Hay cut"><Options setting={:hay(paddock)}/></div>
+    </div>
+  </div>
+}

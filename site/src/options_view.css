@@ -1,0 +1,51 @@
+.options {
+  display: grid;
+  grid-auto-flow: column;
+  grid-auto-columns: 1fr;
+  gap: 1px;
+}
+
+.option {
+  min-width: 0;
+  min-height: 0;
+  height: 26px;
+  padding: 0;
+  display: block;
+  border-radius: 4px;
+  background: var(--option);
+  color: var(--foreground);
+  font-size: 12px;
+  font-weight: 400;
+  font-variant-numeric: tabular-nums;
+  text-align: center;
+  cursor: pointer;
+}
+
+.option:hover { box-shadow: inset 0 0 0 1.5px var(--primary) }
+.option:focus-visible { position: relative; outline-offset: 0 }
+
+.option[aria-pressed="true"] {
+  background: var(--primary);
+  color: var(--primary-foreground);
+  font-weight: 700;
+}
+
+/* A level line is easy to miss on one digit, so the stroke goes across the whole button. */
+.option.blocked {
+  background: linear-gradient(to top left, transparent calc(50% - 0.9px), var(--strike) 50%, transparent calc(50% + 0.9px))
+    center / calc(100% - 4px) 50% no-repeat;
+  color: var(--muted-foreground);
+  print-color-adjust: exact;
+}
+
+.option.blocked:hover { box-shadow: inset 0 0 0 1.5px var(--trouble) }
+
+@media (forced-colors: active) {
+  .option.blocked { text-decoration: line-through }
+  .option[aria-pressed="true"] { border: 2px solid }
+}
+
+@media (max-width: 760px) {
+  .option { height: 34px; font-size: 13px }
+  .options:has(> :nth-child(11)) { grid-auto-flow: row; grid-template-columns: repeat(10, 1fr) }
+}
