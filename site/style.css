@@ -20,6 +20,9 @@
   --parched: light-dark(#d9d2c0, #46433a);
   --water: light-dark(#3d8fc9, #66b2e6);
   --water-text: light-dark(#1f6699, #8cc6ee);
+  --alarm: #e5391b;
+  --fault-hatch: repeating-linear-gradient(135deg, var(--alarm) 0 4px, #ffd9cf 4px 5px);
+  --dry-hatch: repeating-linear-gradient(135deg, color-mix(in srgb, var(--soil) 62%, transparent) 0 4px, var(--parched) 4px 5px);
 }
 
 html, body { background: var(--paper) }

@@ -1,3 +1,4 @@
+import widgets/tooltips
 import ./board_view { Board }
 
 view Page() {
@@ -9,5 +10,6 @@ view Page() {
       </hgroup>
     </header>
     <Board/>
+    <tooltips.Tooltips/>
   </main>
 }

@@ -26,6 +26,9 @@
   font-weight: 600;
 }
 
+.footnotes { padding-top: 8px; color: var(--muted-foreground); font-size: 12px }
+.footnotes p { margin: 0 }
+
 .paddocks { display: block; margin: 0; padding: 0 }
 
 .paddocks > :global(li) {

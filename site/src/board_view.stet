@@ -1,8 +1,10 @@
 // The grid of choices, with a row for each paddock in the order that it's grazed.
 import extra/sortable { Sortable }
+import ./calendar_view { Legend, Months }
 import ./choices { Setting }
 import ./dates { date_text, season_days }
 import ./farm { Paddock }
+import ./lane_view { Lane }
 import ./options_view { Options }
 import ./planner
 import ./words
@@ -23,6 +25,7 @@ pub view Board() {
           <span>{heading}</span>
         }
       </div>
+      <Months/>
     </div>
     <Sortable
       class="paddocks"
@@ -35,6 +38,12 @@ pub view Board() {
     >
       view row(paddock) { <PaddockRow paddock={paddock}/> }
     </Sortable>
+    <div class="band footnotes">
+      <p>
+        "A struck-through option would break the season. Select one to see why, and what would free it."
+      </p>
+      <Legend/>
+    </div>
   </section>
 }
 
@@ -55,5 +64,6 @@ view PaddockRow(paddock: Paddock) {
       <div data-heading="Days of grazing"><Options setting={:days(paddock)}/></div>
       <div data-heading="Hay cut"><Options setting={:hay(paddock)}/></div>
     </div>
+    <Lane season={planner.shown} paddock={paddock}/>
   </div>
 }

@@ -105,7 +105,7 @@ fn visit_for(farm: Farm, plan: Plan, earlier: [Visit], stay: Stay) -> Visit {
   found = farm.regrown(stay.paddock, sward.grass, sward.since, stay.from)
   standing = on_strip(farm, plan, stay.paddock, stay.strip, found)
   offered = standing * percent_eaten(plan.usage(stay.paddock).strips) / 100
-  needed = daily_appetite(farm, plan) * (stay.to - stay.from)
+  needed = daily_appetite(farm, plan) * stay.days()
   left = if offered > needed { found * (offered - needed) / offered } else { 0 }
   Visit { stay, sward, found, offered, needed, left }
 }

@@ -17,6 +17,8 @@ pub data Pass { paddock: Paddock, day: Day, closure: Closure }
 // `end` is the end of the season, unless the herd was left with nowhere to go before then.
 pub data Round { stays: List<Stay> = [], passes: List<Pass> = [], end: Day = 0 }
 
+pub fn Stay.days(self) -> Int { @to - @from }
+
 pub fn Stay.covers(self, day: Int) -> Bool { @from <= day < @to }
 
 pub fn Stay.is_on(self, paddock: Paddock, strip: Strip) -> Bool {

@@ -14,7 +14,7 @@ pub type Fault =
   | stranded(Day)
 
 // `fault` is the first thing that goes wrong.
-pub data Season { round: Round, visits: List<Visit>, fault: Fault? }
+pub data Season { farm: Farm, plan: Plan, round: Round, visits: List<Visit>, fault: Fault? }
 
 // What it means for a season to work, in the brief's terms.
 pub spec fn keeps_the_rules(farm: Farm, plan: Plan, season: Season) -> Bool {
@@ -43,7 +43,7 @@ pub fn forecast(farm: Farm, plan: Plan) -> Season {
   walked = round.walk(farm, plan)
   visits = grass.budget(farm, plan, walked.stays)
   fault = first_fault(plan, visits, walked.end)
-  Season { round: walked, visits, fault }
+  Season { farm, plan, round: walked, visits, fault }
 }
 
 pub fn works(farm: Farm, plan: Plan) -> Bool { forecast(farm, plan).fault is none }

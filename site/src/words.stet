@@ -1,6 +1,9 @@
-// What the page calls each setting and choice.
+// What the page calls each setting, choice and stay.
 import ./choices { Choice, Setting }
-import ./farm { Area }
+import ./dates { date_text }
+import ./farm { Area, Paddock }
+import ./grass { Visit }
+import ./round { Stay }
 
 pub fn setting_name(setting: Setting) -> Text {
   match setting {
@@ -40,6 +43,38 @@ pub fn choice_name(choice: Choice) -> Text {
 }
 
 pub fn hectares(area: Area) -> Text { "{area / 10}.{area % 10} ha" }
+
+pub fn kilograms(weight: Int) -> Text { "{weight.with_commas()} kg" }
+
+pub fn days_text(days: Int) -> Text { days.with_noun("day", "days") }
+
+// Joins items as in "a, b and c".
+pub fn listed(items: [Text]) -> Text {
+  if items.size < 2 { return items.join("") }
+  "{items[..items.size - 1].join(", ")} and {items[items.size - 1]}"
+}
+
+pub fn place_name(stay: Stay, strips: Int) -> Text {
+  if strips == 1 { return stay.paddock.label }
+  "{stay.paddock.label}, strip {stay.strip + 1} of {strips}"
+}
+
+pub fn stay_dates(stay: Stay) -> Text {
+  if stay.days() == 1 { return date_text(stay.from) }
+  "{date_text(stay.from)} to {date_text(stay.to - 1)}"
+}
+
+pub fn visit_summary(visit: Visit, strips: Int) -> Text {
+  rest = visit.days_rested().map(days => "Rested {days_text(days)}") else "First bite of the year"
+  "{place_name(visit.stay, strips)}, {stay_dates(visit.stay)}. {rest}. "
+    + "Offers {kilograms(visit.offered)}, and the herd needs {kilograms(visit.needed)}."
+}
+
+pub fn arrivals(paddock: Paddock, visits: [Visit]) -> Text {
+  days = visits.filter(it => it.stay.strip == 0).map(it => date_text(it.stay.from))
+  if days.is_empty() { return "{paddock.label} isn't grazed" }
+  "{paddock.label} is grazed from {listed(days)}"
+}
 
 fn ordinal(number: Int) -> Text {
   match number {

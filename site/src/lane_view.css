@@ -1,0 +1,38 @@
+.lane {
+  position: relative;
+  height: clamp(36px, 4.9vh, 52px);
+  background: var(--soil);
+  print-color-adjust: exact;
+  forced-color-adjust: none;
+}
+
+svg { position: absolute; width: 100%; height: 100% }
+line { stroke: var(--foreground); stroke-opacity: 0.14; vector-effect: non-scaling-stroke }
+
+.spell-ready { fill: var(--grass-ready) }
+.spell-resting { fill: var(--grass-resting) }
+.spell-hay { fill: var(--hay) }
+.spell-grazed { fill: none }
+
+.stay { position: absolute; border-radius: 2px; background: var(--herd) }
+.stay.faulty { background: var(--fault-hatch) }
+
+.dry {
+  position: absolute;
+  inset: 0;
+  display: flex;
+  align-items: center;
+  overflow: hidden;
+  border-left: 2px solid var(--water);
+  background: var(--dry-hatch);
+}
+
+.dry span {
+  margin-left: 6px;
+  padding: 0 5px;
+  border-radius: 3px;
+  background: var(--card);
+  color: var(--water-text);
+  font-size: 11px;
+  white-space: nowrap;
+}

@@ -1,0 +1,77 @@
+// One paddock's row of the calendar. Each strip has its own band, in which grass climbs as it
+// grows.
+import ./dates { Month, season_days }
+import ./farm { Paddock, tallest_grass }
+import ./grass { Visit }
+import ./plan { Usage }
+import ./season { Season }
+import ./timeline { Spell }
+import ./words
+import ./round
+
+pub fn percent_of_season(days: Int) -> F64 { 100.0 * F64(days) / F64(season_days) }
+
+fn percent_above(usage: Usage, strip: Int) -> Int {
+  100 * round.days_on_first(usage, strip) / usage.days
+}
+
+// The spell's outline, in a band that runs from `top` down to `bottom`.
+fn outline(spell: Spell, top: Int, bottom: Int) -> Text {
+  var points = "{spell.from},{bottom}"
+  for at, grass in spell.grass {
+    y = F64(bottom) - F64((bottom - top) * grass) / F64(tallest_grass)
+    points.add(" {spell.from + at},{y.to_fixed(1)}")
+  }
+
+  "{points} {spell.from + spell.grass.size - 1},{bottom}"
+}
+
+pub view Lane(season: Season, paddock: Paddock) {
+  live usage = season.plan.usage(paddock)
+  live visits = season.visits.filter(visit => visit.stay.paddock == paddock)
+  live dry_from = season.farm.land(paddock).dry_from
+
+  <div
+    class="lane"
+    data-paddock={paddock.name}
+    role="img"
+    aria-label={words.arrivals(paddock, @visits)}
+  >
+    <Regrowth season={season} paddock={paddock}/>
+    if @dry_from < season_days {
+      <div class="dry" style.left="{percent_of_season(@dry_from)}%"><span>"No water"</span></div>
+    }
+    for at, visit in @visits key at {
+      <StayBlock season={season} visit={visit} usage={@usage}/>
+    }
+  </div>
+}
+
+view Regrowth(season: Season, paddock: Paddock) {
+  live usage = season.plan.usage(paddock)
+
+  <svg viewBox="0 0 {season_days} 100" preserveAspectRatio="none">
+    for strip in 0..@usage.strips {
+      top = percent_above(@usage, strip)
+      bottom = percent_above(@usage, strip + 1)
+      for at, spell in timeline.spells(timeline.strip_days(season, paddock, strip)) key at {
+        <polygon class="spell-{spell.phase.name}" points={outline(spell, top, bottom)}/>
+      }
+    }
+    for month in Month.all[1..] key month {
+      <line x1={month.from} x2={month.from} y1="0" y2="100"/>
+    }
+  </svg>
+}
+
+view StayBlock(season: Season, visit: Visit, usage: Usage) {
+  <div
+    class="stay"
+    class.faulty={not (visit.is_fed() and visit.is_rested(season.plan))}
+    style.left="{percent_of_season(visit.stay.from)}%"
+    style.width="{percent_of_season(visit.stay.days())}%"
+    style.top="{percent_above(usage, visit.stay.strip)}%"
+    style.bottom="{100 - percent_above(usage, visit.stay.strip + 1)}%"
+    data-tip={words.visit_summary(visit, usage.strips)}
+  ></div>
+}

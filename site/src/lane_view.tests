@@ -1,0 +1,43 @@
+import test_tabs { css, open_tab, role }
+
+with test_tabs
+
+const home_field = ".lane[data-paddock=home_field]"
+
+test "the calendar shows the herd coming back later once no paddock is shut up" {
+  tab = open_tab("/")
+  expect tab.is_visible(
+    role(:img, "Home Field is grazed from 1 May, 2 Jun, 4 Jul, 6 Aug and 4 Sep")
+  )
+  tab.click("No hay from Long Meadow")
+  expect tab.is_visible(
+    role(:img, "Home Field is grazed from 1 May, 7 Jun, 14 Jul, 16 Aug and 14 Sep")
+  )
+}
+
+test "a stay's tip has its dates, its rest and its grass" {
+  tab = open_tab("/")
+
+  // The 504 kg that were left grow by 105% of 28 days at 55 and one at 44, to 2,167 kg a hectare.
+  expect tab.attribute(css("{home_field} .stay:nth-of-type(3)"), "data-tip")
+    == "Home Field, strip 1 of 2, 2 Jun to 4 Jun. Rested 29 days. Offers 3,094 kg, and the herd needs 1,278 kg."
+}
+
+test "grass is drawn at its height, in its strip's band" {
+  tab = open_tab("/")
+
+  // Far Ley's first strip has the top 60% of the lane, and starts with 1,400 kg of a possible
+  // 3,000.
+  points = tab.attribute(css("[data-paddock=far_ley] polygon:first-of-type"), "points") else ""
+  expect points.starts_with("0,60 0,32.0 1,30.9 ") and points.ends_with(" 17,13.3 17,60")
+}
+
+test "stays and dry spells are drawn on their dates" {
+  tab = open_tab("/")
+  lane = tab.bounding_box(css(home_field))
+  stay = tab.bounding_box(css("{home_field} .stay:nth-of-type(3)"))
+  dry = tab.bounding_box(css("[data-paddock=top_moor] .dry"))
+  lengths = [stay.x - lane.x, stay.width, dry.x - lane.x]
+  expect lengths.map(pixels => (pixels * 153.0 / lane.width).round()) == [32.0, 3.0, 71.0]
+  expect tab.count(css(".lane .dry")) == 2
+}
