@@ -1,0 +1,60 @@
+// Finds the single changes that would free a blocked option, by trying every one.
+import ./choices { Choice }
+import ./plan { Plan }
+import ./season { works }
+import ./setup { Setup }
+
+// Whether the season works with `wanted`, once `fix` has been made to some other setting.
+pub fn frees(setup: Setup, wanted: Choice, fix: Choice) -> Bool {
+  fix.setting() != wanted.setting() and works(setup.farm, setup.plan.after(fix).after(wanted))
+}
+
+// The gentlest fix for each setting that has one, with the gentlest of all first.
+pub fn fixes_for(setup: Setup, wanted: Choice) -> List<Choice> {
+  claim every fix in result { frees(setup, wanted, fix) }
+  claim every fix: Choice {
+    if frees(setup, wanted, fix) { not result.is_empty() }
+  }
+
+  freeing = gentlest_first(setup.plan).filter(fix => frees(setup, wanted, fix))
+  var found = List<Choice>()
+  for at, fix in freeing {
+    invariant at == 0 or not found.is_empty()
+
+    if found.all(other => other.setting() != fix.setting()) { found.push(fix) }
+  }
+
+  found
+}
+
+pub fn gentlest_first(plan: Plan) -> List<Choice> {
+  claim every choice: Choice { result.has(choice) }
+
+  choices.all_choices().sorted_by(choice => upheaval(plan, choice))
+}
+
+// A rough measure of how much a farmer would mind a change. She'd sooner put up a fence or sell two
+// heifers than sell cows or give up a crop of hay.
+fn upheaval(plan: Plan, change: Choice) -> Int {
+  match change {
+    :heifers(heifers) => (heifers - plan.heifers).abs()
+    :cows(cows) => 3 * (cows - plan.cows).abs()
+    :rest(days) => 3 * (days - plan.rest).abs()
+    :strips(paddock, strips) => 4 * (strips - plan.usage(paddock).strips).abs()
+    :days(paddock, days) => 4 * (days - plan.usage(paddock).days).abs()
+    :place(paddock, place) => 7 * (place - plan.place(paddock)).abs()
+    :hay(paddock, hay) => if hay == plan.usage(paddock).hay { 0 } else { 14 }
+  }
+}
+
+test "two more cows, at 30 kg a day, take the place of four heifers" {
+  expect fixes_for(Setup.example(), :cows(28))[0] == :heifers(8)
+}
+
+test "the only cure for more strips than days is fewer strips" {
+  var setup = Setup.example()
+  expect setup.choose(:heifers(0))
+  expect fixes_for(setup, :days(:river_flat, 2)) == [:strips(:river_flat, 2)]
+}
+
+expect fixes_for(Setup.example(), :cows(40)) == []
