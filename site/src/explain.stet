@@ -1,0 +1,139 @@
+// Traces what goes wrong in a season back to the choices behind it.
+import ./choices { Setting }
+import ./dates { Day, date_text }
+import ./farm { Paddock }
+import ./grass { Visit }
+import ./round { Closure }
+import ./season { Fault, Season }
+import ./words { days_text, kilograms, listed }
+
+// Some choices that are in the way for the same reason.
+pub data Blocker { settings: List<Setting>, why: Text }
+
+pub fn fault_text(season: Season, fault: Fault) -> Text {
+  match fault {
+    :too_many_strips(paddock) => {
+      usage = season.plan.usage(paddock)
+      "{paddock.label} would have {usage.strips} strips for {usage.days} days, and each needs a whole day."
+    }
+    :unrested(visit) => {
+      rested = days_text(visit.stay.from - visit.sward.since)
+      "{arrival(season, visit)} after {rested} of rest, and it needs {season.plan.rest}."
+        + dry_note(season, visit.sward.since, visit.stay.from)
+    }
+    :hungry(visit) => {
+      "{arrival(season, visit)} and find {kilograms(visit.offered)} to eat, when it needs {kilograms(visit.needed)}."
+        + dry_note(season, visit.sward.since, visit.stay.from)
+    }
+    :stranded(day) => {
+      "On {date_text(day)} the herd would have nowhere to go, as no open paddock has water for a whole turn."
+    }
+  }
+}
+
+fn arrival(season: Season, visit: Visit) -> Text {
+  stay = visit.stay
+  strip = if season.plan.usage(stay.paddock).strips > 1 { "strip {stay.strip + 1} of " } else { "" }
+  "On {date_text(stay.from)} the herd would reach {strip}{stay.paddock.label}"
+}
+
+// Water isn't a choice, but it's often half of the reason.
+fn dry_note(season: Season, from: Day, through: Day) -> Text {
+  names = passed(season, :dry, from, through).map(paddock => "{paddock.label}")
+  if names.is_empty() { return "" }
+  " The round is shorter by then, for want of water in {listed(names)}."
+}
+
+fn passed(season: Season, closure: Closure, from: Day, through: Day) -> List<Paddock> {
+  passes =
+    season.round.passes.filter(pass => pass.closure == closure and from <= pass.day <= through)
+  season.plan.order.filter(paddock => passes.any(pass => pass.paddock == paddock))
+}
+
+// The earlier choices that block the setting that she `wanted` to change. `freeing` is the setting
+// of the fix that's on offer, which is always named, even if it only acts through the dates.
+pub fn blockers(season: Season, fault: Fault, wanted: Setting, freeing: Setting?) -> List<Blocker> {
+  var found = causes(season, fault)
+  if freeing is some(setting) and not found.any(blocker => blocker.settings.has(setting)) {
+    found.push(Blocker { settings: [setting], why: "This shifts the dates of the herd's turns." })
+  }
+
+  for edit blocker in found { blocker.settings.retain(setting => setting != wanted) }
+  found.filter(blocker => not blocker.settings.is_empty())
+}
+
+fn causes(season: Season, fault: Fault) -> List<Blocker> {
+  match fault {
+    :too_many_strips(paddock) => [
+      Blocker {
+        settings: [:strips(paddock), :days(paddock)],
+        why: "The herd has just one place each day.",
+      },
+    ]
+    :unrested(visit) => causes_of_haste(season, visit)
+    :hungry(visit) => causes_of_hunger(season, visit)
+    :stranded(day) => [
+      Blocker { settings: hay_passed(season, day, day), why: "The gate is shut that day." },
+      Blocker { settings: days_grazed(season, 0, day), why: "These set the date of that move." },
+    ]
+  }
+}
+
+fn causes_of_haste(season: Season, visit: Visit) -> List<Blocker> {
+  [
+    hay_on_the_way(season, visit),
+    Blocker { settings: [:rest], why: "No strip may be grazed again sooner." },
+    Blocker {
+      settings: days_grazed(season, visit.sward.since, visit.stay.from),
+      why: "The days in between add up to only {visit.stay.from - visit.sward.since}.",
+    },
+  ]
+}
+
+fn causes_of_hunger(season: Season, visit: Visit) -> List<Blocker> {
+  paddock = visit.stay.paddock
+  strips = season.plan.usage(paddock).strips
+  herd: List<Setting> = if season.plan.heifers > 0 { [:cows, :heifers] } else { [:cows] }
+  appetite = kilograms(grass.daily_appetite(season.farm, season.plan))
+  var found: List<Blocker> = [
+    Blocker { settings: herd, why: "The herd would eat {appetite} a day." },
+    Blocker { settings: [:days(paddock)], why: "Its grass has to last that long." },
+  ]
+
+  if strips < 4 {
+    trampled = 100 - grass.percent_eaten(strips)
+    found.push(Blocker { settings: [:strips(paddock)], why: "{trampled}% gets trampled." })
+  }
+
+  if visit.sward.cleared_by == :mower {
+    found.push(Blocker {
+      settings: [:hay(paddock)],
+      why: "It's mown bare on {date_text(visit.sward.since)}.",
+    })
+  } else if visit.sward.cleared_by == :winter {
+    found.push(Blocker {
+      settings: [:place(paddock)],
+      why: "It gets {days_text(visit.stay.from)} to grow first.",
+    })
+  }
+
+  found + [hay_on_the_way(season, visit)]
+}
+
+fn hay_on_the_way(season: Season, visit: Visit) -> Blocker {
+  shut = hay_passed(season, visit.sward.since, visit.stay.from)
+  Blocker {
+    settings: shut.filter(setting => setting != :hay(visit.stay.paddock)),
+    why: "This brings the herd round sooner.",
+  }
+}
+
+fn hay_passed(season: Season, from: Day, through: Day) -> List<Setting> {
+  passed(season, :hay, from, through).map(paddock => Setting.hay(paddock))
+}
+
+fn days_grazed(season: Season, from: Day, to: Day) -> List<Setting> {
+  stays = season.round.stays.filter(stay => from <= stay.from < to)
+  grazed = season.plan.order.filter(paddock => stays.any(stay => stay.paddock == paddock))
+  grazed.map(paddock => Setting.days(paddock))
+}
