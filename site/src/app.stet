@@ -1,5 +1,7 @@
 import widgets/tooltips
+import ./blocked_view { Blocked }
 import ./board_view { Board }
+import ./planner
 
 view Page() {
   <main>
@@ -10,6 +12,7 @@ view Page() {
       </hgroup>
     </header>
     <Board/>
+    if planner.wanted is some(wanted) { <Blocked key={wanted} wanted={wanted}/> }
     <tooltips.Tooltips/>
   </main>
 }

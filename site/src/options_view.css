@@ -40,6 +40,9 @@
 
 .option.blocked:hover { box-shadow: inset 0 0 0 1.5px var(--trouble) }
 
+.option.wanted { background-color: var(--trouble-wash); box-shadow: inset 0 0 0 2px var(--trouble) }
+.option.in-the-way { z-index: 1; box-shadow: 0 0 0 1px var(--card), 0 0 0 3px var(--alarm) }
+
 @media (forced-colors: active) {
   .option.blocked { text-decoration: line-through }
   .option[aria-pressed="true"] { border: 2px solid }

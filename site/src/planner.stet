@@ -1,13 +1,50 @@
 // The page's state. Other files can read it, and can change it only by calling the functions here.
 import ./choices { Choice }
+import ./explain
+import ./fixes { fixes_for }
 import ./season { forecast }
 import ./setup { Setup }
 
 pub var accepted = Setup.example()
 
+// The blocked option that's being explained, and how many of its fixes she has passed over.
+pub var wanted: Choice? = none
+var fixes_skipped = 0
+
 pub live blocked = @accepted.blocked()
 
-// The season that the calendar draws.
-pub live shown = forecast(@accepted.farm, @accepted.plan)
+pub live fixes = @wanted.map(choice => fixes_for(@accepted, choice)) else []
+pub live fix_index = @fixes_skipped % max(1, @fixes.size)
+pub live offered_fix: Choice? = @fixes.get(@fix_index)
 
-pub fn select(choice: Choice) { _ = @accepted.choose(choice) }
+// The season as it would go with the wanted option, or as it stands if there isn't one.
+pub live tried = forecast(
+  @accepted.farm,
+  if @wanted is some(choice) { @accepted.plan.after(choice) } else { @accepted.plan },
+)
+
+pub live blockers = if @wanted is some(choice) and @tried.fault is some(fault) {
+  explain.blockers(@tried, fault, choice.setting(), @offered_fix?.setting())
+} else {
+  []
+}
+
+// The season that the calendar draws.
+pub live shown = @tried
+
+// Makes a choice if it's available, and otherwise asks why it isn't.
+pub fn select(choice: Choice) {
+  dismiss()
+  if not @accepted.choose(choice) { @wanted = choice }
+}
+
+pub fn accept_fix(choice: Choice, fix: Choice) {
+  if @accepted.choose_with_fix(choice, fix) { dismiss() }
+}
+
+pub fn skip_fix() { @fixes_skipped += 1 }
+
+pub fn dismiss() {
+  @wanted = none
+  @fixes_skipped = 0
+}

@@ -3,6 +3,7 @@ import ./choices { Choice, Setting }
 import ./dates { date_text }
 import ./farm { Area, Paddock }
 import ./grass { Visit }
+import ./plan { Plan }
 import ./round { Stay }
 
 pub fn setting_name(setting: Setting) -> Text {
@@ -39,6 +40,26 @@ pub fn choice_name(choice: Choice) -> Text {
     :strips(paddock, strips) => "{strips.with_noun("strip", "strips")} in {paddock.label}"
     :days(paddock, days) => "{days} days in {paddock.label}"
     :hay(paddock, hay) => "{hay.phrase} from {paddock.label}"
+  }
+}
+
+// Says what to do to one setting, to get from one plan to the other.
+pub fn change_text(from: Plan, to: Plan, setting: Setting) -> Text {
+  instead = "instead of {choice_face(from.chosen(setting))}"
+  match to.chosen(setting) {
+    :cows(cows) => "Carry {cows} cows {instead}"
+    :heifers(heifers) => "Carry {heifers} heifers {instead}"
+    :rest(days) => "Rest the grass for {days} days {instead}"
+    :place(paddock, 0) => "Move {paddock.label} to the start of the round"
+    :place(paddock, place) => "Move {paddock.label} to follow {to.order[place - 1].label}"
+    :strips(paddock, strips) =>
+      "Graze {paddock.label} in {strips.with_noun("strip", "strips")} {instead}"
+    :days(paddock, days) => "Graze {paddock.label} for {days} days {instead}"
+    :hay(paddock, :no_cut) => "Give up the hay from {paddock.label}"
+    :hay(paddock, hay) if from.usage(paddock).hay == :no_cut =>
+      "Shut {paddock.label} up for {hay.phrase}"
+    :hay(paddock, hay) =>
+      "Take {hay.phrase} from {paddock.label} instead of {from.usage(paddock).hay.phrase}"
   }
 }
 

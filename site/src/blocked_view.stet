@@ -1,0 +1,81 @@
+// Says why an option is blocked, and offers a way to free it. It isn't a dialog, so that the grid
+// and the calendar can point at the same trouble.
+import ./choices { Choice }
+import ./explain { Blocker }
+import ./options_view { focus_option, is_first_click }
+import ./planner
+import ./words
+
+pub view Blocked(wanted: Choice) {
+  <section
+    class="explanation"
+    aria-labelledby="blocked-title"
+    tabindex="-1"
+    autofocus
+    on.keydown.escape={close(wanted)}
+  >
+    <div>
+      <h2 id="blocked-title">"Blocked: {words.choice_name(wanted)}"</h2>
+      if planner.tried.fault is some(fault) {
+        <p class="fault">{explain.fault_text(planner.tried, fault)}</p>
+      }
+    </div>
+    <div>
+      <h3>"Your choices in the way"</h3>
+      <ul class="blockers">
+        for at, blocker in planner.blockers key at {
+          <li><strong>"{choice_names(blocker)}."</strong>" {blocker.why}"</li>
+        }
+      </ul>
+    </div>
+    <Offer wanted={wanted}/>
+  </section>
+}
+
+view Offer(wanted: Choice) {
+  fn accept(fix: Choice) {
+    focus_option(wanted)
+    planner.accept_fix(wanted, fix)
+  }
+
+  <div class="offer">
+    if planner.offered_fix is some(fix) {
+      <h3>"One change would free it"</h3>
+      <p class="fix" aria-live="polite">
+        {words.change_text(
+          planner.accepted.plan,
+          planner.accepted.plan.after(fix).after(wanted),
+          fix.setting(),
+        )}
+      </p>
+    } else {
+      <h3>"No single change would free it"</h3>
+      <p>
+        "Every other option has been tried with it. Ease some of the choices in the way, and look again."
+      </p>
+    }
+    <div class="row">
+      if planner.offered_fix is some(fix) {
+        <button class="primary" on.click={if is_first_click(event) { accept(fix) }}>
+          "Make both changes"
+        </button>
+      }
+      <button on.click={close(wanted)}>"Keep my plan"</button>
+    </div>
+    if planner.fixes.size > 1 {
+      <p class="another">
+        <button class="link" on.click={planner.skip_fix()}>"Suggest another"</button>
+        " ({planner.fix_index + 1} of {planner.fixes.size})"
+      </p>
+    }
+  </div>
+}
+
+fn choice_names(blocker: Blocker) -> Text {
+  words.listed(blocker.settings.map(it => words.choice_name(planner.accepted.plan.chosen(it))))
+}
+
+fn close(wanted: Choice) {
+  focus_option(wanted)
+  planner.dismiss()
+}

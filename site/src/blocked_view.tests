@@ -1,0 +1,64 @@
+import test_tabs { css, open_tab }
+import ./helpers { grid, is_chosen }
+
+with test_tabs
+
+test "a struck option names the choices in its way, and marks them in the grid" {
+  tab = open_tab("/")
+  expect tab.count(css(".stay.faulty")) == 0
+  tab.click("2 days in River Flat")
+  expect tab.is_visible("River Flat would have 3 strips for 2 days, and each needs a whole day.")
+  expect tab.texts(css(".blockers strong")) == ["3 strips in River Flat."]
+  expect tab.attribute(css(".in-the-way"), "aria-label") == "3 strips in River Flat"
+  tab.click("28 cows")
+  expect tab.texts(css(".blockers li"))[0] == "12 heifers. The herd would eat 516 kg a day."
+  expect tab.count(css(".stay.faulty")) > 0
+}
+
+test "accepting a fix makes those two changes and no others" {
+  tab = open_tab("/")
+  before = grid(tab)
+  tab.click("28 cows")
+  expect tab.texts(css(".fix")) == ["Carry 8 heifers instead of 12"] and grid(tab) == before
+  tab.click("Make both changes")
+  expect grid(tab)[..2] == ["28", "8"] and grid(tab)[2..] == before[2..]
+  expect tab.count(css(".explanation, .faulty")) == 0 and tab.is_focused("28 cows")
+}
+
+test "turning a fix down, by its button or by Escape, changes nothing" {
+  tab = open_tab("/")
+  before = grid(tab)
+  tab.click("28 cows")
+  tab.click("Keep my plan")
+  expect tab.count(css(".explanation")) == 0
+  tab.click("30 cows")
+  tab.press("escape")
+  expect tab.count(css(".explanation, .faulty")) == 0 and tab.is_focused("30 cows")
+  expect grid(tab) == before
+}
+
+test "the fix that's made is the one on show, and each question starts at its first" {
+  tab = open_tab("/")
+  tab.click("28 cows")
+  tab.click("Suggest another")
+  tab.click("27 days of rest")
+  expect tab.texts(css(".fix")) == ["Graze Home Field for 6 days instead of 5"]
+  tab.click("Suggest another")
+  expect tab.texts(css(".fix")) == ["Graze Long Meadow for 6 days instead of 5"]
+  tab.click("Make both changes")
+  expect is_chosen(tab, "6 days in Long Meadow") and is_chosen(tab, "5 days in Home Field")
+}
+
+test "the page says so when no single change would do" {
+  tab = open_tab("/")
+  tab.click("40 cows")
+  expect tab.is_visible("No single change would free it")
+  expect tab.texts(css(".offer button")) == ["Keep my plan"]
+}
+
+test "another choice withdraws an offer" {
+  tab = open_tab("/")
+  tab.click("28 cows")
+  tab.click("14 heifers")
+  expect tab.count(css(".explanation")) == 0 and grid(tab)[..2] == ["22", "14"]
+}
