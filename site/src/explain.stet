@@ -81,7 +81,7 @@ fn causes(season: Season, fault: Fault) -> List<Blocker> {
 
 fn causes_of_haste(season: Season, visit: Visit) -> List<Blocker> {
   [
-    hay_on_the_way(season, visit),
+    hay_on_the_way(season, visit, visit.sward.since),
     Blocker { settings: [:rest], why: "No strip may be grazed again sooner." },
     Blocker {
       settings: days_grazed(season, visit.sward.since, visit.stay.from),
@@ -105,23 +105,25 @@ fn causes_of_hunger(season: Season, visit: Visit) -> List<Blocker> {
     found.push(Blocker { settings: [:strips(paddock)], why: "{trampled}% gets trampled." })
   }
 
-  if visit.sward.cleared_by == :mower {
+  if visit.sward.cleared_by == :winter {
+    why = "It gets {days_text(visit.stay.from)} to grow first."
+    found.push(Blocker { settings: [:place(paddock)], why })
+  }
+
+  // A shortage is handed on from round to round, so hay counts however long ago it was cut.
+  if season.plan.usage(paddock).hay.crops().last_where(it => it.cut <= visit.stay.from)
+      is some(crop) {
     found.push(Blocker {
       settings: [:hay(paddock)],
-      why: "It's mown bare on {date_text(visit.sward.since)}.",
-    })
-  } else if visit.sward.cleared_by == :winter {
-    found.push(Blocker {
-      settings: [:place(paddock)],
-      why: "It gets {days_text(visit.stay.from)} to grow first.",
+      why: "It's mown bare on {date_text(crop.cut)}.",
     })
   }
 
-  found + [hay_on_the_way(season, visit)]
+  found + [hay_on_the_way(season, visit, 0)]
 }
 
-fn hay_on_the_way(season: Season, visit: Visit) -> Blocker {
-  shut = hay_passed(season, visit.sward.since, visit.stay.from)
+fn hay_on_the_way(season: Season, visit: Visit, since: Day) -> Blocker {
+  shut = hay_passed(season, since, visit.stay.from)
   Blocker {
     settings: shut.filter(setting => setting != :hay(visit.stay.paddock)),
     why: "This brings the herd round sooner.",

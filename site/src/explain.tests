@@ -30,6 +30,12 @@ test "hay elsewhere is named when it brings the herd back too soon" {
   expect settings[0] == :hay(:long_meadow) and not settings.has(:days(:long_meadow))
 }
 
+test "June's hay is named when grass runs short in September" {
+  (text, settings) = explained(:hay(:river_flat, :june))
+  expect text.starts_with("On 10 Sep") and text.contains("when it needs 852 kg")
+  expect settings == [:cows, :heifers, :days(:river_flat), :strips(:river_flat), :hay(:long_meadow)]
+}
+
 test "too few days are blocked by the paddock's strips" {
   expect explained(:days(:river_flat, 2)).1 == [:strips(:river_flat)]
 }
