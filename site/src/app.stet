@@ -2,6 +2,7 @@ import widgets/tooltips
 import ./blocked_view { Blocked }
 import ./board_view { Board }
 import ./planner
+import ./summary_view { Summary }
 
 view Page() {
   <main>
@@ -11,6 +12,7 @@ view Page() {
         <p>"Thornbeck Farm, 1 May to 30 September"</p>
       </hgroup>
     </header>
+    <Summary/>
     <Board/>
     if planner.wanted is some(wanted) { <Blocked key={wanted} wanted={wanted}/> }
     <tooltips.Tooltips/>

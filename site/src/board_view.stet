@@ -1,6 +1,6 @@
 // The grid of choices, with a row for each paddock in the order that it's grazed.
 import extra/sortable { Sortable }
-import ./calendar_view { Legend, Months }
+import ./calendar_view { FeedChart, Legend, Months }
 import ./choices { Setting }
 import ./dates { date_text, season_days }
 import ./farm { Paddock }
@@ -18,6 +18,7 @@ pub view Board() {
           <Options setting={setting}/>
         }
       </div>
+      <FeedChart season={planner.shown}/>
     </div>
     <div class="band headings">
       <div class="controls" aria-hidden="true">

@@ -28,3 +28,12 @@
 .key-ready { --key: var(--grass-ready) }
 .key-hay { --key: var(--hay) }
 .key-fault { --key: var(--fault-hatch) }
+
+.feed { position: relative; height: 88px; margin: 0; font-size: 12px }
+.feed svg { position: absolute; width: 100%; height: 100% }
+.feed svg * { vector-effect: non-scaling-stroke }
+.feed polygon { fill: var(--grass-resting); fill-opacity: 0.55; stroke: var(--grass-ready) }
+.appetite { stroke: var(--herd); stroke-width: 1.5; stroke-dasharray: 5 3 }
+
+.feed figcaption { position: absolute; left: 6px; bottom: 2px; margin: 0; color: var(--foreground); font-size: 12px }
+.feed span { position: absolute; right: 0; color: var(--herd); font-weight: 600 }

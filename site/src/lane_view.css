@@ -36,3 +36,17 @@ line { stroke: var(--foreground); stroke-opacity: 0.14; vector-effect: non-scali
   font-size: 11px;
   white-space: nowrap;
 }
+
+.crop {
+  position: absolute;
+  top: 50%;
+  translate: -4px -50%;
+  padding: 0 5px;
+  border-radius: 3px;
+  background: var(--card);
+  color: var(--hay-text);
+  font-size: 11px;
+  white-space: nowrap;
+}
+
+.stranded { position: absolute; inset: 0; background: var(--fault-hatch); opacity: 0.3 }

@@ -6,6 +6,7 @@ import ./grass { Visit }
 import ./plan { Usage }
 import ./season { Season }
 import ./timeline { Spell }
+import ./totals
 import ./words
 import ./round
 
@@ -40,6 +41,14 @@ pub view Lane(season: Season, paddock: Paddock) {
     <Regrowth season={season} paddock={paddock}/>
     if @dry_from < season_days {
       <div class="dry" style.left="{percent_of_season(@dry_from)}%"><span>"No water"</span></div>
+    }
+    for crop in @usage.hay.crops() key crop.cut {
+      <span class="crop" style.right="{percent_of_season(season_days - crop.cut)}%">
+        {totals.bales_from(season, paddock, crop).with_noun("bale", "bales")}
+      </span>
+    }
+    if season.round.end < season_days {
+      <span class="stranded" style.left="{percent_of_season(season.round.end)}%"></span>
     }
     for at, visit in @visits key at {
       <StayBlock season={season} visit={visit} usage={@usage}/>

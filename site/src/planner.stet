@@ -4,6 +4,7 @@ import ./explain
 import ./fixes { fixes_for }
 import ./season { forecast }
 import ./setup { Setup }
+import ./words { choice_name }
 
 pub var accepted = Setup.example()
 
@@ -11,6 +12,7 @@ pub var accepted = Setup.example()
 pub var wanted: Choice? = none
 var fixes_skipped = 0
 
+pub live current = forecast(@accepted.farm, @accepted.plan)
 pub live blocked = @accepted.blocked()
 
 pub live fixes = @wanted.map(choice => fixes_for(@accepted, choice)) else []
@@ -31,6 +33,9 @@ pub live blockers = if @wanted is some(choice) and @tried.fault is some(fault) {
 
 // The season that the calendar draws.
 pub live shown = @tried
+
+pub live shown_title =
+  @wanted.map(choice => "Preview: {choice_name(choice)}") else "Your plan works"
 
 // Makes a choice if it's available, and otherwise asks why it isn't.
 pub fn select(choice: Choice) {

@@ -5,6 +5,7 @@ import ./farm { Area, Paddock }
 import ./grass { Visit }
 import ./plan { Plan }
 import ./round { Stay }
+import ./season { Fault }
 
 pub fn setting_name(setting: Setting) -> Text {
   match setting {
@@ -95,6 +96,15 @@ pub fn arrivals(paddock: Paddock, visits: [Visit]) -> Text {
   days = visits.filter(it => it.stay.strip == 0).map(it => date_text(it.stay.from))
   if days.is_empty() { return "{paddock.label} isn't grazed" }
   "{paddock.label} is grazed from {listed(days)}"
+}
+
+pub fn fault_headline(fault: Fault) -> Text {
+  match fault {
+    :too_many_strips(paddock) => "{paddock.label} has more strips than days"
+    :unrested(visit) => "{visit.stay.paddock.label} is unrested on {date_text(visit.stay.from)}"
+    :hungry(visit) => "{visit.stay.paddock.label} is short of grass on {date_text(visit.stay.from)}"
+    :stranded(day) => "The herd has nowhere to go on {date_text(day)}"
+  }
 }
 
 fn ordinal(number: Int) -> Text {

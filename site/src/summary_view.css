@@ -1,0 +1,35 @@
+.summary {
+  display: grid;
+  grid-template-columns: calc(clamp(660px, 47.4%, 760px) + 33px) minmax(0, 1fr);
+  gap: 10px 18px;
+  align-items: center;
+}
+
+/* Nothing here may wrap, or a preview would move the grid out from under the pointer. */
+.verdict {
+  display: grid;
+  grid-template-columns: auto minmax(0, 1fr);
+  gap: 0 12px;
+  align-items: center;
+  padding: 5px 14px;
+  border: 1.5px solid transparent;
+  border-radius: 10px;
+  background: var(--option);
+  color: var(--primary-text);
+  line-height: 1.35;
+}
+
+.verdict > :global(svg) { grid-row: span 2; width: 26px; height: 26px }
+.verdict strong, .verdict span, dt, dd { overflow: hidden; text-overflow: ellipsis; white-space: nowrap }
+.verdict span { color: var(--foreground); font-size: 13px }
+.verdict.preview { border: 1.5px dashed }
+.verdict.broken { background: var(--trouble-wash); color: var(--trouble) }
+
+dl { display: grid; grid-template-columns: repeat(4, minmax(0, 1fr)); gap: 6px; margin: 0 }
+dt { color: var(--muted-foreground); font-size: 12px; font-weight: 400 }
+dd { height: 26px; margin: 0; line-height: 26px }
+dd b { font-size: 19px; font-variant-numeric: tabular-nums }
+dd small { margin-left: 5px; color: var(--muted-foreground); font-size: 11px }
+
+@media (max-width: 1150px) { .summary { grid-template-columns: minmax(0, 1fr) } }
+@media (max-width: 560px) { dl { grid-template-columns: 1fr 1fr; padding: 0 14px } }

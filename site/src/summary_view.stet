@@ -1,0 +1,62 @@
+// Says which season is on show, and sums it up.
+import icons { Icon }
+import ./planner
+import ./totals
+import ./words
+
+pub view Summary() {
+  live shown = planner.shown
+  live current = planner.current
+  live works = @shown.fault is none
+
+  <section class="summary" aria-label="The season">
+    <div class="verdict" class.broken={not @works} class.preview={@shown != @current}>
+      <Icon name={if @works { icons.circle_check } else { icons.circle_x }}/>
+      <strong>{planner.shown_title}</strong>
+      <span>
+        match @shown.fault {
+          none => "Water and enough rested grass on all 153 days"
+          some(fault) => "{words.fault_headline(fault)}"
+        }
+      </span>
+    </div>
+    <dl>
+      <Total
+        label="Shortest rest"
+        unit=" days"
+        shown={totals.shortest_rest(@shown.visits)}
+        current={totals.shortest_rest(@current.visits)}
+      />
+      <Total
+        label="Least grass to spare"
+        unit="%"
+        shown={totals.least_spare(@shown.visits)}
+        current={totals.least_spare(@current.visits)}
+      />
+      <Total
+        label="Hay made"
+        unit=" bales"
+        shown={totals.bales(@shown)}
+        current={totals.bales(@current)}
+      />
+      <Total
+        label="Herd moves"
+        unit=""
+        shown={totals.moves(@shown)}
+        current={totals.moves(@current)}
+      />
+    </dl>
+  </section>
+}
+
+view Total(label: Str, unit: Str, shown: Int?, current: Int?) {
+  <div>
+    <dt>{label}</dt>
+    <dd>
+      <b>
+        if shown is some(number) { "{number}{unit}" } else { "None" }
+      </b>
+      if shown != current and current is some(was) { <small>"from {was}"</small> }
+    </dd>
+  </div>
+}

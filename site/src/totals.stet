@@ -1,0 +1,66 @@
+// The figures that sum a season up.
+import ./choices { Crop }
+import ./dates { Day }
+import ./farm { Paddock }
+import ./grass { Visit }
+import ./round
+import ./season { Season }
+import ./timeline
+import ./plan
+
+pub const kilograms_in_a_bale = 250
+
+pub fn bales_from(season: Season, paddock: Paddock, crop: Crop) -> Int {
+  var weight = 0
+  for strip in 0..season.plan.usage(paddock).strips {
+    standing = timeline.strip_days(season, paddock, strip)[crop.cut - 1].evening
+    weight += grass.on_strip(season.farm, season.plan, paddock, strip, standing)
+  }
+
+  weight / kilograms_in_a_bale
+}
+
+pub fn bales(season: Season) -> Int {
+  Paddock.all.sum(paddock => {
+    season.plan.usage(paddock).hay.crops().sum(crop => bales_from(season, paddock, crop))
+  })
+}
+
+pub fn shortest_rest(visits: [Visit]) -> Int? { visits.filter_map(it => it.days_rested()).min() }
+
+// The grass to spare on the tightest stay, as a percentage of what the herd needs there. It's
+// rounded down, so that any shortage is below zero.
+pub fn least_spare(visits: [Visit]) -> Int? {
+  visits.map(visit => 100 * visit.offered / visit.needed - 100).min()
+}
+
+pub fn moves(season: Season) -> Int { max(0, season.visits.size - 1) }
+
+// The feed that grows in a day where the herd could go, less what would be trampled.
+pub fn feed_grown(season: Season, day: Day) -> Int {
+  var weight = 0
+  for paddock in Paddock.all {
+    if season.farm.has_water(paddock, day)
+        and not round.is_shut(season.plan, paddock, day, day + 1) {
+      growth = season.farm.regrown(paddock, 0, day, day + 1) * season.farm.land(paddock).area
+      weight += growth * grass.percent_eaten(season.plan.usage(paddock).strips) / 1000
+    }
+  }
+
+  weight
+}
+
+test "feed grows only where the herd could go" {
+  example = season.forecast(farm.example_farm, plan.example_plan)
+
+  // Long Meadow is shut up in May, and Spring Bank and Top Moor are dry in September.
+  expect feed_grown(example, 0) == 135 + 87 + 86 + 99 + 127 + 155 + 92
+  expect feed_grown(example, 152) == 42 + 62 + 32 + 41 + 49 + 29
+}
+
+test "a second cut has only what grew since the first" {
+  twice = season.forecast(farm.example_farm, plan.example_plan.after(:hay(:long_meadow, :both)))
+
+  // On 4.6 ha, that's 3,000 kg, and then 21 days at 44 kg and 19 at 30.
+  expect bales(twice) == 55 + 27
+}
