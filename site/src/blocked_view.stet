@@ -4,6 +4,7 @@ import ./choices { Choice }
 import ./explain { Blocker }
 import ./options_view { focus_option, is_first_click }
 import ./planner
+import ./preview
 import ./words
 
 pub view Blocked(wanted: Choice) {
@@ -56,7 +57,12 @@ view Offer(wanted: Choice) {
     }
     <div class="row">
       if planner.offered_fix is some(fix) {
-        <button class="primary" on.click={if is_first_click(event) { accept(fix) }}>
+        <button
+          class="primary"
+          on.pointermove={if not event.touch { preview.point_at(:offer) }}
+          on.pointerleave={preview.leave(:offer)}
+          on.click={if is_first_click(event) { accept(fix) }}
+        >
           "Make both changes"
         </button>
       }
@@ -77,5 +83,6 @@ fn choice_names(blocker: Blocker) -> Text {
 
 fn close(wanted: Choice) {
   focus_option(wanted)
+  preview.stop()
   planner.dismiss()
 }

@@ -7,6 +7,7 @@ import ./farm { Paddock }
 import ./lane_view { Lane }
 import ./options_view { Options }
 import ./planner
+import ./preview
 import ./words
 
 pub view Board() {
@@ -18,7 +19,7 @@ pub view Board() {
           <Options setting={setting}/>
         }
       </div>
-      <FeedChart season={planner.shown}/>
+      <FeedChart season={preview.shown}/>
     </div>
     <div class="band headings">
       <div class="controls" aria-hidden="true">
@@ -40,9 +41,7 @@ pub view Board() {
       view row(paddock) { <PaddockRow paddock={paddock}/> }
     </Sortable>
     <div class="band footnotes">
-      <p>
-        "A struck-through option would break the season. Select one to see why, and what would free it."
-      </p>
+      <p>"Point at an option to preview it. Select a struck one to see what would free it."</p>
       <Legend/>
     </div>
   </section>
@@ -65,6 +64,6 @@ view PaddockRow(paddock: Paddock) {
       <div data-heading="Days of grazing"><Options setting={:days(paddock)}/></div>
       <div data-heading="Hay cut"><Options setting={:hay(paddock)}/></div>
     </div>
-    <Lane season={planner.shown} paddock={paddock}/>
+    <Lane season={preview.shown} paddock={paddock}/>
   </div>
 }

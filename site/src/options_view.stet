@@ -3,6 +3,7 @@
 import widgets/list_keys
 import ./choices { Choice, Setting }
 import ./planner
+import ./preview
 import ./words
 
 const every_option = choices.all_choices()
@@ -26,6 +27,12 @@ pub view Options(setting: Setting) {
     to = list_keys.item_after(move, from, @options.size, :stop, _ => true) else return
     key.prevent_default()
     focus_option(@options[to])
+    preview.point_at(:option(@options[to]))
+  }
+
+  fn select(option: Choice) {
+    preview.stop()
+    planner.select(option)
   }
 
   <div class="options" role="toolbar" aria-label={words.setting_name(setting)}>
@@ -41,7 +48,10 @@ pub view Options(setting: Setting) {
         aria-label={words.choice_name(option)}
         aria-pressed={option == @chosen}
         aria-description={if is_blocked { "Blocked. Select it to hear why." } else { none }}
-        on.click={if is_first_click(event) { planner.select(option) }}
+        on.click={if is_first_click(event) { select(option) }}
+        on.pointermove={if not event.touch { preview.point_at(:option(option)) }}
+        on.pointerleave={preview.leave(:option(option))}
+        on.blur={preview.leave(:option(option))}
         on.keydown={move_focus(event, at)}
       >
         {words.choice_face(option)}

@@ -4,7 +4,6 @@ import ./explain
 import ./fixes { fixes_for }
 import ./season { forecast }
 import ./setup { Setup }
-import ./words { choice_name }
 
 pub var accepted = Setup.example()
 
@@ -30,12 +29,6 @@ pub live blockers = if @wanted is some(choice) and @tried.fault is some(fault) {
 } else {
   []
 }
-
-// The season that the calendar draws.
-pub live shown = @tried
-
-pub live shown_title =
-  @wanted.map(choice => "Preview: {choice_name(choice)}") else "Your plan works"
 
 // Makes a choice if it's available, and otherwise asks why it isn't.
 pub fn select(choice: Choice) {

@@ -1,18 +1,19 @@
 // Says which season is on show, and sums it up.
 import icons { Icon }
 import ./planner
+import ./preview
 import ./totals
 import ./words
 
 pub view Summary() {
-  live shown = planner.shown
+  live shown = preview.shown
   live current = planner.current
   live works = @shown.fault is none
 
   <section class="summary" aria-label="The season">
     <div class="verdict" class.broken={not @works} class.preview={@shown != @current}>
       <Icon name={if @works { icons.circle_check } else { icons.circle_x }}/>
-      <strong>{planner.shown_title}</strong>
+      <strong>{preview.title}</strong>
       <span>
         match @shown.fault {
           none => "Water and enough rested grass on all 153 days"

@@ -1,0 +1,50 @@
+// Decides which season the calendar draws. That's her own, unless she's looking at a change.
+import ./choices { Choice }
+import ./planner
+import ./season { Season, forecast }
+import ./words { choice_name }
+
+pub type Target = option(Choice) | offer
+
+var pointed: Target? = none
+var settled: Target? = none
+
+// The wait keeps the calendar still while the pointer is only crossing the grid.
+task settle {
+  restart on @pointed
+
+  await sleep(150ms)
+  @settled = @pointed
+}
+
+live on_show = titled_season()
+pub live title = @on_show.0
+pub live shown = @on_show.1
+
+pub fn point_at(target: Target) { @pointed = target }
+
+pub fn leave(target: Target) {
+  if @pointed == target { @pointed = none }
+}
+
+pub fn stop() {
+  @pointed = none
+  @settled = none
+}
+
+fn titled_season() -> (Text, Season) {
+  (farm, plan) = (planner.accepted.farm, planner.accepted.plan)
+  if planner.wanted is some(wanted) {
+    if @settled is some(:offer) and planner.offered_fix is some(fix) {
+      return ("Preview: both changes", forecast(farm, plan.after(fix).after(wanted)))
+    }
+
+    return ("Preview: {choice_name(wanted)}", planner.tried)
+  }
+
+  if @settled is some(:option(option)) and not plan.has(option) {
+    return ("Preview: {choice_name(option)}", forecast(farm, plan.after(option)))
+  }
+
+  ("Your plan works", planner.current)
+}

@@ -1,0 +1,40 @@
+import test_tabs { css, open_tab, wait }
+import ./helpers { grid }
+
+with test_tabs
+
+test "resting on an option previews it, until the pointer leaves" {
+  tab = open_tab("/")
+  before = grid(tab)
+  tab.hover("No hay from Long Meadow")
+  wait(200ms)
+  expect tab.is_visible("Preview: No hay from Long Meadow") and grid(tab) == before
+  expect tab.is_visible("0 bales") and tab.is_visible("from 55") and tab.count(css(".crop")) == 0
+  tab.hover(css("h1"))
+  wait(200ms)
+  expect tab.is_visible("Your plan works") and tab.count(css(".crop")) == 1
+}
+
+test "the arrow keys preview too" {
+  tab = open_tab("/")
+  tab.click("26 days of rest")
+  tab.press("right")
+  wait(200ms)
+  expect tab.is_visible("Far Ley is unrested on 20 Aug")
+  tab.press("tab")
+  wait(200ms)
+  expect tab.is_visible("Your plan works")
+}
+
+test "an explanation holds the calendar, except to preview its own offer" {
+  tab = open_tab("/")
+  tab.click("28 cows")
+  tab.hover("2 cows")
+  wait(200ms)
+  expect tab.is_visible("Preview: 28 cows")
+  tab.hover("Make both changes")
+  wait(200ms)
+  expect tab.is_visible("Preview: both changes") and tab.count(css(".faulty")) == 0
+  tab.click("Keep my plan")
+  expect tab.is_visible("Your plan works")
+}
