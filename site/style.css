@@ -40,3 +40,4 @@ main {
 .masthead hgroup { display: flex; flex-wrap: wrap; gap: 0 14px; align-items: baseline }
 .masthead h1 { margin: 0; font-size: 27px }
 .masthead p { margin: 0 }
+.tools { --gap: 4px }

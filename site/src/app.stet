@@ -1,20 +1,79 @@
+import icons { Icon }
+import widgets/dialog
+import widgets/shortcuts
 import widgets/tooltips
 import ./blocked_view { Blocked }
 import ./board_view { Board }
 import ./planner
+import ./setup { Setup }
 import ./summary_view { Summary }
 
+type Step = back | forward
+
+const commands = [
+  shortcuts.Command { id: Step.back, label: "Undo", keys: "mod+z" },
+  shortcuts.Command { id: Step.forward, label: "Redo", keys: "mod+shift+z" },
+]
+
 view Page() {
-  <main>
-    <header class="masthead">
-      <hgroup>
-        <h1>"Grazing Round Setup"</h1>
-        <p>"Thornbeck Farm, 1 May to 30 September"</p>
-      </hgroup>
-    </header>
+  var listener = shortcuts.Listener()
+
+  fn run_shortcut(key: KeyEvent) {
+    step = @listener.press(key, commands) else return
+    match step {
+      :back => planner.step_back()
+      :forward => planner.step_forward()
+    }
+  }
+
+  <main on.keydown={run_shortcut(event)}>
+    <Masthead/>
+    if planner.is_save_unreadable {
+      <p class="alert warning">"Your saved plan couldn't be used, so this is the example."</p>
+    }
     <Summary/>
     <Board/>
     if planner.wanted is some(wanted) { <Blocked key={wanted} wanted={wanted}/> }
     <tooltips.Tooltips/>
+    <dialog.ConfirmDialog/>
   </main>
+}
+
+view Masthead() {
+  <header class="masthead">
+    <hgroup>
+      <h1>"Grazing Round Setup"</h1>
+      <p>"Thornbeck Farm, 1 May to 30 September"</p>
+    </hgroup>
+    <div class="row tools">
+      <button
+        class="ghost icon"
+        aria-label="Undo"
+        data-tip="Undo"
+        disabled={not planner.can_undo}
+        on.click={planner.step_back()}
+      >
+        <Icon name={icons.undo_2}/>
+      </button>
+      <button
+        class="ghost icon"
+        aria-label="Redo"
+        data-tip="Redo"
+        disabled={not planner.can_redo}
+        on.click={planner.step_forward()}
+      >
+        <Icon name={icons.redo_2}/>
+      </button>
+      <button class="ghost" on.click={start_over()}>"Start over"</button>
+    </div>
+  </header>
+}
+
+action start_over() {
+  skip if running
+
+  detail = "This replaces your plan and your figures with the example's."
+  if await dialog.confirm("Start over?", detail: detail, accept: "Use the example") {
+    planner.adopt(Setup.example())
+  }
 }

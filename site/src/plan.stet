@@ -1,5 +1,6 @@
 // A plan has one choice for every setting. It needn't work, since plans are also made just to see
 // what would happen.
+import json { Json }
 import ./choices { Choice, Cows, Days, Hay, Heifers, Place, Rest, Setting, Strips }
 import ./farm { Paddock, paddock_count }
 
@@ -15,6 +16,10 @@ pub type Plan {
   pub readonly usages: [Usage; paddock_count],
 }
   claim is_permutation(@order, Paddock.all)
+  // This says the same, in a way that can be tested as a saved plan is read.
+  claim @order.sorted_by(paddock => Int(paddock)) == Paddock.all
+
+pub Plan is Json
 
 pub const example_plan = Plan {
   cows: 22,

@@ -1,5 +1,6 @@
 // The farm and the plan that the farmer has accepted. The page keeps its state in a Setup, so no
 // handler can leave her with a season that doesn't work.
+import json { Json }
 import ./choices { Choice }
 import ./farm { Farm, example_farm }
 import ./plan { Plan, example_plan }
@@ -7,6 +8,9 @@ import ./season { works }
 
 pub type Setup { pub readonly farm: Farm, pub readonly plan: Plan }
   claim works(@farm, @plan)
+
+// A farm and a plan that may not work together.
+pub data Proposal { farm: Farm, plan: Plan }
 
 pub fn Setup.checked(farm: Farm, plan: Plan) -> Setup? {
   claim (result is not none) == works(farm, plan)
@@ -44,6 +48,15 @@ pub fn Setup.choose_with_fix(edit self, wanted: Choice, fix: Choice) -> Bool {
 
   self = Setup.checked(@farm, @plan.after(fix).after(wanted)) else return false
   true
+}
+
+pub Setup is Json
+
+// What's saved is tried again as it's loaded, since it may have been edited by hand.
+pub Setup is StandIn {
+  fn stand_in(self) -> Proposal { Proposal { farm: @farm, plan: @plan } }
+
+  fn from_stand_in(take saved: Proposal) -> Setup? { Setup.checked(saved.farm, saved.plan) }
 }
 
 test "a blocked choice is refused until something frees it" {

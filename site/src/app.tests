@@ -1,0 +1,67 @@
+import test_tabs { css, open_tab }
+import ./helpers { grid, is_chosen }
+
+with test_tabs
+
+test "the plan outlasts a reload" {
+  tab = open_tab("/")
+  tab.click("Top Moor 1st in the round")
+  tab.click("6 heifers")
+  before = grid(tab)
+  tab.reload()
+  expect grid(tab) == before and is_chosen(tab, "6 heifers")
+}
+
+test "a save that doesn't work, or repeats or omits a paddock, isn't loaded" {
+  tab = open_tab("/")
+  tab.click("6 cows")
+  saved = tab.stored(:local, "setup") else ""
+  (good, bad) = each((`"cows":6`, `"cows":40`), ("top_moor", "far_ley"), (`"top_moor",`, ""))
+  tab.store(:local, "setup", saved.replace(good, bad))
+  tab.reload()
+  expect is_chosen(tab, "22 cows")
+  expect tab.is_visible("Your saved plan couldn't be used, so this is the example.")
+}
+
+test "a fix is one step to undo, and choosing what's chosen is none" {
+  tab = open_tab("/")
+  tab.click("28 cows")
+  expect tab.is_disabled("Undo")
+  tab.click("Make both changes")
+  tab.click("28 cows")
+  tab.press("ctrl+z")
+  expect grid(tab)[..2] == ["22", "12"] and tab.is_disabled("Undo")
+  tab.click("Redo")
+  expect grid(tab)[..2] == ["28", "8"]
+}
+
+test "Undo withdraws an offer" {
+  tab = open_tab("/")
+  tab.click("20 heifers")
+  tab.click("26 cows")
+  expect tab.count(css(".explanation")) == 1
+  tab.click("Undo")
+  expect tab.count(css(".explanation")) == 0 and grid(tab)[..2] == ["22", "12"]
+}
+
+test "a change in another tab withdraws an offer, and can't be undone from here" {
+  (first, second) = (open_tab("/"), open_tab("/"))
+  first.click("20 days of rest")
+  first.click("30 cows")
+  second.click("14 heifers")
+  expect grid(first)[..3] == ["22", "14", "20"] and grid(second) == grid(first)
+  expect first.count(css(".explanation")) == 0 and first.is_disabled("Undo")
+}
+
+test "starting over asks first, and can be undone" {
+  tab = open_tab("/")
+  tab.click("6 cows")
+  tab.click("Start over")
+  tab.click("Cancel")
+  expect is_chosen(tab, "6 cows")
+  tab.click("Start over")
+  tab.click("Use the example")
+  expect is_chosen(tab, "22 cows")
+  tab.click("Undo")
+  expect is_chosen(tab, "6 cows")
+}
