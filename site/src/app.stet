@@ -4,6 +4,7 @@ import widgets/shortcuts
 import widgets/tooltips
 import ./blocked_view { Blocked }
 import ./board_view { Board }
+import ./figures_view { Figures }
 import ./planner
 import ./setup { Setup }
 import ./summary_view { Summary }
@@ -34,6 +35,7 @@ view Page() {
     <Summary/>
     <Board/>
     if planner.wanted is some(wanted) { <Blocked key={wanted} wanted={wanted}/> }
+    if figures_view.is_open { <Figures/> }
     <tooltips.Tooltips/>
     <dialog.ConfirmDialog/>
   </main>
@@ -65,6 +67,9 @@ view Masthead() {
         <Icon name={icons.redo_2}/>
       </button>
       <button class="ghost" on.click={start_over()}>"Start over"</button>
+      <button on.click={figures_view.open()}>
+        <Icon name={icons.sliders_horizontal}/>"Farm figures"
+      </button>
     </div>
   </header>
 }

@@ -1,5 +1,6 @@
 // Decides which season the calendar draws. That's her own, unless she's looking at a change.
 import ./choices { Choice }
+import ./figures_view
 import ./planner
 import ./season { Season, forecast }
 import ./words { choice_name }
@@ -33,6 +34,7 @@ pub fn stop() {
 }
 
 fn titled_season() -> (Text, Season) {
+  if figures_view.is_open { return ("Preview: these figures", figures_view.tried) }
   (farm, plan) = (planner.accepted.farm, planner.accepted.plan)
   if planner.wanted is some(wanted) {
     if @settled is some(:offer) and planner.offered_fix is some(fix) {

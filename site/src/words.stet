@@ -1,6 +1,6 @@
 // What the page calls each setting, choice and stay.
 import ./choices { Choice, Setting }
-import ./dates { date_text }
+import ./dates { Day, date_text, season_days }
 import ./farm { Area, Paddock }
 import ./grass { Visit }
 import ./plan { Plan }
@@ -65,6 +65,11 @@ pub fn change_text(from: Plan, to: Plan, setting: Setting) -> Text {
 }
 
 pub fn hectares(area: Area) -> Text { "{area / 10}.{area % 10} ha" }
+
+pub fn water_lasts(dry_from: Day) -> Text {
+  if dry_from == season_days { return "All season" }
+  if dry_from == 0 { "Never" } else { "Until {date_text(dry_from - 1)}" }
+}
 
 pub fn kilograms(weight: Int) -> Text { "{weight.with_commas()} kg" }
 

@@ -1,0 +1,187 @@
+// The sheet in which she edits the farm's figures. They're a draft until she accepts them, together
+// with any changes that her plan then needs.
+import fields
+import extra/data_table
+import widgets/dialog
+import ./dates { Month }
+import ./explain
+import ./farm { Area, Paddock, example_farm }
+import ./planner
+import ./refit { refit_for }
+import ./season { forecast }
+import ./words
+
+type Hectares = Decimal(1) where 0.1 <= it <= 99.9, "Enter an area from 0.1 to 99.9."
+
+data LandRow { name: Text, index: Int }
+LandRow is fields.Fields
+
+const land_rows = Paddock.all.map(paddock => LandRow { name: paddock.label, index: Int(paddock) })
+
+pub var is_open = false
+var draft = example_farm
+
+// Her plan, as it would go with the draft's figures.
+pub live tried = forecast(@draft, planner.accepted.plan)
+
+live offer = refit_for(@draft, planner.accepted.plan)
+
+pub fn open() {
+  planner.dismiss()
+  @draft = planner.accepted.farm
+  @is_open = true
+}
+
+fn accept() {
+  found = @offer else return
+  planner.adopt(found.setup)
+  @is_open = false
+}
+
+// A stray click on the calendar shouldn't cost her a sheet of typing.
+action ask_to_close() {
+  skip if running
+
+  is_untouched = @draft == planner.accepted.farm
+  if is_untouched
+      or await dialog.confirm(
+        "Discard these figures?",
+        accept: "Discard",
+        decline: "Keep editing",
+      ) {
+    @is_open = false
+  }
+}
+
+pub view Figures() {
+  <dialog.Sheet
+    class="sheet-of-figures"
+    side={:left}
+    aria-label="Farm figures"
+    on.close={ask_to_close()}
+  >
+    <form on.submit={accept()}>
+      // Enter in a field mustn't accept changes to her plan that she hasn't yet read.
+      <div
+        class="entries"
+        on.keydown.enter={if @tried.fault is not none { event.prevent_default() }}
+      >
+        <hgroup>
+          <h2>"Farm figures"</h2>
+          <p>"These are made up, so put in your own. Grass is in kilograms of dry matter."</p>
+        </hgroup>
+        <GrassFields/>
+        <LandTable/>
+      </div>
+      <Outcome/>
+    </form>
+  </dialog.Sheet>
+}
+
+view GrassFields() {
+  <fieldset>
+    <legend>"Appetite, in kg a day"</legend>
+    <label>"Cow and calf" <input inputmode="numeric" value={edit @draft.cow_appetite}/></label>
+    <label>"Heifer" <input inputmode="numeric" value={edit @draft.heifer_appetite}/></label>
+  </fieldset>
+  <fieldset>
+    <legend>"Grass at turnout and daily growth, in kg a hectare"</legend>
+    <label>"On 1 May" <input inputmode="numeric" value={edit @draft.opening_grass}/></label>
+    for at, month in Month.all key month {
+      <label>{month.label} <input inputmode="numeric" value={edit @draft.growth[at]}/></label>
+    }
+  </fieldset>
+}
+
+view LandTable() {
+  live columns = [
+    data_table.column("name", "Paddock", sortable: false),
+    data_table.column("area", "Hectares", has_data: false),
+    data_table.column("vigor", "Growth, %", has_data: false),
+    data_table.column("water", "Water", has_data: false),
+  ]
+  live table = data_table.table(land_rows, row => row.name, @columns)
+
+  <data_table.Table table={@table} label="Paddocks" class="lands">
+    view cell(row, field) {
+      match field {
+        "area" => <AreaField
+          label="Hectares of {row.name}"
+          area={edit @draft.lands[row.index].area}
+        />
+        "vigor" => <input
+          class="short"
+          inputmode="numeric"
+          aria-label="Growth in {row.name}"
+          value={edit @draft.lands[row.index].vigor}
+        />
+        "water" => <WaterField row={row}/>
+        else => "{row.name}"
+      }
+    }
+  </data_table.Table>
+}
+
+view AreaField(label: Str, edit area: Area) {
+  var hectares: Hectares = Hectares.units(@area)
+
+  <input
+    class="short"
+    inputmode="decimal"
+    aria-label={label}
+    value={edit @hectares}
+    on.input={@area = @hectares.units}
+  />
+}
+
+view WaterField(row: LandRow) {
+  live lasts = words.water_lasts(@draft.lands[row.index].dry_from)
+
+  <div class="water">
+    <input
+      type="range"
+      min="0"
+      max={dates.season_days}
+      aria-label="Water in {row.name}"
+      aria-valuetext={@lasts}
+      value={edit @draft.lands[row.index].dry_from}
+    />
+    <span>{@lasts}</span>
+  </div>
+}
+
+view Outcome() {
+  <div class="outcome" class.broken={@tried.fault is not none}>
+    <div aria-live="polite">
+      if @tried.fault is some(fault) {
+        <p><strong>"Your plan wouldn't work. "</strong>{explain.fault_text(@tried, fault)}</p>
+        <NeededChanges/>
+      } else {
+        <p><strong>"Your plan works with these figures."</strong></p>
+      }
+    </div>
+    <div class="row">
+      <button class="primary" disabled={@offer is none}>
+        if @offer is some(found) and not found.changes.is_empty() {
+          "Use them and change my plan"
+        } else {
+          "Use these figures"
+        }
+      </button>
+      <button type="button" on.click={@is_open = false}>"Cancel"</button>
+    </div>
+  </div>
+}
+
+view NeededChanges() {
+  if @offer is some(found) {
+    <p>"To make it work:"</p>
+    <ul>
+      for at, change in found.changes key at {
+        <li>{words.change_text(planner.accepted.plan, found.setup.plan, change.setting())}</li>
+      }
+    </ul>
+  } else {
+    <p>"No working plan was found for these figures, even with two cows."</p>
+  }
+}

@@ -1,0 +1,82 @@
+import test_tabs { BrowserTab, css, open_tab }
+import ./helpers { grid, is_struck }
+
+with test_tabs
+
+fn open_figures() -> BrowserTab {
+  tab = open_tab("/")
+  tab.click("Farm figures")
+  tab
+}
+
+test "figures that suit the plan are kept, and change what's struck" {
+  tab = open_figures()
+  tab.type("Cow and calf", "10")
+  tab.type("Hectares of Long Meadow", "5.5")
+  tab.type("Water in Top Moor", "72")
+  expect tab.is_visible("Until 11 Jul")
+  tab.click("Use these figures")
+  tab.reload()
+  expect tab.is_visible("Herd eats 316 kg") and not is_struck(tab, "28 cows")
+  expect tab.texts(css(".crop")) == ["66 bales"] and grid(tab)[..2] == ["22", "12"]
+  expect tab.texts(css(".name small"))[3] == "3.5 ha · dry 12 Jul"
+}
+
+test "each growth figure goes to its own month or paddock" {
+  tab = open_figures()
+  tab.type("May", "100")
+  tab.type("September", "50")
+  tab.type("Growth in Home Field", "200")
+  tab.click("Use these figures")
+  may = 476 + 159 + 157 + 182 + 231 + 282 + 169
+  september = 238 + 174 + 91 + 115 + 141 + 84
+  expect tab.has_text(css(".feed"), "{may.with_commas()} kg → {september} kg")
+}
+
+test "figures that break the plan change it only when she accepts what's listed" {
+  tab = open_figures()
+  tab.type("On 1 May", "200")
+  tab.press("enter")
+  expect tab.texts(css(".outcome li"))
+    == ["Carry 0 heifers instead of 12", "Carry 6 cows instead of 22"]
+  expect tab.stored(:local, "setup") is none
+  tab.click("Use them and change my plan")
+  expect grid(tab)[..2] == ["6", "0"]
+  tab.click("Undo")
+  tab.click("Farm figures")
+  expect tab.value("On 1 May") == "1400"
+}
+
+test "a canceled draft is forgotten" {
+  tab = open_figures()
+  tab.type("Heifer", "30")
+  tab.click("Cancel")
+  expect tab.is_visible("Herd eats 426 kg") and tab.is_visible("Your plan works")
+  tab.click("Farm figures")
+  expect tab.value("Heifer") == "8"
+}
+
+test "Escape asks before it throws typing away" {
+  tab = open_figures()
+  tab.type("Heifer", "9")
+  tab.press("escape")
+  tab.click("Keep editing")
+  expect tab.value("Heifer") == "9"
+  tab.press("escape")
+  tab.click("Discard")
+  expect tab.count(css("dialog")) == 0 and tab.is_visible("Herd eats 426 kg")
+}
+
+test "figures with no working plan can't be used" {
+  tab = open_figures()
+  for paddock in Paddock.all { tab.type("Water in {paddock.label}", "0") }
+  expect tab.has_text(css(".outcome"), "On 1 May the herd would have nowhere to go")
+  expect tab.is_disabled("Use these figures")
+}
+
+test "a blank or mistyped figure stops the form" {
+  tab = open_figures()
+  tab.type(each("Heifer", "Hectares of Far Ley"), each("", "lots", "0", "500"))
+  tab.click("Use these figures")
+  expect tab.is_visible("Use these figures") and tab.stored(:local, "setup") is none
+}
