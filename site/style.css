@@ -41,3 +41,18 @@ main {
 .masthead h1 { margin: 0; font-size: 27px }
 .masthead p { margin: 0 }
 .tools { --gap: 4px }
+
+.panels { display: grid; grid-template-columns: repeat(auto-fit, minmax(min(100%, 520px), 1fr)); gap: 12px }
+
+.panel {
+  display: flex;
+  flex-direction: column;
+  gap: 10px;
+  padding: 14px 16px;
+  border: 1px solid var(--border);
+  border-radius: 12px;
+  background: var(--card);
+}
+
+.panel > header { display: flex; flex-wrap: wrap; gap: 2px 16px; align-items: center; justify-content: space-between }
+.panel h2 { margin: 0; font-size: 19px }

@@ -5,6 +5,7 @@ import widgets/tooltips
 import ./blocked_view { Blocked }
 import ./board_view { Board }
 import ./figures_view { Figures }
+import ./map_view { FarmMap }
 import ./planner
 import ./setup { Setup }
 import ./summary_view { Summary }
@@ -35,6 +36,9 @@ view Page() {
     <Summary/>
     <Board/>
     if planner.wanted is some(wanted) { <Blocked key={wanted} wanted={wanted}/> }
+    <div class="panels">
+      <FarmMap/>
+    </div>
     if figures_view.is_open { <Figures/> }
     <tooltips.Tooltips/>
     <dialog.ConfirmDialog/>

@@ -50,3 +50,5 @@ line { stroke: var(--foreground); stroke-opacity: 0.14; vector-effect: non-scali
 }
 
 .stranded { position: absolute; inset: 0; background: var(--fault-hatch); opacity: 0.3 }
+
+.playhead { position: absolute; inset-block: -3px; border-left: 1px dashed var(--foreground); pointer-events: none }

@@ -4,6 +4,7 @@ import ./dates { Month, season_days }
 import ./farm { Paddock, tallest_grass }
 import ./grass { Visit }
 import ./plan { Usage }
+import ./playhead
 import ./season { Season }
 import ./timeline { Spell }
 import ./totals
@@ -36,6 +37,7 @@ pub view Lane(season: Season, paddock: Paddock) {
     class="lane"
     data-paddock={paddock.name}
     role="img"
+    on.click={playhead.go_to(day_under(event))}
     aria-label={words.arrivals(paddock, @visits)}
   >
     <Regrowth season={season} paddock={paddock}/>
@@ -53,7 +55,12 @@ pub view Lane(season: Season, paddock: Paddock) {
     for at, visit in @visits key at {
       <StayBlock season={season} visit={visit} usage={@usage}/>
     }
+    <span class="playhead" style.left="{percent_of_season(2 * playhead.day + 1) / 2.0}%"></span>
   </div>
+}
+
+fn day_under(pointer: PointerEvent) -> Int {
+  (pointer.x / pointer.width * F64(season_days)).to_int_clamped(0, playhead.last_day)
 }
 
 view Regrowth(season: Season, paddock: Paddock) {
