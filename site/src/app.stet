@@ -4,6 +4,7 @@ import widgets/shortcuts
 import widgets/tooltips
 import ./blocked_view { Blocked }
 import ./board_view { Board }
+import ./diary_view { Diary }
 import ./figures_view { Figures }
 import ./map_view { FarmMap }
 import ./planner
@@ -38,6 +39,7 @@ view Page() {
     if planner.wanted is some(wanted) { <Blocked key={wanted} wanted={wanted}/> }
     <div class="panels">
       <FarmMap/>
+      <Diary/>
     </div>
     if figures_view.is_open { <Figures/> }
     <tooltips.Tooltips/>

@@ -28,11 +28,11 @@ pub fn bales(season: Season) -> Int {
 
 pub fn shortest_rest(visits: [Visit]) -> Int? { visits.filter_map(it => it.days_rested()).min() }
 
-// The grass to spare on the tightest stay, as a percentage of what the herd needs there. It's
-// rounded down, so that any shortage is below zero.
-pub fn least_spare(visits: [Visit]) -> Int? {
-  visits.map(visit => 100 * visit.offered / visit.needed - 100).min()
-}
+// The grass to spare, as a percentage of what the herd needs. It's rounded down, so that any
+// shortage is below zero.
+pub fn percent_spare(visit: Visit) -> Int { 100 * visit.offered / visit.needed - 100 }
+
+pub fn least_spare(visits: [Visit]) -> Int? { visits.map(percent_spare).min() }
 
 pub fn moves(season: Season) -> Int { max(0, season.visits.size - 1) }
 

@@ -1,0 +1,3 @@
+/* The table takes the height of the map beside it, and scrolls. */
+.jobs { --background: var(--card); flex: 1 1 360px; min-height: 0; overflow: auto; contain: size }
+.jobs :global(td) { height: auto; padding-block: 5px }

@@ -1,0 +1,21 @@
+import test_tabs { css, open_tab }
+
+with test_tabs
+
+test "the diary lists the plan's jobs by date" {
+  tab = open_tab("/")
+  expect tab.texts(css(".diary td"))[..8].join("|")
+    == "1 May|Shut Long Meadow up for hay|||1 May|Herd to Home Field, strip 1 of 2||56"
+  expect tab.count(css(".diary tbody tr")) == 68 + 2
+  tab.click("No hay from Long Meadow")
+  expect tab.texts(css(".diary td"))[8..10] == ["6 May", "Herd to Long Meadow, strip 1 of 3"]
+}
+
+test "the download has every job" {
+  tab = open_tab("/")
+  tab.click("Download")
+  lines = tab.downloads()[0].text().lines()
+  expect lines.size == 1 + 68 + 2
+  expect lines.has(`2 Jun,"Herd to Home Field, strip 1 of 2",29,142`)
+  expect lines.has(`10 Jun,"Cut Long Meadow, for 55 bales",,`)
+}
