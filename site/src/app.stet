@@ -6,6 +6,7 @@ import ./blocked_view { Blocked }
 import ./board_view { Board }
 import ./diary_view { Diary }
 import ./figures_view { Figures }
+import ./guide_view { Guide }
 import ./map_view { FarmMap }
 import ./planner
 import ./setup { Setup }
@@ -41,6 +42,7 @@ view Page() {
       <FarmMap/>
       <Diary/>
     </div>
+    <Guide/>
     if figures_view.is_open { <Figures/> }
     <tooltips.Tooltips/>
     <dialog.ConfirmDialog/>

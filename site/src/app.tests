@@ -65,3 +65,15 @@ test "starting over asks first, and can be undone" {
   tab.click("Undo")
   expect is_chosen(tab, "6 cows")
 }
+
+test "the page fits the window, even with an explanation open" {
+  tab = open_tab("/")
+  tab.resize(each(360, 800, 1180), 800)
+  tab.click("28 cows")
+  expect not tab.overflows_horizontally(css("html"))
+}
+
+test "clicking and typing at random breaks nothing" {
+  set_time_limit(120s)
+  open_tab("/").run_random_steps(80)
+}

@@ -61,6 +61,7 @@
 @media (max-width: 1150px) {
   .band { grid-template-columns: minmax(0, 1fr) }
   .paddock { padding: 8px 0 }
+  .headings { position: sticky; top: 0; z-index: 2; padding-top: 4px; background: var(--card) }
 }
 
 @media (max-width: 760px) {

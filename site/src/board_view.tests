@@ -48,3 +48,26 @@ test "the arrows move among options without choosing one" {
   tab.press("enter")
   expect is_chosen(tab, "20 cows")
 }
+
+test "dragging a row moves it, unless that's blocked" {
+  tab = open_tab("/")
+  tab.drag("Move Spring Bank", "Move Home Field")
+  expect tab.texts(css(".name strong"))[..2] == ["Spring Bank", "Home Field"]
+
+  // With this little grass, Spring Bank can't feed the herd on 1 May.
+  tab.click("Undo")
+  tab.click("Farm figures")
+  tab.type("On 1 May", "1000")
+  tab.click("Use these figures")
+  tab.drag("Move Spring Bank", "Move Home Field")
+  expect tab.texts(css(".name strong"))[0] == "Home Field"
+  expect tab.is_visible("Blocked: Spring Bank 1st in the round")
+}
+
+test "a double click doesn't also choose for the row that slides under it" {
+  tab = open_tab("/")
+  tab.resize(1400, 900)
+  _ = tab.bounding_box(css("main"))  // This needs a browser with a real layout.
+  tab.double_click("Home Field 3rd in the round")
+  expect tab.texts(css(".name strong"))[..3] == ["Long Meadow", "Spring Bank", "Home Field"]
+}

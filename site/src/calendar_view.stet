@@ -36,7 +36,7 @@ fn steps(weights: [Int]) -> Text {
 pub view Months() {
   <div class="months">
     for month in Month.all key month {
-      <span style.width="{percent_of_season(month.to - month.from)}%">{month.label}</span>
+      <span style.width="{percent_of_season(month.to - month.from)}%">{month.short}</span>
     }
   </div>
 }
@@ -44,10 +44,10 @@ pub view Months() {
 pub view Legend() {
   <ul class="legend" aria-label="Key to the calendar">
     <li class="key-herd">"Herd"</li>
-    <li class="key-resting">"Resting"</li>
+    <li class="key-resting">"Resting grass"</li>
     <li class="key-ready">"Rested"</li>
     <li class="key-hay">"Hay"</li>
     <li class="key-fault">"Unrested or short"</li>
-    <li>"Taller means more grass"</li>
+    <li>"┆ Day on the map"</li>
   </ul>
 }

@@ -1,0 +1,31 @@
+// The assumptions behind the calendar, for a farmer who wants to check them.
+import ./farm { tallest_grass }
+import ./grass { percent_eaten }
+import ./totals { kilograms_in_a_bale }
+import ./words { kilograms }
+
+pub view Guide() {
+  <section class="guide" aria-label="How the season is worked out">
+    <p>
+      <strong>"The round. "</strong>
+      "The herd takes the paddocks in order, again and again. It passes by one that would be dry "
+      "or shut up on any day of its turn, and so comes back sooner to all the others."
+    </p>
+    <p>
+      <strong>"Strips. "</strong>
+      "Each is fenced off to rest as soon as the herd leaves it. Cattle eat {percent_eaten(1)}% of "
+      "an undivided paddock's grass and trample the rest. On two, three or four strips they eat "
+      "{percent_eaten(2)}%, {percent_eaten(3)}% or {percent_eaten(4)}%."
+    </p>
+    <p>
+      <strong>"Grass. "</strong>
+      "What the herd leaves goes on growing, up to {kilograms(tallest_grass)} of dry matter a "
+      "hectare. That store is what carries it through late summer, when less grows than it eats."
+    </p>
+    <p>
+      <strong>"Hay. "</strong>
+      "June hay grows from 1 May to 10 June, and July hay from then to 20 July. The gate stays shut "
+      "until the stubble has had its days of rest. A bale is {kilograms(kilograms_in_a_bale)}."
+    </p>
+  </section>
+}
