@@ -2,7 +2,7 @@
 // and the calendar can point at the same trouble.
 import ./choices { Choice }
 import ./explain { Blocker }
-import ./options_view { focus_option, is_first_click }
+import ./options_view { focus_option }
 import ./planner
 import ./preview
 import ./words
@@ -61,7 +61,7 @@ view Offer(wanted: Choice) {
           class="primary"
           on.pointermove={if not event.touch { preview.point_at(:offer) }}
           on.pointerleave={preview.leave(:offer)}
-          on.click={if is_first_click(event) { accept(fix) }}
+          on.click={accept(fix)}
         >
           "Make both changes"
         </button>

@@ -1,3 +1,4 @@
 /* The table takes the height of the map beside it, and scrolls. */
-.jobs { --background: var(--card); flex: 1 1 360px; min-height: 0; overflow: auto; contain: size }
+.jobs { flex: 1 1 360px; min-height: 0; overflow: auto; contain: size }
+.jobs :global(:is(td, th)) { background: var(--card) }
 .jobs :global(td) { height: auto; padding-block: 5px }

@@ -105,6 +105,7 @@ view LandTable() {
   <data_table.Table table={@table} label="Paddocks" class="lands">
     view cell(row, field) {
       match field {
+        // allow(old-index): the lands never move.
         "area" => <AreaField
           label="Hectares of {row.name}"
           area={edit @draft.lands[row.index].area}

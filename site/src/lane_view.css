@@ -28,6 +28,7 @@ line { stroke: var(--foreground); stroke-opacity: 0.14; vector-effect: non-scali
 }
 
 .dry span {
+  z-index: 1;
   margin-left: 6px;
   padding: 0 5px;
   border-radius: 3px;
@@ -38,6 +39,7 @@ line { stroke: var(--foreground); stroke-opacity: 0.14; vector-effect: non-scali
 }
 
 .crop {
+  z-index: 1;
   position: absolute;
   top: 50%;
   translate: -4px -50%;

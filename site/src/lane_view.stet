@@ -33,6 +33,7 @@ pub view Lane(season: Season, paddock: Paddock) {
   live visits = season.visits.filter(visit => visit.stay.paddock == paddock)
   live dry_from = season.farm.land(paddock).dry_from
 
+  // allow(a11y): the slider under the map picks a day from the keyboard.
   <div
     class="lane"
     data-paddock={paddock.name}

@@ -12,10 +12,6 @@ fn number_of(option: Choice) -> Int { every_option.find(option) else panic("it h
 
 pub fn focus_option(option: Choice) { Window.focus("option-{number_of(option)}") }
 
-// A click can move a row or bring up an offer, so a double click's second half may land on a button
-// that she never meant to press.
-pub fn is_first_click(click: PointerEvent) -> Bool { click.click_count < 2 }
-
 pub view Options(setting: Setting) {
   live options = setting.options()
   live chosen = planner.accepted.plan.chosen(setting)
@@ -48,7 +44,7 @@ pub view Options(setting: Setting) {
         aria-label={words.choice_name(option)}
         aria-pressed={option == @chosen}
         aria-description={if is_blocked { "Blocked. Select it to hear why." } else { none }}
-        on.click={if is_first_click(event) { select(option) }}
+        on.click={select(option)}
         on.pointermove={if not event.touch { preview.point_at(:option(option)) }}
         on.pointerleave={preview.leave(:option(option))}
         on.blur={preview.leave(:option(option))}

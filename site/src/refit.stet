@@ -62,7 +62,8 @@ fn softened(farm: Farm, plan: Plan, take changes: List<Choice>) -> List<Choice> 
   changes.filter(change => not plan.has(change))
 }
 
-fn after_all(take plan: Plan, changes: [Choice]) -> Plan {
-  for change in changes { plan = plan.after(change) }
-  plan
+fn after_all(plan: Plan, changes: [Choice]) -> Plan {
+  var changed = copy plan
+  for change in changes { changed = changed.after(change) }
+  changed
 }
