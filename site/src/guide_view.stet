@@ -20,7 +20,7 @@ pub view Guide() {
     <p>
       <strong>"Grass. "</strong>
       "What the herd leaves goes on growing, up to {kilograms(tallest_grass)} of dry matter a "
-      "hectare. That store is what carries it through late summer, when less grows than it eats."
+      "hectare. That store carries it through any weeks when less grows than it eats."
     </p>
     <p>
       <strong>"Hay. "</strong>

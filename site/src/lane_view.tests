@@ -41,3 +41,23 @@ test "stays and dry spells are drawn on their dates" {
   expect lengths.map(pixels => (pixels * 153.0 / lane.width).round()) == [32.0, 3.0, 71.0]
   expect tab.count(css(".lane .dry")) == 2
 }
+
+test "a stay fills its own strip's band, and the dashed line is on the map's day" {
+  tab = open_tab("/")
+  tab.type("Day", "100")
+  lane = tab.bounding_box(css(home_field))
+  second_strip = tab.bounding_box(css("{home_field} .stay:nth-of-type(2)"))
+  heights = [second_strip.y - lane.y, second_strip.height]
+  expect heights.map(pixels => (pixels * 100.0 / lane.height).round()) == [60.0, 40.0]
+  line = tab.bounding_box(css("{home_field} .playhead"))
+  expect ((line.x - lane.x) * 153.0 / lane.width).floor() == 100.0
+}
+
+test "just the unrested stays are marked" {
+  tab = open_tab("/")
+  tab.click("27 days of rest")
+
+  // A round of 29 days is too short only for the strips that are grazed for three of them.
+  expect tab.count(css("[data-paddock=far_ley] .faulty")) == 2
+  expect tab.count(css("{home_field} .faulty")) == 1 and tab.count(css(".faulty")) == 3
+}

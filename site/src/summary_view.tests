@@ -22,3 +22,12 @@ test "the chart sets the herd's appetite against the feed that grows" {
   expect points.starts_with("0,0 0,-781 1,-781 ") and points.ends_with(" 153,-255 153,0")
   expect tab.texts(css("[data-paddock=long_meadow] .crop")) == ["55 bales"]
 }
+
+test "a preview's totals stand beside her own" {
+  tab = open_tab("/")
+  tab.click("2 days in River Flat")
+
+  // The round loses four days.
+  expect tab.texts(css(".summary b"))[0] == "22 days"
+  expect tab.texts(css(".summary small"))[0] == "from 26"
+}
