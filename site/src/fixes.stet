@@ -18,9 +18,7 @@ pub fn fixes_for(setup: Setup, wanted: Choice) -> List<Choice> {
 
   freeing = gentlest_first(setup.plan).filter(fix => frees(setup, wanted, fix))
   var found = List<Choice>()
-  for at, fix in freeing {
-    invariant at == 0 or not found.is_empty()
-
+  for fix in freeing {
     if found.all(other => other.setting() != fix.setting()) { found.push(fix) }
   }
 

@@ -109,8 +109,7 @@ proof fn occurs_once(order: [Paddock], at: Int, paddock: Paddock, others: [Paddo
   claim order.filter(it => it != paddock) == others
 
   proof permutation_count_of(order, Paddock.all, paddock)
-  prove Paddock.all.count_of(paddock) == 1 by { cases paddock }
-  prove order == order[..at] + [paddock] + order[at + 1..]
+  prove Paddock.all.count_of(paddock) == 1
   prove order[..at].count_of(paddock) == 0 and order[at + 1..].count_of(paddock) == 0
   prove not order[..at].has(paddock) and not order[at + 1..].has(paddock)
 }
