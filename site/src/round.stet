@@ -2,6 +2,7 @@
 // that won't have water, or will be shut up for hay, on some day of its turn.
 import ./dates { Day, season_days }
 import ./farm { Farm, Paddock, paddock_count }
+import ./hay
 import ./plan { Plan, Usage }
 
 pub type Strip = Int where 0 <= it < 4
@@ -48,6 +49,16 @@ pub spec fn is_open(farm: Farm, plan: Plan, stay: Stay) -> Bool {
 // Whether the paddock is shut up on any of the days `from..to`. It stays shut after a cut until the
 // stubble has had its rest.
 pub fn is_shut(plan: Plan, paddock: Paddock, from: Int, to: Int) -> Bool {
+  claim if 0 <= from < to {
+    result == any day in from..to { hay.shuts_the_gate(plan, paddock, day) }
+  }
+
+  // If any day is shut, then so is the first of them all, or the day that the July crop begins.
+  spec first_shut = if hay.shuts_the_gate(plan, paddock, from) { from } else { hay.june_10 }
+  prove if from <= first_shut < to and hay.shuts_the_gate(plan, paddock, first_shut) {
+    any day in from..to { hay.shuts_the_gate(plan, paddock, day) }
+  }
+
   plan.usage(paddock).hay.crops().any(crop => crop.shut < to and from < crop.cut + plan.rest)
 }
 

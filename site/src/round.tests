@@ -25,6 +25,12 @@ test "a hay paddock opens again once its stubble has rested" {
   expect not is_shut(example_plan, :long_meadow, 62, 67)
 }
 
+test "July hay shuts the gate from 10 June until its stubble has rested" {
+  plan = example_plan.after(:hay(:far_ley, :july))
+  expect not is_shut(plan, :far_ley, 35, 40) and is_shut(plan, :far_ley, 36, 41)
+  expect is_shut(plan, :far_ley, 101, 106) and not is_shut(plan, :far_ley, 102, 107)
+}
+
 test "a paddock is passed by unless its water lasts the whole turn" {
   var farm = example_farm
   farm.lands[0].dry_from = 5

@@ -2,6 +2,7 @@
 import ./dates { Day, season_days }
 import ./farm { Farm, Paddock }
 import ./grass { Visit }
+import ./hay
 import ./plan { Plan }
 import ./round { Round }
 
@@ -32,6 +33,14 @@ pub fn forecast(farm: Farm, plan: Plan) -> Season {
   // Cattle never go thirsty, even in a plan that's only being tried.
   claim every stay in result.round.stays {
     every day in stay.from..stay.to { farm.has_water(stay.paddock, day) }
+  }
+
+  // Nor are they ever in a standing crop, or on stubble that hasn't had its rest.
+  claim every stay in result.round.stays {
+    every day in stay.from..stay.to {
+      not hay.has_standing_crop(plan, stay.paddock, day)
+        and not hay.has_unrested_stubble(plan, stay.paddock, day)
+    }
   }
 
   // No stay escapes the budget, and a working plan never counts on grass that isn't there.
