@@ -44,6 +44,13 @@ pub fn Plan.place(self, paddock: Paddock) -> Place {
   @order.find(paddock) else panic("every paddock is in the order")
 }
 
+pub proof fn holds_its_place(plan: Plan, place: Int) {
+  require 0 <= place < paddock_count
+  claim plan.place(plan.order[place]) == place
+
+  occurs_once(plan.order, place, plan.order[place], plan.order[..place] + plan.order[place + 1..])
+}
+
 pub fn Plan.chosen(self, setting: Setting) -> Choice {
   match setting {
     :cows => :cows(@cows)

@@ -3,7 +3,8 @@
 import ./dates { Day, season_days }
 import ./farm { Farm, Paddock, paddock_count }
 import ./hay
-import ./plan { Plan, Usage }
+import ./plan { Plan, Usage, holds_its_place }
+import ./turns
 
 pub type Strip = Int where 0 <= it < 4
 
@@ -67,6 +68,7 @@ pub fn is_shut(plan: Plan, paddock: Paddock, from: Int, to: Int) -> Bool {
 pub fn days_on_first(usage: Usage, strips: Int) -> Int {
   require 0 <= strips <= usage.strips
   claim 0 <= result <= usage.days
+  claim result == turns.days_before(usage, strips)
 
   (strips * usage.days).ceil_div(usage.strips)
 }
@@ -75,33 +77,78 @@ pub fn walk(farm: Farm, plan: Plan) -> Round {
   claim is_unbroken(result.stays, result.end)
   claim every stay in result.stays { is_open(farm, plan, stay) }
 
+  // The herd keeps to her order, days and strips, and passes by only what's dry or shut up.
+  claim turns.follow_the_plan(farm, plan, result.stays)
+  claim every pass in result.passes { turns.gives_its_reason(farm, plan, pass) }
+
+  // It's stranded only when all eight are.
+  claim if result.end < season_days {
+    every paddock: Paddock { turns.is_closed(farm, plan, paddock, result.end) }
+  }
+
   var round = Round {}, place = 0, passed_in_a_row = 0
   while round.end < season_days and passed_in_a_row < paddock_count {
+    invariant 0 <= place < paddock_count and 0 <= passed_in_a_row <= paddock_count
+    invariant is_unbroken(round.stays, round.end)
+    invariant every stay in round.stays { is_open(farm, plan, stay) }
+    invariant turns.follow_the_plan(farm, plan, round.stays)
+    invariant round.end == season_days or turns.is_between_turns(plan, round.stays.last())
+    invariant place == (turns.place_due(plan, round.stays.last()) + passed_in_a_row) % paddock_count
+    invariant every other in 0..paddock_count {
+      if turns.steps_round(turns.place_due(plan, round.stays.last()), other) < passed_in_a_row {
+        turns.is_closed(farm, plan, plan.order[other], round.end)
+      }
+    }
+
     paddock = plan.order[place]
+    proof holds_its_place(plan, place)
     to = min(round.end + plan.usage(paddock).days, season_days)
     if closure_of(farm, plan, paddock, round.end, to) is some(closure) {
       round.passes.push(Pass { paddock, day: round.end, closure })
       passed_in_a_row += 1
     } else {
+      spec before = round
       round.graze(paddock, plan.usage(paddock))
+      proof turns.a_turn_follows_the_plan(farm, plan, paddock, before, round)
       passed_in_a_row = 0
     }
 
     place = (place + 1) % paddock_count
   }
 
+  prove every paddock: Paddock { plan.order[plan.place(paddock)] == paddock }
   round
 }
 
 fn closure_of(farm: Farm, plan: Plan, paddock: Paddock, from: Day, to: Day) -> Closure? {
+  proved require from < to and to == turns.turn_end(plan, paddock, from)
+  claim (result is not none) == turns.is_closed(farm, plan, paddock, from)
+  claim if result is some(closure) {
+    turns.gives_its_reason(farm, plan, Pass { paddock, day: from, closure })
+  }
+
   if not farm.has_water(paddock, to - 1) { return :dry }
   if is_shut(plan, paddock, from, to) { return :hay }
   none
 }
 
 fn Round.graze(edit self, paddock: Paddock, usage: Usage) {
+  proved require is_unbroken(@stays, @end) and @end < season_days
+  claim is_unbroken(@stays, @end) and @passes == old @passes
+  claim @end == min(old @end + usage.days, season_days)
+  claim turns.adds_a_turn(old @stays, @stays, paddock, usage, old @end, @end)
+
   arrival = @end
   for strip in 0..usage.strips {
+    invariant is_unbroken(@stays, @end)
+    invariant @end == min(arrival + turns.days_before(usage, strip), season_days)
+    invariant if strip == 0 {
+      @stays == old @stays
+    } else {
+      turns.adds_a_turn(old @stays, @stays, paddock, usage, arrival, @end)
+    }
+
+    proof turns.shares_fill_the_turn(usage, strip)
     to = min(arrival + days_on_first(usage, strip + 1), season_days)
     if to > @end {
       @stays.push(Stay { paddock, strip, from: @end, to })

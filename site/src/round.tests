@@ -45,6 +45,17 @@ test "the round stops when no paddock has water" {
   expect walk(farm, example_plan).end == 9
 }
 
+test "seven dry paddocks don't strand the herd, whichever the eighth is" {
+  watered = each(0..8)
+  var farm = example_farm
+  for at in 0..8 {
+    farm.lands[at].dry_from = if at == watered { 153 } else { 0 }
+  }
+
+  round = walk(farm, example_plan.after(:hay(:long_meadow, :no_cut)))
+  expect round.end == 153 and round.stays.all(stay => Int(stay.paddock) == watered)
+}
+
 test "each turn lasts its chosen days, unless the season ends first" (choices: List<Choice>) {
   var plan = example_plan
   for choice in choices { plan = plan.after(choice) }

@@ -5,6 +5,7 @@ import ./grass { Visit }
 import ./hay
 import ./plan { Plan }
 import ./round { Round }
+import ./turns
 
 pub type Fault =
   // With more strips than days, the herd would have two places on one day.
@@ -29,6 +30,13 @@ pub spec fn keeps_the_rules(farm: Farm, plan: Plan, season: Season) -> Bool {
 
 pub fn forecast(farm: Farm, plan: Plan) -> Season {
   claim (result.fault is none) == keeps_the_rules(farm, plan, result)
+
+  // The season that's judged is the one that she planned, and it isn't given up early.
+  claim round.is_unbroken(result.round.stays, result.round.end)
+  claim turns.follow_the_plan(farm, plan, result.round.stays)
+  claim if result.round.end < season_days {
+    every paddock: Paddock { turns.is_closed(farm, plan, paddock, result.round.end) }
+  }
 
   // Cattle never go thirsty, even in a plan that's only being tried.
   claim every stay in result.round.stays {
