@@ -1,6 +1,7 @@
 // The facts that a plan has to fit: the land, its water, how grass grows and what cattle eat. Grass
 // is counted in kilograms of dry matter, above the stubble that's always left behind.
 import ./dates { Day, Month, season_days }
+import ./ledger
 
 pub const paddock_count = 8
 
@@ -69,9 +70,14 @@ pub fn Farm.has_water(self, paddock: Paddock, day: Int) -> Bool { day < @land(pa
 // What `grass` grows to, if it's left alone for the days `from..to`.
 pub fn Farm.regrown(self, paddock: Paddock, grass: Grass, from: Day, to: Day) -> Grass {
   claim result >= grass
+  claim if from <= to {
+    result == min(tallest_grass, grass + ledger.grown(self, paddock, from, to))
+  }
 
   var growth = 0
   for month in Month.all { growth += @growth[Int(month)] * month.days_within(from, to) }
+  prove growth == Month.all.sum(month => @growth[Int(month)] * month.days_within(from, to))
+  proof ledger.months_add_up(self, from, to)
   min(tallest_grass, grass + growth * @land(paddock).vigor / 100)
 }
 

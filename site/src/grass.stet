@@ -3,6 +3,7 @@
 import ./choices { Strips }
 import ./dates { Day }
 import ./farm { Farm, Grass, Paddock }
+import ./ledger
 import ./plan { Plan }
 import ./round { Stay, Strip, days_on_first }
 
@@ -54,6 +55,10 @@ pub fn sward_on(
   strip: Strip,
   day: Day,
 ) -> Sward {
+  claim if every visit in earlier { visit.stay.to <= day } {
+    ledger.was_last_left(farm, plan, earlier, paddock, strip, day, result)
+  }
+
   var sward = Sward { since: 0, grass: farm.opening_grass, cleared_by: :winter }
   if earlier.last_where(visit => visit.stay.is_on(paddock, strip)) is some(last) {
     sward = Sward { since: last.stay.to, grass: last.left, cleared_by: :herd }
@@ -93,6 +98,8 @@ pub fn budget(farm: Farm, plan: Plan, stays: [Stay]) -> List<Visit> {
     if visit.is_fed() { has_enough_standing(farm, plan, visit) }
   }
 
+  claim ledger.balances(farm, plan, result)
+
   var visits = List<Visit>()
   for stay in stays { visits.push(visit_for(farm, plan, visits, stay)) }
   visits
@@ -100,6 +107,10 @@ pub fn budget(farm: Farm, plan: Plan, stays: [Stay]) -> List<Visit> {
 
 fn visit_for(farm: Farm, plan: Plan, earlier: [Visit], stay: Stay) -> Visit {
   claim if result.is_fed() { has_enough_standing(farm, plan, result) }
+  claim ledger.takes_its_share(farm, plan, result)
+  claim if every visit in earlier { visit.stay.to <= stay.from } {
+    ledger.finds_what_grew_back(farm, plan, earlier, result)
+  }
 
   sward = sward_on(farm, plan, earlier, stay.paddock, stay.strip, stay.from)
   found = farm.regrown(stay.paddock, sward.grass, sward.since, stay.from)

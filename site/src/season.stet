@@ -3,6 +3,7 @@ import ./dates { Day, season_days }
 import ./farm { Farm, Paddock }
 import ./grass { Visit }
 import ./hay
+import ./ledger
 import ./plan { Plan }
 import ./round { Round }
 import ./turns
@@ -56,6 +57,9 @@ pub fn forecast(farm: Farm, plan: Plan) -> Season {
   claim if result.fault is none {
     every visit in result.visits { grass.has_enough_standing(farm, plan, visit) }
   }
+
+  // Each stay finds what was last left on its strip, and what has grown there since.
+  claim ledger.balances(farm, plan, result.visits)
 
   walked = round.walk(farm, plan)
   visits = grass.budget(farm, plan, walked.stays)
