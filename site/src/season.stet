@@ -4,6 +4,7 @@ import ./farm { Farm, Paddock }
 import ./grass { Visit }
 import ./hay
 import ./ledger
+import ./once
 import ./plan { Plan }
 import ./round { Round }
 import ./turns
@@ -61,9 +62,16 @@ pub fn forecast(farm: Farm, plan: Plan) -> Season {
   // Each stay finds what was last left on its strip, and what has grown there since.
   claim ledger.balances(farm, plan, result.visits)
 
+  // So a working plan never has the same grass eaten twice.
+  claim if result.fault is none { once.eat_only_what_grew(farm, plan, result.round.stays) }
+
   walked = round.walk(farm, plan)
   visits = grass.budget(farm, plan, walked.stays)
   fault = first_fault(plan, visits, walked.end)
+  prove if fault is none { once.eat_only_what_grew(farm, plan, walked.stays) } by {
+    once.nothing_is_eaten_twice(farm, plan, walked.stays, visits)
+  }
+
   Season { farm, plan, round: walked, visits, fault }
 }
 

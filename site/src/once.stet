@@ -1,0 +1,191 @@
+// The harm that the budget is there to prevent, which is that the same grass is eaten twice.
+import ./farm { Farm, Paddock }
+import ./grass { Visit }
+import ./ledger { appetite_for, grown, growth_until }
+import ./plan { Plan }
+import ./round { Stay }
+import ./turns { days_before }
+
+// By the end of any stay, the herd has eaten no more from that strip all season than stood there on
+// 1 May, and grew there before it came. This relies on none of the figures that the budget reports.
+pub spec fn eat_only_what_grew(farm: Farm, plan: Plan, stays: [Stay]) -> Bool {
+  every at in 0..stays.size {
+    (paddock, strip) = (stays[at].paddock, stays[at].strip)
+    eaten_from(farm, plan, stays[..at + 1], paddock, strip)
+      <= ledger.weight(farm, plan, paddock, strip, ever_grown(farm, paddock, stays[at].from))
+  }
+}
+
+spec fn eaten_from(farm: Farm, plan: Plan, stays: [Stay], paddock: Paddock, strip: Int) -> Int {
+  stays.sum(stay => if stay.paddock == paddock and stay.strip == strip {
+    appetite_for(farm, plan, stay)
+  } else {
+    0
+  })
+}
+
+spec fn ever_grown(farm: Farm, paddock: Paddock, day: Int) -> Int {
+  farm.opening_grass + grown(farm, paddock, 0, day)
+}
+
+pub proof fn nothing_is_eaten_twice(farm: Farm, plan: Plan, stays: [Stay], visits: [Visit]) {
+  require are_all_fed(farm, plan, stays, visits)
+  claim eat_only_what_grew(farm, plan, stays)
+
+  prove every at in 0..stays.size {
+    eaten_from(farm, plan, stays[..at + 1], stays[at].paddock, stays[at].strip) <= ledger.weight(
+      farm,
+      plan,
+      stays[at].paddock,
+      stays[at].strip,
+      ever_grown(farm, stays[at].paddock, stays[at].from),
+    )
+  } by {
+    holds_for_the_first(farm, plan, stays, visits, at, stays[at].paddock, stays[at].strip)
+    holds_for_one_more(farm, plan, stays, visits, at)
+  }
+}
+
+pub spec fn are_all_fed(farm: Farm, plan: Plan, stays: [Stay], visits: [Visit]) -> Bool {
+  visits.size == stays.size
+    and round.are_in_order(stays)
+    and ledger.balances(farm, plan, visits)
+    and every at in 0..stays.size {
+      visits[at].stay == stays[at] and visits[at].offered >= visits[at].needed
+    }
+}
+
+// Whether `kilograms` can be had from a strip that has `grass` on each hectare, with no rounding.
+spec fn fits(
+  farm: Farm,
+  plan: Plan,
+  paddock: Paddock,
+  strip: Int,
+  kilograms: Int,
+  grass: Int,
+) -> Bool {
+  kilograms * (10 * plan.usage(paddock).days) <= grass * extent(farm, plan, paddock, strip)
+}
+
+spec fn extent(farm: Farm, plan: Plan, paddock: Paddock, strip: Int) -> Int {
+  claim result >= 0
+
+  usage = plan.usage(paddock)
+  farm.land(paddock).area * (days_before(usage, strip + 1) - days_before(usage, strip))
+}
+
+// Whether, after `count` stays, what has been eaten from a strip and what was left there had both
+// grown.
+spec fn is_accounted_for(
+  farm: Farm,
+  plan: Plan,
+  stays: [Stay],
+  visits: [Visit],
+  count: Int,
+  paddock: Paddock,
+  strip: Int,
+) -> Bool {
+  require 0 <= count <= stays.size and count <= visits.size
+
+  eaten = eaten_from(farm, plan, stays[..count], paddock, strip)
+  last = visits[..count].last_where(
+    visit => visit.stay.paddock == paddock and visit.stay.strip == strip
+  ) else return eaten == 0
+  fits(farm, plan, paddock, strip, eaten, ever_grown(farm, paddock, last.stay.from) - last.left)
+}
+
+proof fn holds_for_the_first(
+  farm: Farm,
+  plan: Plan,
+  stays: [Stay],
+  visits: [Visit],
+  count: Int,
+  paddock: Paddock,
+  strip: Int,
+) {
+  require are_all_fed(farm, plan, stays, visits) and 0 <= count <= stays.size
+  claim is_accounted_for(farm, plan, stays, visits, count, paddock, strip)
+
+  if count > 0 {
+    holds_for_the_first(farm, plan, stays, visits, count - 1, paddock, strip)
+    if stays[count - 1].paddock == paddock and stays[count - 1].strip == strip {
+      holds_for_one_more(farm, plan, stays, visits, count - 1)
+    }
+  }
+}
+
+proof fn holds_for_one_more(farm: Farm, plan: Plan, stays: [Stay], visits: [Visit], at: Int) {
+  require are_all_fed(farm, plan, stays, visits) and 0 <= at < stays.size
+
+  spec paddock = stays[at].paddock
+  spec strip = stays[at].strip
+
+  require is_accounted_for(farm, plan, stays, visits, at, paddock, strip)
+
+  claim is_accounted_for(farm, plan, stays, visits, at + 1, paddock, strip)
+  claim eaten_from(farm, plan, stays[..at + 1], paddock, strip)
+    <= ledger.weight(farm, plan, paddock, strip, ever_grown(farm, paddock, stays[at].from))
+
+  visit = visits[at]
+  eaten = eaten_from(farm, plan, stays[..at], paddock, strip)
+  supply = ever_grown(farm, paddock, visit.stay.from)
+  (size, whole) = (extent(farm, plan, paddock, strip), 10 * plan.usage(paddock).days)
+  prove ledger.finds_what_grew_back(farm, plan, visits[..at], visit)
+    and ledger.takes_its_share(farm, plan, visit)
+  last = visits[..at].last_where(it => it.stay.paddock == paddock and it.stay.strip == strip)
+  growth_is_counted_once(farm, paddock, last?.stay.from else 0, visit.sward.since, visit.stay.from)
+  gone = if last is some(before) {
+    ever_grown(farm, paddock, before.stay.from) - before.left
+  } else {
+    0
+  }
+
+  prove eaten * whole <= gone * size
+  prove gone + visit.found <= supply
+  prove visit.offered <= visit.found * size / whole
+  a_meal_comes_off_the_sward(visit.found, visit.offered, visit.needed, visit.left, size, whole)
+  meals_add_up(eaten, gone, visit.needed, visit.found, visit.left, supply, size, whole)
+  prove eaten_from(farm, plan, stays[..at + 1], paddock, strip) == eaten + visit.needed
+}
+
+proof fn growth_is_counted_once(farm: Farm, paddock: Paddock, until: Int, from: Int, to: Int) {
+  require 0 <= until <= from <= to
+  claim grown(farm, paddock, 0, until) + grown(farm, paddock, from, to)
+    <= grown(farm, paddock, 0, to)
+
+  prove every day in until..from + 1 { growth_until(farm, until) <= growth_until(farm, day) }
+}
+
+proof fn a_meal_comes_off_the_sward(
+  found: Int,
+  offered: Int,
+  needed: Int,
+  left: Int,
+  size: Int,
+  whole: Int,
+) {
+  require found >= 0 and size >= 0 and whole > 0 and 0 <= needed <= offered <= found * size / whole
+  require left == if offered > needed { found * (offered - needed) / offered } else { 0 }
+  claim needed * whole <= (found - left) * size
+
+  prove offered * whole <= found * size
+  prove found * needed <= (found - left) * offered
+  prove needed * (offered * whole) <= needed * (found * size)
+  prove found * needed * size <= (found - left) * offered * size
+}
+
+proof fn meals_add_up(
+  eaten: Int,
+  gone: Int,
+  needed: Int,
+  found: Int,
+  left: Int,
+  supply: Int,
+  size: Int,
+  whole: Int,
+) {
+  require size >= 0 and whole > 0 and left >= 0 and gone + found <= supply and supply >= 0
+  require eaten * whole <= gone * size and needed * whole <= (found - left) * size
+  claim (eaten + needed) * whole <= (supply - left) * size
+  claim eaten + needed <= supply * size / whole
+}
