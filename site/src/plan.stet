@@ -69,6 +69,7 @@ pub fn Plan.has(self, choice: Choice) -> Bool { @chosen(choice.setting()) == cho
 // it passes, but they keep their order.
 pub fn Plan.after(self, choice: Choice) -> Plan {
   claim result.has(choice)
+  claim if @has(choice) { result == self }
   claim every setting: Setting {
     if setting != choice.setting() and setting is not :place(_) {
       result.chosen(setting) == @chosen(setting)
@@ -98,6 +99,7 @@ fn reordered(order: [Paddock], from: Place, to: Place) -> List<Paddock> {
   proved require is_permutation(order, Paddock.all)
   claim is_permutation(result, order)
   claim result.find(order[from]) == to
+  claim if from == to { result == order }
   claim result.filter(it => it != order[from]) == order.filter(it => it != order[from])
 
   var paddocks: List<Paddock> = order

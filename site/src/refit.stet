@@ -1,6 +1,6 @@
 // Looks for changes that make a plan work with new figures. It tries every single change, but only
 // some ways of making several, so it can miss a plan that exists.
-import ./choices { Choice }
+import ./choices { Choice, Setting }
 import ./farm { Farm, Paddock }
 import ./fixes { gentlest_first }
 import ./plan { Plan }
@@ -10,6 +10,29 @@ import ./setup { Setup }
 // `setup` has the new figures, and the plan with `changes` made.
 pub data Refit { setup: Setup, changes: List<Choice> }
 
+// Whether `to` is `from` in all but the settings that `changes` name. If a paddock is moved, that's
+// the only change, and the others keep their order.
+pub spec fn differs_only_by(from: Plan, to: Plan, changes: [Choice]) -> Bool {
+  (every setting: Setting {
+    if setting is not :place(_) and every change in changes { change.setting() != setting } {
+      to.chosen(setting) == from.chosen(setting)
+    }
+  })
+    and match changes {
+      [:place(moved, _)] =>
+        to.order.filter(it => it != moved) == from.order.filter(it => it != moved)
+      else => to.order == from.order
+    }
+}
+
+// Whether each change is to a setting of its own, and none moves a paddock.
+spec fn are_separate(changes: [Choice]) -> Bool {
+  every later in 0..changes.size {
+    changes[later] is not :place(_, _)
+      and every earlier in 0..later { changes[earlier].setting() != changes[later].setting() }
+  }
+}
+
 pub fn refit_for(farm: Farm, plan: Plan) -> Refit? {
   claim if result is some(found) { found.setup.farm == farm }
 
@@ -18,12 +41,33 @@ pub fn refit_for(farm: Farm, plan: Plan) -> Refit? {
     result is some(found) and found.setup.plan == plan and found.changes.is_empty()
   }
 
+  // Nothing changes but what's listed, and all that's listed does change, to the option named.
+  claim if result is some(found) { differs_only_by(plan, found.setup.plan, found.changes) }
+  claim if result is some(found) {
+    every change in found.changes { found.setup.plan.has(change) and not plan.has(change) }
+  }
+
+  // She's never asked for several changes, or turned away, if one would do.
+  claim every change: Choice {
+    if works(farm, plan.after(change)) { result is some(found) and found.changes.size <= 1 }
+  }
+
   if Setup.checked(farm, plan) is some(setup) { return Refit { setup, changes: [] } }
   changes = try needed_changes(farm, plan)
   Refit { setup: try Setup.checked(farm, after_all(plan, changes)), changes }
 }
 
 fn needed_changes(farm: Farm, plan: Plan) -> List<Choice>? {
+  proved require not works(farm, plan)
+  claim if result is some(changes) {
+    (changes.size == 1 or are_separate(changes))
+      and every change in changes { not plan.has(change) }
+  }
+
+  claim every change: Choice {
+    if works(farm, plan.after(change)) { result is some([only]) and works(farm, plan.after(only)) }
+  }
+
   if gentlest_first(plan).first_where(change => works(farm, plan.after(change))) is some(change) {
     return [change]
   }
@@ -34,6 +78,8 @@ fn needed_changes(farm: Farm, plan: Plan) -> List<Choice>? {
 
 // Ever more drastic ways to ask less of the farm.
 fn retreats() -> List<List<Choice>> {
+  claim every changes in result { are_separate(changes) }
+
   small_herd: List<Choice> = [:heifers(0), :cows(2)]
   short_rest = small_herd + [Choice.rest(16)]
   no_hay = short_rest + Paddock.all.map(paddock => Choice.hay(paddock, :no_cut))
@@ -49,8 +95,13 @@ fn retreats() -> List<List<Choice>> {
 
 // Takes back as much of each change as the season allows.
 fn softened(farm: Farm, plan: Plan, take changes: List<Choice>) -> List<Choice> {
+  proved require are_separate(changes)
+  claim are_separate(result) and every change in result { not plan.has(change) }
+
   options = gentlest_first(plan)
   for at in reverse 0..changes.size {
+    invariant are_separate(changes)
+
     working = after_all(plan, changes)
     setting = changes[at].setting()
     if options.first_where(it => it.setting() == setting and works(farm, working.after(it)))
@@ -63,6 +114,11 @@ fn softened(farm: Farm, plan: Plan, take changes: List<Choice>) -> List<Choice> 
 }
 
 fn after_all(plan: Plan, changes: [Choice]) -> Plan {
+  claim if changes is [only] { identical(result, plan.after(only)) }
+  claim if changes.size == 1 or are_separate(changes) {
+    differs_only_by(plan, result, changes) and every change in changes { result.has(change) }
+  }
+
   var changed = copy plan
   for change in changes { changed = changed.after(change) }
   changed

@@ -31,3 +31,31 @@ test "a refit changes only what it lists" (farm: Farm, setting: choices.Setting)
 
   expect is_listed or found.setup.plan.chosen(setting) == example_plan.chosen(setting)
 }
+
+fn lists_what_differs(plan: Plan, found: Refit) -> Bool {
+  fitted = found.setup.plan
+  differences = choices.all_choices().filter(it => fitted.has(it) and not plan.has(it))
+  if not found.changes.all(change => differences.has(change)) { return false }
+  if found.changes is [:place(moved, _)] {
+    differences.all(it => it is :place(_, _))
+      and fitted.order.filter(it => it != moved) == plan.order.filter(it => it != moved)
+  } else {
+    differences.size == found.changes.size and differences.all(it => found.changes.has(it))
+  }
+}
+
+test "from any plan, what's listed is exactly what differs" (farm: Farm, picks: List<Choice>) {
+  var plan = example_plan
+  for pick in picks { plan = plan.after(pick) }
+  found = refit_for(each(farm, example_farm), plan) else return
+  expect lists_what_differs(plan, found)
+}
+
+test "a paddock that's too small to graze first gives up its place, and nothing else changes" {
+  // Spring Bank's turn needs 1,800 kg. It offers 1,080 on 1 May, and 1,848 five days later.
+  var farm = Farm { ..example_farm, growth: [150; 5], opening_grass: 1000 }
+  farm.lands[2].area = 18
+  plan = after_all(example_plan, [:heifers(0), :cows(30), :place(:spring_bank, 0)])
+  found = refit_for(farm, plan) else panic("a move makes it work")
+  expect found.changes == [:place(:home_field, 0)] and lists_what_differs(plan, found)
+}
