@@ -12,6 +12,27 @@ test "the plan outlasts a reload" {
   expect grid(tab) == before and is_chosen(tab, "6 heifers")
 }
 
+test "a plan that was saved by the first version still loads" {
+  saved = [
+    `{"farm":{"lands":[{"area":34,"vigor":105,"dry_from":153},`,
+    `{"area":46,"vigor":100,"dry_from":153},{"area":28,"vigor":95,"dry_from":92},`,
+    `{"area":35,"vigor":75,"dry_from":71},{"area":29,"vigor":90,"dry_from":153},`,
+    `{"area":33,"vigor":100,"dry_from":153},{"area":31,"vigor":120,"dry_from":153},`,
+    `{"area":22,"vigor":110,"dry_from":153}],"growth":[55,44,30,21,18],"opening_grass":1400,`,
+    `"cow_appetite":15,"heifer_appetite":8},"plan":{"cows":22,"heifers":6,"rest":22,`,
+    `"order":["top_moor","home_field","long_meadow","spring_bank","oak_piece","far_ley",`,
+    `"river_flat","mill_close"],"usages":[{"days":5,"strips":2,"hay":"no_cut"},`,
+    `{"days":5,"strips":3,"hay":"june"},{"days":4,"strips":1,"hay":"no_cut"},`,
+    `{"days":4,"strips":1,"hay":"no_cut"},{"days":4,"strips":2,"hay":"no_cut"},`,
+    `{"days":5,"strips":2,"hay":"no_cut"},{"days":6,"strips":3,"hay":"no_cut"},`,
+    `{"days":4,"strips":2,"hay":"no_cut"}]}}`,
+  ]
+  tab = open_tab("/")
+  tab.store(:local, "setup", saved.join(""))
+  tab.reload()
+  expect grid(tab)[..4] == ["22", "6", "22", "Top Moor"]
+}
+
 test "a save that doesn't work, or repeats or omits a paddock, isn't loaded" {
   tab = open_tab("/")
   tab.click("6 cows")

@@ -6,11 +6,16 @@ import ./setup { Setup }
 
 // Whether the season works with `wanted`, once `fix` has been made to some other setting.
 pub fn frees(setup: Setup, wanted: Choice, fix: Choice) -> Bool {
+  claim never panics
+  claim terminates
+
   fix.setting() != wanted.setting() and works(setup.farm, setup.plan.after(fix).after(wanted))
 }
 
 // The gentlest fix for each setting that has one, with the gentlest of all first.
 pub fn fixes_for(setup: Setup, wanted: Choice) -> List<Choice> {
+  claim never panics
+  claim terminates
   claim every fix in result { frees(setup, wanted, fix) }
   claim every fix: Choice {
     if frees(setup, wanted, fix) { not result.is_empty() }

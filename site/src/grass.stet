@@ -30,6 +30,8 @@ pub fn daily_appetite(farm: Farm, plan: Plan) -> Int {
 
 // The kilograms on a whole strip, when it has `grass` on each hectare.
 pub fn on_strip(farm: Farm, plan: Plan, paddock: Paddock, strip: Strip, grass: Grass) -> Int {
+  claim result == ledger.weight(farm, plan, paddock, strip, grass)
+
   usage = plan.usage(paddock)
   days = days_on_first(usage, strip + 1) - days_on_first(usage, strip)
   grass * farm.land(paddock).area * days / (10 * usage.days)
@@ -83,7 +85,7 @@ pub spec fn keeps_rest(plan: Plan, stays: [Stay], index: Int) -> Bool {
 
 // Whether the strip has as much grass standing on it as the herd eats there.
 pub spec fn has_enough_standing(farm: Farm, plan: Plan, visit: Visit) -> Bool {
-  on_strip(farm, plan, visit.stay.paddock, visit.stay.strip, visit.found)
+  ledger.weight(farm, plan, visit.stay.paddock, visit.stay.strip, visit.found)
     >= (plan.cows * farm.cow_appetite + plan.heifers * farm.heifer_appetite)
       * (visit.stay.to - visit.stay.from)
 }

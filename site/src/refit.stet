@@ -34,6 +34,8 @@ spec fn are_separate(changes: [Choice]) -> Bool {
 }
 
 pub fn refit_for(farm: Farm, plan: Plan) -> Refit? {
+  claim never panics
+  claim terminates
   claim if result is some(found) { found.setup.farm == farm }
 
   // A plan that still works is left alone.

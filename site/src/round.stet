@@ -88,6 +88,7 @@ pub fn walk(farm: Farm, plan: Plan) -> Round {
 
   var round = Round {}, place = 0, passed_in_a_row = 0
   while round.end < season_days and passed_in_a_row < paddock_count {
+    decreases (season_days - round.end, paddock_count - passed_in_a_row)
     invariant 0 <= place < paddock_count and 0 <= passed_in_a_row <= paddock_count
     invariant is_unbroken(round.stays, round.end)
     invariant every stay in round.stays { is_open(farm, plan, stay) }

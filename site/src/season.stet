@@ -31,6 +31,9 @@ pub spec fn keeps_the_rules(farm: Farm, plan: Plan, season: Season) -> Bool {
 }
 
 pub fn forecast(farm: Farm, plan: Plan) -> Season {
+  // Any figures and any plan get a verdict.
+  claim never panics
+  claim terminates
   claim (result.fault is none) == keeps_the_rules(farm, plan, result)
 
   // The season that's judged is the one that she planned, and it isn't given up early.
@@ -75,7 +78,12 @@ pub fn forecast(farm: Farm, plan: Plan) -> Season {
   Season { farm, plan, round: walked, visits, fault }
 }
 
-pub fn works(farm: Farm, plan: Plan) -> Bool { forecast(farm, plan).fault is none }
+pub fn works(farm: Farm, plan: Plan) -> Bool {
+  claim never panics
+  claim terminates
+
+  forecast(farm, plan).fault is none
+}
 
 fn first_fault(plan: Plan, visits: [Visit], end: Day) -> Fault? {
   claim (result is none)

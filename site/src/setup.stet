@@ -25,6 +25,8 @@ pub fn Setup.example() -> Setup {
 
 // The options to strike through. They depend on the plan alone, and not on how it was reached.
 pub fn Setup.blocked(self) -> List<Choice> {
+  claim never panics
+  claim terminates
   claim every choice: Choice { result.has(choice) == not works(@farm, @plan.after(choice)) }
 
   choices.all_choices().filter(choice => not works(@farm, @plan.after(choice)))
