@@ -15,6 +15,17 @@ test "a struck option names the choices in its way, and marks them in the grid" 
   expect tab.count(css(".stay.faulty")) > 0
 }
 
+test "strips are blamed for a strip's rest, and not for the dates of the turns" {
+  tab = open_tab("/")
+  tab.click("July hay from Far Ley")
+  expect tab.texts(css(".blockers li")) == [
+    "22 days of rest. No strip may be grazed again sooner.",
+    "5 days in Home Field, 5 days in Long Meadow, 4 days in Oak Piece, 6 days in River Flat and "
+      + "4 days in Mill Close. The herd is back only 21 days after it left.",
+    "2 strips in Home Field. This sets how long each strip is grazed, and how long it rests.",
+  ]
+}
+
 test "accepting a fix makes those two changes and no others" {
   tab = open_tab("/")
   before = grid(tab)

@@ -1,6 +1,6 @@
 // Traces what goes wrong in a season back to the choices behind it.
 import ./choices { Setting }
-import ./dates { Day, date_text }
+import ./dates { Day, date_text, season_days }
 import ./farm { Paddock }
 import ./grass { Visit }
 import ./round { Closure }
@@ -53,13 +53,46 @@ fn passed(season: Season, closure: Closure, from: Day, through: Day) -> List<Pad
 // The earlier choices that block the setting that she `wanted` to change. `freeing` is the setting
 // of the fix that's on offer, which is always named, even if it only acts through the dates.
 pub fn blockers(season: Season, fault: Fault, wanted: Setting, freeing: Setting?) -> List<Blocker> {
+  claim not is_named(result, wanted)
+  claim if freeing is some(setting) and setting != wanted { is_named(result, setting) }
+
   var found = causes(season, fault)
   if freeing is some(setting) and not found.any(blocker => blocker.settings.has(setting)) {
-    found.push(Blocker { settings: [setting], why: "This shifts the dates of the herd's turns." })
+    found.push(Blocker { settings: [setting], why: effect_on_dates(setting) })
   }
 
-  for edit blocker in found { blocker.settings.retain(setting => setting != wanted) }
-  found.filter(blocker => not blocker.settings.is_empty())
+  without(found, wanted)
+}
+
+fn without(all: [Blocker], wanted: Setting) -> List<Blocker> {
+  claim every blocker in result { not blocker.settings.is_empty() }
+  claim every setting: Setting {
+    is_named(result, setting) == (setting != wanted and is_named(all, setting))
+  }
+
+  var kept = List<Blocker>()
+  for at, blocker in all {
+    invariant every setting: Setting {
+      is_named(kept, setting) == (setting != wanted and is_named(all[..at], setting))
+    }
+
+    settings = blocker.settings.filter(setting => setting != wanted)
+    if not settings.is_empty() { kept.push(Blocker { ..blocker, settings }) }
+  }
+
+  kept
+}
+
+pub spec fn is_named(found: [Blocker], setting: Setting) -> Bool {
+  any blocker in found { blocker.settings.has(setting) }
+}
+
+// Strips only divide a turn up, and move no paddock's dates.
+fn effect_on_dates(setting: Setting) -> Text {
+  match setting {
+    :strips(_) => "This sets how long each strip is grazed, and how long it rests."
+    else => "This shifts the dates of the herd's turns."
+  }
 }
 
 fn causes(season: Season, fault: Fault) -> List<Blocker> {
@@ -85,7 +118,7 @@ fn causes_of_haste(season: Season, visit: Visit) -> List<Blocker> {
     Blocker { settings: [:rest], why: "No strip may be grazed again sooner." },
     Blocker {
       settings: days_grazed(season, visit.sward.since, visit.stay.from),
-      why: "The days in between add up to only {visit.stay.from - visit.sward.since}.",
+      why: "The herd is back only {days_text(visit.stay.from - visit.sward.since)} after it left.",
     },
   ]
 }
@@ -97,7 +130,7 @@ fn causes_of_hunger(season: Season, visit: Visit) -> List<Blocker> {
   appetite = kilograms(grass.daily_appetite(season.farm, season.plan))
   var found: List<Blocker> = [
     Blocker { settings: herd, why: "The herd would eat {appetite} a day." },
-    Blocker { settings: [:days(paddock)], why: "Its grass has to last that long." },
+    length_of_turn(season, visit),
   ]
 
   if strips < 4 {
@@ -120,6 +153,18 @@ fn causes_of_hunger(season: Season, visit: Visit) -> List<Blocker> {
   }
 
   found + [hay_on_the_way(season, visit, 0)]
+}
+
+fn length_of_turn(season: Season, visit: Visit) -> Blocker {
+  usage = season.plan.usage(visit.stay.paddock)
+  start = visit.stay.from - round.days_on_first(usage, visit.stay.strip)
+  why = if start + usage.days <= season_days {
+    "Its grass has to last that long."
+  } else {
+    "Each turn there is that long, until the season ends."
+  }
+
+  Blocker { settings: [:days(visit.stay.paddock)], why }
 }
 
 fn hay_on_the_way(season: Season, visit: Visit, since: Day) -> Blocker {

@@ -1,8 +1,11 @@
+import random
 import ./choices { Choice }
-import ./farm { example_farm }
-import ./plan { example_plan }
+import ./farm { Farm, example_farm }
+import ./fixes { fixes_for }
+import ./plan { Plan, example_plan }
 import ./season { forecast }
 import ./setup { Setup }
+import ./refit
 
 fn explained(wanted: Choice, freeing: Setting? = none) -> (Text, List<Setting>) {
   tried = forecast(example_farm, example_plan.after(wanted))
@@ -56,5 +59,224 @@ test "every blocked option has some other choice in its way" (wishes: List<Choic
     }
 
     _ = setup.choose(wish)
+  }
+}
+
+// A working setup on a farm of its own, pushed toward its limits so that many options are blocked.
+fn setup_for(seed: Int) -> Setup? {
+  var dice = random.new(seed), farm = example_farm
+  for edit growth in farm.growth { growth += dice.below(40) }
+  for edit land in farm.lands {
+    land.area = 15 + dice.below(40)
+    land.dry_from = [153, 145 + dice.below(8), dice.below(153)][dice.below(3)]
+  }
+
+  var setup = try refit.refit_for(farm, example_plan)?.setup
+  options = choices.all_choices()
+  for _ in 0..150 { _ = setup.choose(options[dice.below(options.size)]) }
+  setup
+}
+
+// The checks below work from the herd's stays, and not from the round's record of what it passed.
+fn turns_in(season: Season) -> List<(Paddock, Int)> {
+  season.round.stays.filter(it => it.strip == 0).map(it => (it.paddock, Int(it.from)))
+}
+
+fn cuts_of(plan: Plan, paddock: Paddock) -> List<Int> {
+  match plan.usage(paddock).hay {
+    :no_cut => []
+    :june => [40]
+    :july => [80]
+    :both => [40, 80]
+  }
+}
+
+fn is_shut_on(plan: Plan, paddock: Paddock, day: Int) -> Bool {
+  cuts_of(plan, paddock).any(cut => cut - 40 <= day < cut + plan.rest)
+}
+
+fn is_closed_by_hay_alone(season: Season, paddock: Paddock, arrival: Int) -> Bool {
+  days = List.filled_by(season.plan.usage(paddock).days, it => arrival + it).filter(it => it < 153)
+  days.all(day => day < season.farm.land(paddock).dry_from)
+    and days.any(day => is_shut_on(season.plan, paddock, day))
+}
+
+fn loses_a_turn_to_hay(season: Season, paddock: Paddock, from: Int, through: Int) -> Bool {
+  var due = 0
+  for (grazed, day) in turns_in(season) {
+    while season.plan.order[due % 8] != grazed {
+      is_missed = season.plan.order[due % 8] == paddock and from <= day <= through
+      if is_missed and is_closed_by_hay_alone(season, paddock, day) { return true }
+      due += 1
+    }
+
+    due += 1
+  }
+
+  false
+}
+
+fn is_grazed(season: Season, paddock: Paddock, from: Int, to: Int) -> Bool {
+  season.round.stays.any(stay => stay.paddock == paddock and from < stay.to and stay.from < to)
+}
+
+fn last_left(season: Season, stay: round.Stay) -> Int? {
+  earlier = season.round.stays.filter(it => it.to <= stay.from)
+  earlier
+    .last_where(it => it.paddock == stay.paddock and it.strip == stay.strip)
+    .map(it => Int(it.to))
+}
+
+// What can truly be said of the setting's part in the fault, if anything.
+fn true_reason(season: Season, fault: Fault, setting: Setting) -> Text? {
+  match (fault, setting) {
+    (:too_many_strips(crowded), :strips(paddock) | :days(paddock)) if paddock == crowded =>
+      "The herd has just one place each day."
+    (:stranded(day), :hay(paddock))
+      if is_closed_by_hay_alone(season, paddock, day) and is_shut_on(season.plan, paddock, day) =>
+        "The gate is shut that day."
+    (:stranded(day), :days(paddock)) if is_grazed(season, paddock, 0, day) =>
+      "These set the date of that move."
+    (:unrested(visit), _) => true_of_haste(season, visit.stay, setting)
+    (:hungry(visit), _) => true_of_hunger(season, visit.stay, setting)
+    else => none
+  }
+}
+
+fn true_of_haste(season: Season, stay: round.Stay, setting: Setting) -> Text? {
+  left = try last_left(season, stay)
+  match setting {
+    :rest if stay.from - left < season.plan.rest => "No strip may be grazed again sooner."
+    :hay(paddock) if loses_a_turn_to_hay(season, paddock, left, stay.from) =>
+      "This brings the herd round sooner."
+    :days(paddock) if is_grazed(season, paddock, left, stay.from) =>
+      "The herd is back only {days_text(stay.from - left)} after it left."
+    else => none
+  }
+}
+
+fn true_of_hunger(season: Season, stay: round.Stay, setting: Setting) -> Text? {
+  (farm, plan, here) = (season.farm, season.plan, stay.paddock)
+  appetite = plan.cows * farm.cow_appetite + plan.heifers * farm.heifer_appetite
+  cut = cuts_of(plan, here).last_where(day => day <= stay.from)
+  (_, arrival) = try turns_in(season).last_where(turn => turn.1 <= stay.from)
+  match setting {
+    :heifers if plan.heifers == 0 => none
+    :cows | :heifers => "The herd would eat {appetite.with_commas()} kg a day."
+    :days(paddock) if paddock == here and arrival + plan.usage(here).days <= 153 =>
+      "Its grass has to last that long."
+    :days(paddock) if paddock == here => "Each turn there is that long, until the season ends."
+    :strips(paddock) if paddock == here =>
+      "{[40, 30, 24, 20][plan.usage(here).strips - 1]}% gets trampled."
+    :place(paddock) if paddock == here and cut is none and last_left(season, stay) is none =>
+      "It gets {days_text(stay.from)} to grow first."
+    :hay(paddock) if paddock == here => "It's mown bare on {date_text(try cut)}."
+    :hay(paddock) if loses_a_turn_to_hay(season, paddock, 0, stay.from) =>
+      "This brings the herd round sooner."
+    else => none
+  }
+}
+
+// What can truly be said of a fix's setting, which is found by making the fix.
+fn true_of_fix(season: Season, fault: Fault, fixed: Season, setting: Setting) -> Text? {
+  if turns_in(fixed) != turns_in(season) { return "This shifts the dates of the herd's turns." }
+  if fault is :unrested(visit) | :hungry(visit)
+      and setting == :strips(visit.stay.paddock)
+      and fixed.round.stays != season.round.stays {
+    return "This sets how long each strip is grazed, and how long it rests."
+  }
+
+  none
+}
+
+// Checks each reason given for a blocked option, with each fix on offer and with none, and returns
+// them.
+fn checked_reasons(setup: Setup, wanted: Choice, fixes: [Choice]) -> List<Text> {
+  tried = forecast(setup.farm, setup.plan.after(wanted))
+  fault = tried.fault else return []
+  var reasons = List<Text>()
+  for at in 0..=fixes.size {
+    fix = fixes.get(at)
+    found = blockers(tried, fault, wanted.setting(), fix?.setting())
+    named = found.flat_map(it => it.settings)
+    expect not named.is_empty() and named.size == Set.of(named).size
+    for blocker in found {
+      reasons.push(blocker.why)
+      for setting in blocker.settings {
+        var truth = true_reason(tried, fault, setting)
+        if truth != blocker.why and fix is some(change) and change.setting() == setting {
+          fixed = forecast(setup.farm, setup.plan.after(change).after(wanted))
+          truth = true_of_fix(tried, fault, fixed, setting)
+        }
+
+        expect (wanted, setting, some(blocker.why)) == (wanted, setting, truth)
+      }
+    }
+  }
+
+  reasons
+}
+
+test "every reason is true, for each of the example's blocked options and fixes" {
+  setup = Setup.example()
+  for wanted in setup.blocked() {
+    expect not checked_reasons(setup, wanted, fixes_for(setup, wanted)).is_empty()
+  }
+}
+
+test "every reason is true on other farms and plans" {
+  set_time_limit(120s)
+  var reasons = Set<Text>()
+  for seed in 0..100 {
+    setup = setup_for(seed) else continue
+    for at, wanted in setup.blocked() {
+      // Fixes are slow to find, so only some options are tried with theirs.
+      fixes = if at % 10 == seed % 10 { fixes_for(setup, wanted) } else { [] }
+      for reason in checked_reasons(setup, wanted, fixes) { _ = reasons.add(reason) }
+    }
+  }
+
+  // Each kind has to come up, apart from those for a stranded herd, which has the next test.
+  kinds = [
+    "one place", "grazed again", "round sooner", "back only", "would eat", "last that long",
+    "season ends", "trampled", "grow first", "mown bare", "shifts the dates", "each strip",
+  ]
+  expect kinds.filter(kind => not reasons.any(reason => reason.contains(kind))) == []
+}
+
+test "no choice with a part in the fault is left out" {
+  setup = setup_for(each(0..30)) else Setup.example()
+  settings = Set.of(choices.all_choices().map(it => it.setting()))
+  for wanted in setup.blocked() {
+    tried = forecast(setup.farm, setup.plan.after(wanted))
+    fault = tried.fault else panic("it's blocked")
+    named = blockers(tried, fault, wanted.setting(), none).flat_map(it => it.settings)
+    for setting in settings {
+      // Four strips already waste the least, so their trampling isn't blamed.
+      is_thriftiest = fault is :hungry(_) and tried.plan.chosen(setting) is :strips(_, 4)
+      if setting == wanted.setting() or is_thriftiest { continue }
+      expect named.has(setting) == (true_reason(tried, fault, setting) is not none)
+    }
+  }
+}
+
+test "a stranded herd is put down to the hay in the paddocks that still have water" {
+  // Four paddocks run dry just as the July stubble in the other four has rested.
+  var farm = Farm { ..example_farm, growth: [100; 5] }
+  var plan = example_plan.after(:cows(2)).after(:heifers(0)).after(:rest(16))
+  for at, paddock in Paddock.all {
+    farm.lands[at].dry_from = if at < 4 { 96 } else { 153 }
+    plan = plan.after(:days(paddock, 8)).after(:hay(paddock, if at < 4 { :no_cut } else { :july }))
+  }
+
+  setup = Setup.checked(farm, plan) else panic("this plan just works")
+  tried = forecast(farm, plan.after(:rest(17)))
+  expect tried.fault == some(:stranded(96))
+
+  // Oak Piece gets one turn, from 2 June, before it's shut up.
+  expect blockers(tried, :stranded(96), :rest, none).map(it => it.settings)
+    == [Paddock.all[4..].map(it => Setting.hay(it)), Paddock.all[..5].map(it => Setting.days(it))]
+  for wanted in setup.blocked() {
+    expect not checked_reasons(setup, wanted, fixes_for(setup, wanted)).is_empty()
   }
 }

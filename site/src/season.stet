@@ -30,11 +30,24 @@ pub spec fn keeps_the_rules(farm: Farm, plan: Plan, season: Season) -> Bool {
     and (every visit in season.visits { visit.offered >= visit.needed })
 }
 
+// Whether the fault is one that the season really has, with no bad stay before it.
+pub spec fn is_its_first_fault(plan: Plan, visits: [Visit], end: Int, fault: Fault) -> Bool {
+  first_bad = visits.first_where(visit => not (visit.is_rested(plan) and visit.is_fed()))
+  match fault {
+    :too_many_strips(paddock) => plan.usage(paddock).strips > plan.usage(paddock).days
+    :unrested(visit) => first_bad == visit and not visit.is_rested(plan)
+    :hungry(visit) => first_bad == visit and visit.offered < visit.needed
+    :stranded(day) => first_bad is none and day == end and end < season_days
+  }
+}
+
 pub fn forecast(farm: Farm, plan: Plan) -> Season {
   // Any figures and any plan get a verdict.
   claim never panics
   claim terminates
   claim (result.fault is none) == keeps_the_rules(farm, plan, result)
+  claim result.farm == farm and result.plan == plan
+  claim if result.fault is some(fault) { is_its_first_fault(plan, result.visits, result.round.end, fault) }
 
   // The season that's judged is the one that she planned, and it isn't given up early.
   claim round.is_unbroken(result.round.stays, result.round.end)
@@ -86,6 +99,7 @@ pub fn works(farm: Farm, plan: Plan) -> Bool {
 }
 
 fn first_fault(plan: Plan, visits: [Visit], end: Day) -> Fault? {
+  claim if result is some(fault) { is_its_first_fault(plan, visits, end, fault) }
   claim (result is none)
     == (end == season_days
       and (every paddock in Paddock.all { plan.usage(paddock).strips <= plan.usage(paddock).days })
