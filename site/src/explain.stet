@@ -107,7 +107,7 @@ fn causes(season: Season, fault: Fault) -> List<Blocker> {
     :hungry(visit) => causes_of_hunger(season, visit)
     :stranded(day) => [
       Blocker { settings: hay_passed(season, day, day), why: "The gate is shut that day." },
-      Blocker { settings: days_grazed(season, 0, day), why: "These set the date of that move." },
+      date_of_move(season, day),
     ]
   }
 }
@@ -116,11 +116,21 @@ fn causes_of_haste(season: Season, visit: Visit) -> List<Blocker> {
   [
     hay_on_the_way(season, visit, visit.sward.since),
     Blocker { settings: [:rest], why: "No strip may be grazed again sooner." },
-    Blocker {
-      settings: days_grazed(season, visit.sward.since, visit.stay.from),
-      why: "The herd is back only {days_text(visit.stay.from - visit.sward.since)} after it left.",
-    },
+    days_away(season, visit.sward.since, visit.stay.from),
   ]
+}
+
+fn days_away(season: Season, left: Day, back: Day) -> Blocker {
+  // With every other paddock closed, the herd goes straight back in, and no turn lies between.
+  if left == back { return date_of_move(season, back) }
+  Blocker {
+    settings: days_grazed(season, left, back),
+    why: "The herd is back only {days_text(back - left)} after it left.",
+  }
+}
+
+fn date_of_move(season: Season, day: Day) -> Blocker {
+  Blocker { settings: days_grazed(season, 0, day), why: "These set the date of that move." }
 }
 
 fn causes_of_hunger(season: Season, visit: Visit) -> List<Blocker> {

@@ -149,6 +149,8 @@ fn true_of_haste(season: Season, stay: round.Stay, setting: Setting) -> Text? {
     :rest if stay.from - left < season.plan.rest => "No strip may be grazed again sooner."
     :hay(paddock) if loses_a_turn_to_hay(season, paddock, left, stay.from) =>
       "This brings the herd round sooner."
+    :days(paddock) if left == stay.from and is_grazed(season, paddock, 0, left) =>
+      "These set the date of that move."
     :days(paddock) if is_grazed(season, paddock, left, stay.from) =>
       "The herd is back only {days_text(stay.from - left)} after it left."
     else => none
@@ -258,6 +260,15 @@ test "no choice with a part in the fault is left out" {
       expect named.has(setting) == (true_reason(tried, fault, setting) is not none)
     }
   }
+}
+
+test "something is named when the herd has to go straight back into the same paddock" {
+  // On 27 September, only Home Field has water for a turn, and the herd has just finished one
+  // there.
+  setup = setup_for(1102) else panic("this farm has a plan")
+  tried = forecast(setup.farm, setup.plan.after(:rest(19)))
+  expect tried.fault is some(:unrested(visit)) and visit.days_rested() == 0
+  expect checked_reasons(setup, :rest(19), []) == ["These set the date of that move."]
 }
 
 test "a stranded herd is put down to the hay in the paddocks that still have water" {
