@@ -4,14 +4,13 @@ import fields
 import extra/data_table
 import widgets/dialog
 import ./dates { Month }
+import ./entries { Entries }
 import ./explain
-import ./farm { Area, Paddock, example_farm }
+import ./farm { Paddock }
 import ./planner
 import ./refit { refit_for }
 import ./season { forecast }
 import ./words
-
-type Hectares = Decimal(1) where 0.1 <= it <= 99.9, "Enter an area from 0.1 to 99.9."
 
 data LandRow { name: Text, index: Int }
 LandRow is fields.Fields
@@ -19,16 +18,17 @@ LandRow is fields.Fields
 const land_rows = Paddock.all.map(paddock => LandRow { name: paddock.label, index: Int(paddock) })
 
 pub var is_open = false
-var draft = example_farm
+var draft = Entries {}
+live figures = @draft.farm()
 
-// Her plan, as it would go with the draft's figures.
-pub live tried = forecast(@draft, planner.accepted.plan)
+// Her plan, as it would go with the draft's figures, if they can all be read.
+pub live tried = @figures.map(farm => forecast(farm, planner.accepted.plan))
 
-live offer = refit_for(@draft, planner.accepted.plan)
+live offer = if @figures is some(farm) { refit_for(farm, planner.accepted.plan) } else { none }
 
 pub fn open() {
   planner.dismiss()
-  @draft = planner.accepted.farm
+  @draft = Entries.of(planner.accepted.farm)
   @is_open = true
 }
 
@@ -42,7 +42,7 @@ fn accept() {
 action ask_to_close() {
   skip if running
 
-  is_untouched = @draft == planner.accepted.farm
+  is_untouched = @figures == planner.accepted.farm
   if is_untouched
       or await dialog.confirm(
         "Discard these figures?",
@@ -64,7 +64,7 @@ pub view Figures() {
       // Enter in a field mustn't accept changes to her plan that she hasn't yet read.
       <div
         class="entries"
-        on.keydown.enter={if @tried.fault is not none { event.prevent_default() }}
+        on.keydown.enter={if @tried?.fault is not none { event.prevent_default() }}
       >
         <hgroup>
           <h2>"Farm figures"</h2>
@@ -81,14 +81,22 @@ pub view Figures() {
 view GrassFields() {
   <fieldset>
     <legend>"Appetite, in kg a day"</legend>
-    <label>"Cow and calf" <input inputmode="numeric" value={edit @draft.cow_appetite}/></label>
-    <label>"Heifer" <input inputmode="numeric" value={edit @draft.heifer_appetite}/></label>
+    <label>
+      "Cow and calf" <input inputmode="numeric" required value={edit @draft.cow_appetite}/>
+    </label>
+    <label>
+      "Heifer" <input inputmode="numeric" required value={edit @draft.heifer_appetite}/>
+    </label>
   </fieldset>
   <fieldset>
     <legend>"Grass at turnout and daily growth, in kg a hectare"</legend>
-    <label>"On 1 May" <input inputmode="numeric" value={edit @draft.opening_grass}/></label>
+    <label>
+      "On 1 May" <input inputmode="numeric" required value={edit @draft.opening_grass}/>
+    </label>
     for at, month in Month.all key month {
-      <label>{month.label} <input inputmode="numeric" value={edit @draft.growth[at]}/></label>
+      <label>
+        {month.label} <input inputmode="numeric" required value={edit @draft.growth[at]}/>
+      </label>
     }
   </fieldset>
 }
@@ -105,15 +113,18 @@ view LandTable() {
   <data_table.Table table={@table} label="Paddocks" class="lands">
     view cell(row, field) {
       match field {
-        // allow(old-index): the lands never move.
-        "area" => <AreaField
-          label="Hectares of {row.name}"
-          area={edit @draft.lands[row.index].area}
+        "area" => <input
+          class="short"
+          inputmode="decimal"
+          aria-label="Hectares of {row.name}"
+          required
+          value={edit @draft.lands[row.index].hectares}
         />
         "vigor" => <input
           class="short"
           inputmode="numeric"
           aria-label="Growth in {row.name}"
+          required
           value={edit @draft.lands[row.index].vigor}
         />
         "water" => <WaterField row={row}/>
@@ -121,18 +132,6 @@ view LandTable() {
       }
     }
   </data_table.Table>
-}
-
-view AreaField(label: Str, edit area: Area) {
-  var hectares: Hectares = Hectares.units(@area)
-
-  <input
-    class="short"
-    inputmode="decimal"
-    aria-label={label}
-    value={edit @hectares}
-    on.input={@area = @hectares.units}
-  />
 }
 
 view WaterField(row: LandRow) {
@@ -152,17 +151,20 @@ view WaterField(row: LandRow) {
 }
 
 view Outcome() {
-  <div class="outcome" class.broken={@tried.fault is not none}>
+  <div class="outcome" class.broken={@tried is none or @tried?.fault is not none}>
     <div aria-live="polite">
-      if @tried.fault is some(fault) {
-        <p><strong>"Your plan wouldn't work. "</strong>{explain.fault_text(@tried, fault)}</p>
+      if @tried is none {
+        <Mistakes/>
+      } else if @tried is some(tried) and tried.fault is some(fault) {
+        <p><strong>"Your plan wouldn't work. "</strong>{explain.fault_text(tried, fault)}</p>
         <NeededChanges/>
       } else {
         <p><strong>"Your plan works with these figures."</strong></p>
       }
     </div>
     <div class="row">
-      <button class="primary" disabled={@offer is none}>
+      // While a figure can't be read, pressing this takes her to its field.
+      <button class="primary" disabled={@figures is not none and @offer is none}>
         if @offer is some(found) and not found.changes.is_empty() {
           "Use them and change my plan"
         } else {
@@ -172,6 +174,15 @@ view Outcome() {
       <button type="button" on.click={@is_open = false}>"Cancel"</button>
     </div>
   </div>
+}
+
+view Mistakes() {
+  <p><strong>"These figures can't be tried yet."</strong>" Please enter:"</p>
+  <ul>
+    for mistake in @draft.mistakes() {
+      <li>{mistake}</li>
+    }
+  </ul>
 }
 
 view NeededChanges() {

@@ -80,3 +80,61 @@ test "a blank or mistyped figure stops the form" {
   tab.click("Use these figures")
   expect tab.is_visible("Use these figures") and tab.stored(:local, "setup") is none
 }
+
+test "a mistyped figure is named, and there's no verdict until it's mended" {
+  tab = open_figures()
+  tab.type("Cow and calf", each("45", "12.5", "0", "lots", ""))
+  expect tab.texts(css(".outcome p, .outcome li")) == [
+    "These figures can't be tried yet. Please enter:",
+    "Cow and calf: a whole number from 1 to 40",
+  ]
+  expect tab.texts(css(".verdict strong")) == ["With your earlier figures"]
+  tab.type("Cow and calf", "12")
+  expect tab.texts(css(".outcome p, .outcome li")) == ["Your plan works with these figures."]
+  expect tab.texts(css(".verdict strong")) == ["Preview: these figures"]
+}
+
+test "each field takes just the range that she's told" {
+  tab = open_figures()
+  (field, low, high) = each(
+    ("Cow and calf", 1, 40),
+    ("Heifer", 1, 40),
+    ("On 1 May", 0, 3000),
+    ("August", 0, 150),
+    ("Growth in Top Moor", 10, 200),
+  )
+  for outside in [low - 1, high + 1] {
+    tab.type(field, "{outside}")
+    expect tab.texts(css(".outcome li")) == ["{field}: a whole number from {low} to {high}"]
+  }
+
+  for inside in [low, high] {
+    tab.type(field, "{inside}")
+    expect tab.texts(css(".outcome strong"))[0].starts_with("Your plan")
+  }
+}
+
+test "mistyped figures withdraw an offer, and stay listed while she types in other fields" {
+  tab = open_figures()
+  tab.type("On 1 May", "200")
+  expect tab.is_visible("Use them and change my plan")
+  tab.type("Hectares of Far Ley", each("3.25", "100", "0"))
+  tab.type("June", "4o")
+  tab.type("Heifer", "9")
+  tab.press("enter")
+  expect tab.texts(css(".outcome li")) == [
+    "June: a whole number from 0 to 150",
+    "Hectares of Far Ley: from 0.1 to 99.9, to one decimal place",
+  ]
+  expect tab.value("June") == "4o" and not tab.is_visible("Use them and change my plan")
+  expect tab.stored(:local, "setup") is none
+}
+
+test "Escape asks about a mistyped figure too, which is then forgotten" {
+  tab = open_figures()
+  tab.type("Heifer", "80")
+  tab.press("escape")
+  tab.click("Discard")
+  tab.click("Farm figures")
+  expect tab.value("Heifer") == "8" and tab.is_visible("Your plan works with these figures.")
+}

@@ -34,7 +34,11 @@ pub fn stop() {
 }
 
 fn titled_season() -> (Text, Season) {
-  if figures_view.is_open { return ("Preview: these figures", figures_view.tried) }
+  if figures_view.is_open {
+    tried = figures_view.tried else return ("With your earlier figures", planner.current)
+    return ("Preview: these figures", tried)
+  }
+
   (farm, plan) = (planner.accepted.farm, planner.accepted.plan)
   if planner.wanted is some(wanted) {
     if @settled is some(:offer) and planner.offered_fix is some(fix) {
