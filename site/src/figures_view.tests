@@ -138,3 +138,16 @@ test "Escape asks about a mistyped figure too, which is then forgotten" {
   tab.click("Farm figures")
   expect tab.value("Heifer") == "8" and tab.is_visible("Your plan works with these figures.")
 }
+
+test "what's listed follows another tab's change, which accepting doesn't undo" {
+  (tab, other) = (open_figures(), open_tab("/"))
+  tab.type("On 1 May", "200")
+  other.click("4 heifers")
+  other.click("20 days of rest")
+  before = grid(other)
+
+  // The first strip offers 95 kg a day, which is enough for four heifers with four cows.
+  expect tab.texts(css(".outcome li")) == ["Carry 4 cows instead of 22"]
+  tab.click("Use them and change my plan")
+  expect grid(other)[..2] == ["4", "4"] and grid(other)[2..] == before[2..]
+}
