@@ -95,6 +95,18 @@ pub fn Plan.after(self, choice: Choice) -> Plan {
   plan
 }
 
+// Two moves are left out, since both are choices about the same thing, which is the order.
+pub proof fn either_order_gives_the_same_plan(plan: Plan, first: Choice, second: Choice) {
+  require first.setting() != second.setting()
+  require not (first is :place(_, _) and second is :place(_, _))
+  claim plan.after(first).after(second) == plan.after(second).after(first)
+
+  (one, other) = (plan.after(first).after(second), plan.after(second).after(first))
+  prove one.cows == other.cows and one.heifers == other.heifers and one.rest == other.rest
+  prove one.order == other.order by { cases first }
+  prove every at in 0..paddock_count { one.usages[at] == other.usages[at] } by { cases first }
+}
+
 fn reordered(order: [Paddock], from: Place, to: Place) -> List<Paddock> {
   proved require is_permutation(order, Paddock.all)
   claim is_permutation(result, order)

@@ -47,7 +47,9 @@ pub fn forecast(farm: Farm, plan: Plan) -> Season {
   claim terminates
   claim (result.fault is none) == keeps_the_rules(farm, plan, result)
   claim result.farm == farm and result.plan == plan
-  claim if result.fault is some(fault) { is_its_first_fault(plan, result.visits, result.round.end, fault) }
+  claim if result.fault is some(fault) {
+    is_its_first_fault(plan, result.visits, result.round.end, fault)
+  }
 
   // The season that's judged is the one that she planned, and it isn't given up early.
   claim round.is_unbroken(result.round.stays, result.round.end)
