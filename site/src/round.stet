@@ -81,9 +81,10 @@ pub fn walk(farm: Farm, plan: Plan) -> Round {
   claim turns.follow_the_plan(farm, plan, result.stays)
   claim every pass in result.passes { turns.gives_its_reason(farm, plan, pass) }
 
-  // It's stranded only when all eight are.
+  // It's stranded only when a turn is over, and all eight are.
   claim if result.end < season_days {
-    every paddock: Paddock { turns.is_closed(farm, plan, paddock, result.end) }
+    turns.is_between_turns(plan, result.stays.last())
+      and every paddock: Paddock { turns.is_closed(farm, plan, paddock, result.end) }
   }
 
   var round = Round {}, place = 0, passed_in_a_row = 0

@@ -55,7 +55,8 @@ pub fn forecast(farm: Farm, plan: Plan) -> Season {
   claim round.is_unbroken(result.round.stays, result.round.end)
   claim turns.follow_the_plan(farm, plan, result.round.stays)
   claim if result.round.end < season_days {
-    every paddock: Paddock { turns.is_closed(farm, plan, paddock, result.round.end) }
+    turns.is_between_turns(plan, result.round.stays.last())
+      and every paddock: Paddock { turns.is_closed(farm, plan, paddock, result.round.end) }
   }
 
   // Cattle never go thirsty, even in a plan that's only being tried.
