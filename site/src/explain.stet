@@ -71,11 +71,7 @@ fn without(all: [Blocker], wanted: Setting) -> List<Blocker> {
   }
 
   var kept = List<Blocker>()
-  for at, blocker in all {
-    invariant every setting: Setting {
-      is_named(kept, setting) == (setting != wanted and is_named(all[..at], setting))
-    }
-
+  for blocker in all {
     settings = blocker.settings.filter(setting => setting != wanted)
     if not settings.is_empty() { kept.push(Blocker { ..blocker, settings }) }
   }

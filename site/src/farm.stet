@@ -76,7 +76,6 @@ pub fn Farm.regrown(self, paddock: Paddock, grass: Grass, from: Day, to: Day) ->
 
   var growth = 0
   for month in Month.all { growth += @growth[Int(month)] * month.days_within(from, to) }
-  prove growth == Month.all.sum(month => @growth[Int(month)] * month.days_within(from, to))
   proof ledger.months_add_up(self, from, to)
   min(tallest_grass, grass + growth * @land(paddock).vigor / 100)
 }

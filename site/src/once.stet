@@ -67,6 +67,7 @@ spec fn fits(
   kilograms * (10 * plan.usage(paddock).days) <= grass * extent(farm, plan, paddock, strip)
 }
 
+// The strip's hectares, times ten and times the days of a turn, which makes it a whole number.
 spec fn extent(farm: Farm, plan: Plan, paddock: Paddock, strip: Int) -> Int {
   claim result >= 0
 
@@ -94,6 +95,7 @@ spec fn is_accounted_for(
   fits(farm, plan, paddock, strip, eaten, ever_grown(farm, paddock, last.stay.from) - last.left)
 }
 
+// This goes by induction on the stays. One on another strip changes nothing here.
 proof fn holds_for_the_first(
   farm: Farm,
   plan: Plan,
@@ -140,8 +142,10 @@ proof fn holds_for_one_more(farm: Farm, plan: Plan, stays: [Stay], visits: [Visi
     0
   }
 
-  prove eaten * whole <= gone * size
+  // What's found is none of the grass that had already gone, and the meal comes out of that.
   prove gone + visit.found <= supply
+  prove ledger.weight(farm, plan, paddock, strip, visit.found) == visit.found * size / whole
+  prove visit.found * size / whole >= 0
   prove visit.offered <= visit.found * size / whole
   a_meal_comes_off_the_sward(visit.found, visit.offered, visit.needed, visit.left, size, whole)
   meals_add_up(eaten, gone, visit.needed, visit.found, visit.left, supply, size, whole)
@@ -152,8 +156,6 @@ proof fn growth_is_counted_once(farm: Farm, paddock: Paddock, until: Int, from: 
   require 0 <= until <= from <= to
   claim grown(farm, paddock, 0, until) + grown(farm, paddock, from, to)
     <= grown(farm, paddock, 0, to)
-
-  prove every day in until..from + 1 { growth_until(farm, until) <= growth_until(farm, day) }
 }
 
 proof fn a_meal_comes_off_the_sward(
@@ -169,8 +171,6 @@ proof fn a_meal_comes_off_the_sward(
   claim needed * whole <= (found - left) * size
 
   prove offered * whole <= found * size
-  prove found * needed <= (found - left) * offered
-  prove needed * (offered * whole) <= needed * (found * size)
   prove found * needed * size <= (found - left) * offered * size
 }
 

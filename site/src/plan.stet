@@ -103,8 +103,7 @@ pub proof fn either_order_gives_the_same_plan(plan: Plan, first: Choice, second:
 
   (one, other) = (plan.after(first).after(second), plan.after(second).after(first))
   prove one.cows == other.cows and one.heifers == other.heifers and one.rest == other.rest
-  prove one.order == other.order by { cases first }
-  prove every at in 0..paddock_count { one.usages[at] == other.usages[at] } by { cases first }
+  prove every at in 0..paddock_count { one.usages[at] == other.usages[at] }
 }
 
 fn reordered(order: [Paddock], from: Place, to: Place) -> List<Paddock> {

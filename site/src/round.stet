@@ -91,9 +91,6 @@ pub fn walk(farm: Farm, plan: Plan) -> Round {
   while round.end < season_days and passed_in_a_row < paddock_count {
     decreases (season_days - round.end, paddock_count - passed_in_a_row)
     invariant 0 <= place < paddock_count and 0 <= passed_in_a_row <= paddock_count
-    invariant is_unbroken(round.stays, round.end)
-    invariant every stay in round.stays { is_open(farm, plan, stay) }
-    invariant turns.follow_the_plan(farm, plan, round.stays)
     invariant round.end == season_days or turns.is_between_turns(plan, round.stays.last())
     invariant place == (turns.place_due(plan, round.stays.last()) + passed_in_a_row) % paddock_count
     invariant every other in 0..paddock_count {
@@ -142,7 +139,6 @@ fn Round.graze(edit self, paddock: Paddock, usage: Usage) {
 
   arrival = @end
   for strip in 0..usage.strips {
-    invariant is_unbroken(@stays, @end)
     invariant @end == min(arrival + turns.days_before(usage, strip), season_days)
     invariant if strip == 0 {
       @stays == old @stays
@@ -150,7 +146,6 @@ fn Round.graze(edit self, paddock: Paddock, usage: Usage) {
       turns.adds_a_turn(old @stays, @stays, paddock, usage, arrival, @end)
     }
 
-    proof turns.shares_fill_the_turn(usage, strip)
     to = min(arrival + days_on_first(usage, strip + 1), season_days)
     if to > @end {
       @stays.push(Stay { paddock, strip, from: @end, to })

@@ -143,7 +143,6 @@ pub proof fn a_turn_follows_the_plan(
 
   shares_fill_the_turn(usage, 0)
   prove not runs_dry(farm, plan, paddock, before.end) and not meets_hay(plan, paddock, before.end)
-  prove every at in before.stays.size..after.stays.size { is_open(farm, plan, after.stays[at]) }
   prove comes_next(farm, plan, before.stays.last(), after.stays[before.stays.size])
   prove every at in before.stays.size + 1..after.stays.size {
     comes_next(farm, plan, after.stays[at - 1], after.stays[at])
