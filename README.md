@@ -13,7 +13,7 @@ It's written in Stet, whose pages are experimental. It has no server, and has on
 - **Choose** the herd and its rest period, and each paddock's place, strips, days and hay. Rows can also be dragged.
 - **Point at an option,** or reach it with the arrow keys, to preview it on the calendar. There, taller green is more grass, and it darkens once it has rested.
 - **Select a struck option** to see what would go wrong, which of your choices are in its way, and one change that would free it.
-- **Farm figures** has the growth, appetites, areas and water dates, to replace with your own.
+- **Farm figures** has the growth, appetites, areas and water dates, to replace with your own. While one is blank or mistyped, the sheet says what it needs and gives no verdict, and the calendar shows your earlier figures.
 - **The map** plays the season through, and **the diary** lists every move, to download.
 
 The plan is kept in the browser. Each change can be undone until you reload, or until another tab changes the plan.
@@ -34,21 +34,29 @@ The grass model is a simple one, and the foot of the page spells it out. It hasn
 
 | Rule | Proved | Only tested |
 |-|-|-|
-| The herd has exactly one watered place each day | Any plan that she has accepted has just one stay on each of the 153 days, in a paddock that has water that day (`setup`, `season`, `round`) | That the stays follow her order and her days, and the dates on which hay shuts a gate |
-| An option is available exactly when the season works with it | The blocked options, and those that are refused, are exactly those with which the season fails. That depends only on the present figures and plan (`setup`) | That two choices give the same plan in either order, unless both move a paddock |
-| Cattle never go onto unrested or insufficient grass | A season works exactly when every day has its place, no paddock has more strips than days, no strip is grazed again within the rest period, and each stay offers what the herd needs (`season`, `grass`) | The sums for growth, trampling and what's left, and the rest after a hay cut. These are compared with figures worked by hand, and with a separate day-by-day model |
-| A single change is offered if there is one | Every fix that's found makes the season work with the wanted option, and none is found only if no option of any other setting would do (`fixes`) | Which fix comes first, and which choices are named as being in the way |
-| Nothing changes without her accepting it | A choice changes only its own setting, a refused one changes nothing, and an accepted offer makes just its two changes. New figures leave a plan alone if it still works (`plan`, `setup`, `refit`) | That the page makes changes only when she asks, and that new figures change only what's listed |
+| The herd has exactly one watered place each day | Any plan that she has accepted has just one stay on each of the 153 days, in a paddock that has water that day (`setup`, `season`, `round`) | |
+| The round is the one that she planned | The stays follow her order, days and strips. A paddock is passed by exactly when it would be dry or shut on some day of its turn. The herd is stranded only when a turn is over and all eight are (`round`, `turns`) | |
+| An option is available exactly when the season works with it | The blocked options, and those that are refused, are exactly those with which the season fails. That depends only on the present figures and plan (`setup`). Choices for two different settings give the same plan in either order, unless both move a paddock (`plan`) | That the grid strikes those options |
+| Cattle never go onto unrested or insufficient grass | A season works exactly when every day has its place, no paddock has more strips than days, no strip is grazed again within the rest period, and each stay offers what the herd needs (`season`, `grass`). In any plan, cattle are never in a standing crop or on unrested stubble (`hay`) | |
+| Grass is counted once | Each stay finds just what the herd, the mower or the winter last left on its strip, plus what has grown since, up to the limit. It's offered what isn't trampled, and leaves the share that it doesn't need (`ledger`). In a working plan, all that has been eaten from a strip is never more than stood there on 1 May and has grown since (`once`) | |
+| A struck option says what blocks it | The fault that's explained is a real one, and a bad stay or a stranding has no bad stay before it (`season`). The choices named include the one that the fix would change, and never the one that she's changing (`explain`) | Which other choices are named, and that the reason beside each is true. Tests work these out again from the herd's stays, on the example and on generated farms and plans. The fault's own sentence has only examples |
+| A single change is offered if there is one | Every fix that's found makes the season work with the wanted option, and none is found only if no option of any other setting would do (`fixes`). New figures call for just one change whenever one would do (`refit`) | Which fix comes first, and the search for several changes |
+| Nothing changes without her accepting it | A choice changes only its own setting, a refused one changes nothing, and an accepted offer makes just its two changes (`plan`, `setup`). New figures leave a plan alone if it still works. Otherwise they make every listed change and no other, and if a paddock moves, the rest keep their order (`refit`) | That the page makes changes only when she asks, and shows the whole list. That it reads the figures as she typed them, and names any that it can't |
 
-The proofs are about calls that return, so they don't rule out a panic. All that the page draws, its totals, saving and undo are only tested.
+It's also proved that working out a season, the blocked options, the fixes or the changes for new figures always ends, and never panics. The other proofs are about calls that return. All that the page draws, its totals, saving and undo are only tested. A saved plan is checked each time that it's loaded.
+
+The proofs show that the page keeps to its grass model, and not that real grass does. Tests also compare that model with figures worked by hand, and with a separate one that goes day by day.
 
 ## The code
 
 It's in site/src.
 
 - **Rules,** with no vars or views: `dates`, `farm`, `choices`, `plan`, `round`, `grass`, `season`, `setup`, `fixes` and `refit`, each of which builds on those before it.
-- **What's said and drawn about them,** also as plain functions: `explain`, `words`, `timeline`, `totals`, `diary` and `sketch`.
+- **What the claims judge those by:** `hay`, `turns`, `ledger` and `once`, which never run. They give the hay dates, the months and the trampling losses again on purpose, so a change to the model has to be made there too.
+- **What's said and drawn about them,** also as plain functions: `explain`, `words`, `entries`, `timeline`, `totals`, `diary` and `sketch`.
 - **State:** `planner`, `preview` and `playhead`.
 - **Views:** `app`, and the files that end in `_view`.
+
+A saved plan has to work, so `stet check` treats a change to the code behind `works` as a change to saved data (`stet doc old-bytes`).
 
 It uses Stet's look, icons, sortable list, data table, dialogs, tooltips, shortcuts, list keys and undo. The grid of choices isn't a data table, because its rows are dragged, and extra/sortable doesn't suit a `<table>`. An explanation isn't a dialog, a popover or a toast, because it has to stay open beside the grid and the calendar that it points at.
