@@ -103,12 +103,36 @@ pub fn budget(farm: Farm, plan: Plan, stays: [Stay]) -> List<Visit> {
   claim ledger.balances(farm, plan, result)
 
   var visits = List<Visit>()
-  for stay in stays { visits.push(visit_for(farm, plan, visits, stay)) }
+  for stay in stays {
+    proof the_last_stay_decides(plan, stays, visits)
+    visits.push(visit_for(farm, plan, visits, stay))
+  }
+
   visits
+}
+
+// A strip that has rested since the herd's last stay there has rested since all the earlier ones.
+proof fn the_last_stay_decides(plan: Plan, stays: [Stay], earlier: [Visit]) {
+  require round.are_in_order(stays) and earlier.size < stays.size
+  require every at in 0..earlier.size { earlier[at].stay == stays[at] }
+
+  spec stay = stays[earlier.size]
+  claim keeps_rest(plan, stays, earlier.size)
+    == if earlier.last_where(visit => visit.stay.is_on(stay.paddock, stay.strip)) is some(last) {
+      stay.from - last.stay.to >= plan.rest
+    }
 }
 
 fn visit_for(farm: Farm, plan: Plan, earlier: [Visit], stay: Stay) -> Visit {
   claim if result.is_fed() { has_enough_standing(farm, plan, result) }
+  claim result.stay == stay
+  claim if round.is_open(farm, plan, stay) {
+    result.is_rested(plan)
+      == if earlier.last_where(visit => visit.stay.is_on(stay.paddock, stay.strip)) is some(last) {
+        stay.from - last.stay.to >= plan.rest
+      }
+  }
+
   claim ledger.takes_its_share(farm, plan, result)
   claim if every visit in earlier { visit.stay.to <= stay.from } {
     ledger.finds_what_grew_back(farm, plan, earlier, result)

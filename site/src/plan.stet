@@ -109,6 +109,7 @@ pub proof fn either_order_gives_the_same_plan(plan: Plan, first: Choice, second:
 fn reordered(order: [Paddock], from: Place, to: Place) -> List<Paddock> {
   proved require is_permutation(order, Paddock.all)
   claim is_permutation(result, order)
+  claim result.sorted_by(paddock => Int(paddock)) == Paddock.all
   claim result.find(order[from]) == to
   claim if from == to { result == order }
   claim result.filter(it => it != order[from]) == order.filter(it => it != order[from])
