@@ -151,3 +151,11 @@ test "what's listed follows another tab's change, which accepting doesn't undo" 
   tab.click("Use them and change my plan")
   expect grid(other)[..2] == ["4", "4"] and grid(other)[2..] == before[2..]
 }
+
+test "Shift+Enter in a field doesn't accept changes to her plan" {
+  tab = open_figures()
+  _ = tab.bounding_box(css("main"))  // This needs a real browser's ways of submitting a form.
+  tab.type("On 1 May", "200")
+  tab.press("shift+enter")
+  expect grid(tab)[..2] == ["22", "12"]
+}
