@@ -159,3 +159,21 @@ test "Shift+Enter in a field doesn't accept changes to her plan" {
   tab.press("shift+enter")
   expect grid(tab)[..2] == ["22", "12"]
 }
+
+test "Enter in any field, with any key held, keeps figures only if her plan needs no change" {
+  set_time_limit(120s)
+  tab = open_figures()
+  _ = tab.bounding_box(css("main"))  // This needs a real browser's ways of submitting a form.
+  before = grid(tab)
+  tab.type("On 1 May", "200")
+  for field in ["On 1 May", "Hectares of Far Ley", "Water in Top Moor"] {
+    for held in ["", "ctrl+", "alt+", "meta+", "ctrl+shift+", "shift+"] {
+      tab.press_in(field, "{held}enter")
+      expect (field, held, tab.stored(:local, "setup")) is (_, _, none)
+    }
+  }
+
+  tab.type("On 1 May", "1200")
+  tab.press("enter")
+  expect tab.stored(:local, "setup") is not none and grid(tab) == before
+}
