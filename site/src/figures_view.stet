@@ -25,6 +25,7 @@ live figures = @draft.farm()
 pub live tried = @figures.map(farm => forecast(farm, planner.accepted.plan))
 
 live offer = if @figures is some(farm) { refit_for(farm, planner.accepted.plan) } else { none }
+live needs_changes = @offer is some(found) and not found.changes.is_empty()
 
 pub fn open() {
   planner.dismiss()
@@ -60,12 +61,9 @@ pub view Figures() {
     aria-label="Farm figures"
     on.close={ask_to_close()}
   >
-    <form on.submit={accept()}>
-      // Enter in a field mustn't accept changes to her plan that she hasn't yet read.
-      <div
-        class="entries"
-        on.keydown.enter={if @tried?.fault is not none { event.prevent_default() }}
-      >
+    // A key in any field can submit the form, so only their own button accepts changes to her plan.
+    <form on.submit={if not @needs_changes { accept() }}>
+      <div class="entries">
         <hgroup>
           <h2>"Farm figures"</h2>
           <p>"These are made up, so put in your own. Grass is in kilograms of dry matter."</p>
@@ -163,14 +161,16 @@ view Outcome() {
       }
     </div>
     <div class="row">
-      // While a figure can't be read, pressing this takes her to its field.
-      <button class="primary" disabled={@figures is not none and @offer is none}>
-        if @offer is some(found) and not found.changes.is_empty() {
+      if @needs_changes {
+        <button type="button" class="primary" on.click={accept()}>
           "Use them and change my plan"
-        } else {
+        </button>
+      } else {
+        // While a figure can't be read, pressing this takes her to its field.
+        <button class="primary" disabled={@figures is not none and @offer is none}>
           "Use these figures"
-        }
-      </button>
+        </button>
+      }
       <button type="button" on.click={@is_open = false}>"Cancel"</button>
     </div>
   </div>
