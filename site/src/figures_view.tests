@@ -177,3 +177,16 @@ test "Enter in any field, with any key held, keeps figures only if her plan need
   tab.press("enter")
   expect tab.stored(:local, "setup") is not none and grid(tab) == before
 }
+
+// A list that scrolls by itself can end out of sight, behind the button that accepts it.
+fn lists_it_all_above_the_button(tab: BrowserTab) -> Bool {
+  last = tab.bounding_box(css(".outcome li:last-child"))
+  last.y + last.height <= tab.bounding_box("Use them and change my plan").y
+}
+
+test "on a phone, no change is hidden behind the button that accepts it" {
+  tab = open_figures()
+  tab.resize(375, 630)
+  for paddock in ["Oak Piece", "Far Ley", "River Flat"] { tab.type("Water in {paddock}", "60") }
+  expect lists_it_all_above_the_button(tab)
+}
