@@ -190,3 +190,19 @@ test "on a phone, no change is hidden behind the button that accepts it" {
   for paddock in ["Oak Piece", "Far Ley", "River Flat"] { tab.type("Water in {paddock}", "60") }
   expect lists_it_all_above_the_button(tab)
 }
+
+test "in any window, she passes the whole list on her way to the button" {
+  set_time_limit(120s)
+  tab = open_figures()
+  tab.type("On 1 May", "200")
+  for paddock in Paddock.all[..5] {
+    tab.type("Water in {paddock.label}", "0")
+    for (width, height) in [(1366, 660), (320, 480), (740, 340)] {
+      tab.resize(width, height)
+      expect (paddock, width, lists_it_all_above_the_button(tab)) == (paddock, width, true)
+    }
+  }
+
+  tab.click("Use them and change my plan")
+  expect tab.stored(:local, "setup") is not none
+}
