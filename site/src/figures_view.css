@@ -17,8 +17,8 @@ input:invalid { border-color: var(--trouble); background: var(--trouble-wash) }
 .short { width: 70px; min-height: 30px; height: 30px }
 .water { display: grid; grid-template-columns: minmax(90px, 1fr) 90px; gap: 10px; align-items: center }
 
-.outcome { display: grid; gap: 10px; padding: 14px 20px; background: var(--option) }
+/* The buttons scroll with the list, so that she can't reach them without passing every change. */
+.outcome { display: grid; gap: 10px; max-height: 50dvh; overflow: auto; padding: 14px 20px; background: var(--option) }
 .outcome.broken { background: var(--trouble-wash) }
-.outcome > :first-child { max-height: 30dvh; overflow: auto }
 .outcome p { margin: 0 0 4px }
 .outcome ul { margin: 0; font-weight: 700 }
