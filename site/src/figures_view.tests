@@ -206,3 +206,13 @@ test "in any window, she passes the whole list on her way to the button" {
   tab.click("Use them and change my plan")
   expect tab.stored(:local, "setup") is not none
 }
+
+test "an open sheet doesn't put back a figure that another tab has changed" {
+  (tab, other) = (open_figures(), open_figures())
+  tab.type("Heifer", "7")
+  other.type("May", "70")
+  other.click("Use these figures")
+  tab.click("Use these figures")
+  other.click("Farm figures")
+  expect (other.value("Heifer"), other.value("May")) == ("7", "70")
+}
