@@ -216,3 +216,45 @@ test "an open sheet doesn't put back a figure that another tab has changed" {
   other.click("Farm figures")
   expect (other.value("Heifer"), other.value("May")) == ("7", "70")
 }
+
+test "every field follows another tab's figures, unless she has changed it here" {
+  set_time_limit(120s)
+
+  // Each has its label, what's typed here, and what's saved there.
+  var typings: List<(Text, Text, Text)> = [
+    ("Cow and calf", "14", "13"), ("Heifer", "7", "6"), ("On 1 May", "1500", "1600"),
+  ]
+  for month in Month.all { typings.push((month.label, "60", "70")) }
+  for paddock in Paddock.all {
+    typings.push(("Hectares of {paddock.label}", "5.5", "6.5"))
+    typings.push(("Growth in {paddock.label}", "130", "140"))
+    typings.push(("Water in {paddock.label}", "151", if Int(paddock) < 4 { "150" } else { "153" }))
+  }
+
+  (tab, other, half) = (open_figures(), open_figures(), each(0, 1))
+  for at, (field, here, there) in typings {
+    if at % 2 == half { tab.type(field, here) }
+    other.type(field, there)
+  }
+
+  other.click("Use these figures")
+  tab.click("Use these figures")
+  other.click("Farm figures")
+  for at, (field, here, there) in typings {
+    expect (field, other.value(field)) == (field, if at % 2 == half { here } else { there })
+  }
+}
+
+test "another tab's figures neither count as her typing nor mend it" {
+  (untouched, mistyped, other) = (open_figures(), open_figures(), open_tab("/"))
+  mistyped.type("Heifer", "lots")
+  for appetite in ["7", "6"] {
+    other.click("Farm figures")
+    other.type("Heifer", appetite)
+    other.click("Use these figures")
+    expect untouched.value("Heifer") == appetite and mistyped.value("Heifer") == "lots"
+  }
+
+  untouched.press("escape")
+  expect untouched.count(css("dialog")) == 0
+}
