@@ -34,6 +34,26 @@ pub fn Entries.of(farm: Farm) -> Entries {
   entries
 }
 
+// Takes up figures that have changed since these were copied from `before`, but keeps her typing.
+pub fn Entries.follow(edit self, before: Farm, after: Farm) {
+  (was, now) = (Entries.of(before), Entries.of(after))
+  follow_figure(edit @opening_grass, was.opening_grass, now.opening_grass)
+  follow_figure(edit @cow_appetite, was.cow_appetite, now.cow_appetite)
+  follow_figure(edit @heifer_appetite, was.heifer_appetite, now.heifer_appetite)
+  for at, growth in now.growth { follow_figure(edit @growth[at], was.growth[at], growth) }
+  for at, land in now.lands {
+    follow_figure(edit @lands[at].hectares, was.lands[at].hectares, land.hectares)
+    follow_figure(edit @lands[at].vigor, was.lands[at].vigor, land.vigor)
+    follow_figure(edit @lands[at].dry_from, was.lands[at].dry_from, land.dry_from)
+  }
+}
+
+fn follow_figure<T: Equal + Copy + Owned>(edit entry: T, was: T, now: T) {
+  from now
+
+  if entry == was { entry = now }
+}
+
 // It's none until every figure can be read.
 pub fn Entries.farm(self) -> Farm? {
   var farm = Farm {

@@ -55,6 +55,16 @@ action ask_to_close() {
 }
 
 pub view Figures() {
+  var copied = planner.accepted.farm
+
+  // Otherwise, accepting the draft would put back the figures that another tab has just replaced.
+  task follow_other_tab {
+    restart on planner.accepted.farm
+
+    @draft.follow(@copied, planner.accepted.farm)
+    @copied = planner.accepted.farm
+  }
+
   <dialog.Sheet
     class="sheet-of-figures"
     side={:left}
