@@ -1,4 +1,4 @@
-import test_tabs { css, open_tab }
+import test_tabs { BrowserTab, css, open_tab }
 import ./helpers { grid, is_chosen }
 
 with test_tabs
@@ -97,4 +97,20 @@ test "the page fits the window, even with an explanation open" {
 test "clicking and typing at random breaks nothing" {
   set_time_limit(120s)
   open_tab("/").run_random_steps(80)
+}
+
+// A tab that's frozen, or in the back/forward cache, isn't told what other tabs save.
+fn miss_a_change(tab: BrowserTab) -> Text {
+  saved = tab.stored(:local, "setup") else panic("she has made a choice")
+  newer = saved.replace(`"heifers":12`, `"heifers":4`).replace(`"growth":[55`, `"growth":[70`)
+  tab.store(:local, "setup", newer, is_heard: false)
+  newer
+}
+
+test "Undo in a tab that has missed a change doesn't erase it" {
+  tab = open_tab("/")
+  tab.click("20 days of rest")
+  _ = miss_a_change(tab)
+  tab.click("Undo")
+  expect is_chosen(tab, "4 heifers")
 }
