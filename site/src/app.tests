@@ -114,3 +114,26 @@ test "Undo in a tab that has missed a change doesn't erase it" {
   tab.click("Undo")
   expect is_chosen(tab, "4 heifers")
 }
+
+test "whatever she does in a tab that has missed a change, it catches up and saves nothing" {
+  set_time_limit(120s)
+  tab = open_tab("/")
+  tab.click("20 days of rest")
+  (first, second) = each(
+    ("20 cows", "18 cows"),
+    ("20 cows", "Undo"),
+    ("Undo", "Redo"),
+    ("28 cows", "Make both changes"),
+    ("Farm figures", "Use these figures"),
+    ("Start over", "Use the example"),
+  )
+  tab.click(first)
+  newer = miss_a_change(tab)
+  tab.click(second)
+  expect tab.stored(:local, "setup") == newer and is_chosen(tab, "4 heifers")
+  expect tab.count(css(".tools button.icon[disabled]")) == 2
+  expect tab.is_visible("Another tab has changed your plan or figures. Have a look, and try again.")
+
+  // Only the sheet stays open, since it may hold her typing.
+  expect tab.count(css("dialog, .explanation")) == if first == "Farm figures" { 1 } else { 0 }
+}
