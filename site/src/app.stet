@@ -1,6 +1,7 @@
 import icons { Icon }
 import widgets/dialog
 import widgets/shortcuts
+import widgets/toasts
 import widgets/tooltips
 import ./blocked_view { Blocked }
 import ./board_view { Board }
@@ -44,6 +45,7 @@ view Page() {
     </div>
     <Guide/>
     if figures_view.is_open { <Figures/> }
+    <toasts.ToastList/>
     <tooltips.Tooltips/>
     <dialog.ConfirmDialog/>
   </main>

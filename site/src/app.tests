@@ -137,3 +137,12 @@ test "whatever she does in a tab that has missed a change, it catches up and sav
   // Only the sheet stays open, since it may hold her typing.
   expect tab.count(css("dialog, .explanation")) == if first == "Farm figures" { 1 } else { 0 }
 }
+
+test "a save that fails is reported, and isn't taken for another tab's change" {
+  tab = open_tab("/")
+  tab.click("20 cows")
+  tab.set_storage_full(true)
+  for step in ["4 heifers", "20 days of rest", "6 heifers", "Undo"] { tab.click(step) }
+  expect grid(tab)[..3] == ["20", "4", "20"]
+  expect tab.has_text(css("[role=alert]"), "couldn't be saved")
+}

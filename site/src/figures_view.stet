@@ -35,8 +35,7 @@ pub fn open() {
 
 fn accept() {
   found = @offer else return
-  planner.adopt(found.setup)
-  @is_open = false
+  if planner.adopt(found.setup) { @is_open = false }
 }
 
 // A stray click on the calendar shouldn't cost her a sheet of typing.

@@ -1,6 +1,7 @@
 // The page's state. Other files can read it, and can change it only by calling the functions here.
 import storage
 import extra/undo
+import widgets/toasts
 import ./choices { Choice }
 import ./explain
 import ./fixes { fixes_for }
@@ -41,30 +42,33 @@ pub live blockers = if @wanted is some(choice) and @tried.fault is some(fault) {
 // Makes a choice if it's available, and otherwise asks why it isn't.
 pub fn select(choice: Choice) {
   dismiss()
-  before = @accepted
-  if @store.change(saved => saved.choose(choice)) { record(before) } else { @wanted = choice }
+  var setup = copy @accepted
+  if setup.choose(choice) { adopt(setup) } else { @wanted = choice }
 }
 
 pub fn accept_fix(choice: Choice, fix: Choice) {
-  before = @accepted
-  if @store.change(saved => saved.choose_with_fix(choice, fix)) { record(before) }
+  var setup = copy @accepted
+  if setup.choose_with_fix(choice, fix) { adopt(setup) }
 }
 
-pub fn adopt(setup: Setup) {
+// Makes a change as one step to undo. Returns false if another tab got there first.
+pub fn adopt(setup: Setup) -> ignorable Bool {
   before = @accepted
-  @store.set(setup)
-  record(before)
+  if not save(setup) { return false }
+  if setup != before { @history.record(before) }
+  dismiss()
+  true
 }
 
 pub fn step_back() {
   var setup = copy @accepted
-  if @history.undo(edit setup) { @store.set(setup) }
+  if @history.undo(edit setup) { save(setup) }
   dismiss()
 }
 
 pub fn step_forward() {
   var setup = copy @accepted
-  if @history.redo(edit setup) { @store.set(setup) }
+  if @history.redo(edit setup) { save(setup) }
   dismiss()
 }
 
@@ -75,9 +79,21 @@ pub fn dismiss() {
   @fixes_skipped = 0
 }
 
-fn record(before: Setup) {
-  if before != @accepted { @history.record(before) }
-  dismiss()
+// Replaces only the setup that she can see, since a frozen tab isn't told what others have saved.
+fn save(setup: Setup) -> ignorable Bool {
+  seen = @accepted
+  is_saved = @store.change(saved => {
+    if saved != seen { return false }
+    saved = setup
+    true
+  })
+
+  if not is_saved {
+    follow_other_tab()
+    toasts.show("Another tab has changed your plan or figures. Have a look, and try again.", kind: :warning)
+  }
+
+  is_saved
 }
 
 // An offer or an Undo from before another tab's change would be about a plan that has gone.
