@@ -258,3 +258,18 @@ test "another tab's figures neither count as her typing nor mend it" {
   untouched.press("escape")
   expect untouched.count(css("dialog")) == 0
 }
+
+test "the browser asks before a reload exactly when the sheet has typing to lose" {
+  tab = open_figures()
+  (typed, button, asks) = each(
+    ("7", "", true),
+    ("lots", "", true),
+    ("8", "", false),
+    ("7", "Cancel", false),
+    ("7", "Use these figures", false),
+  )
+  tab.type("Heifer", typed)
+  if button != "" { tab.click(button) }
+  tab.reload()
+  expect tab.browser_messages().has("Leave site?") == asks
+}
