@@ -1,6 +1,7 @@
 // The sheet in which she edits the farm's figures. They're a draft until she accepts them, together
 // with any changes that her plan then needs.
 import fields
+import router
 import extra/data_table
 import widgets/dialog
 import ./dates { Month }
@@ -20,6 +21,7 @@ const land_rows = Paddock.all.map(paddock => LandRow { name: paddock.label, inde
 pub var is_open = false
 var draft = Entries {}
 live figures = @draft.farm()
+live is_untouched = @figures == planner.accepted.farm
 
 // Her plan, as it would go with the draft's figures, if they can all be read.
 pub live tried = @figures.map(farm => forecast(farm, planner.accepted.plan))
@@ -42,8 +44,7 @@ fn accept() {
 action ask_to_close() {
   skip if running
 
-  is_untouched = @figures == planner.accepted.farm
-  if is_untouched
+  if @is_untouched
       or await dialog.confirm(
         "Discard these figures?",
         accept: "Discard",
@@ -62,6 +63,12 @@ pub view Figures() {
 
     @draft.follow(@copied, planner.accepted.farm)
     @copied = planner.accepted.farm
+  }
+
+  task guard_her_typing {
+    run while not @is_untouched
+
+    await router.ask_before_leaving("Discard these figures?")
   }
 
   <dialog.Sheet
