@@ -1,4 +1,4 @@
-import test_tabs { css, open_tab, wait }
+import test_tabs { BrowserTab, css, open_tab, wait }
 import ./helpers { grid }
 
 with test_tabs
@@ -37,4 +37,22 @@ test "an explanation holds the calendar, except to preview its own offer" {
   expect tab.is_visible("Preview: both changes") and tab.count(css(".faulty")) == 0
   tab.click("Keep my plan")
   expect tab.is_visible("Your plan works")
+}
+
+test "a blocked drag isn't shown as working, after an earlier offer was accepted" {
+  tab = open_with_little_grass()
+  tab.click("26 cows")
+  tab.click("Make both changes")
+  tab.drag("Move Spring Bank", "Move Home Field")
+  wait(200ms)
+  expect tab.texts(css(".verdict strong")) == ["Preview: Spring Bank 1st in the round"]
+}
+
+// Spring Bank then can't feed the herd on 1 May.
+fn open_with_little_grass() -> BrowserTab {
+  tab = open_tab("/")
+  tab.click("Farm figures")
+  tab.type("On 1 May", "1000")
+  tab.click("Use these figures")
+  tab
 }
