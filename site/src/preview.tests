@@ -48,6 +48,26 @@ test "a blocked drag isn't shown as working, after an earlier offer was accepted
   expect tab.texts(css(".verdict strong")) == ["Preview: Spring Bank 1st in the round"]
 }
 
+test "however an explanation ends, its offer isn't previewed in the next" {
+  set_time_limit(120s)
+  tab = open_with_little_grass()
+  tab.click("20 days of rest")
+  tab.click("26 cows")
+  tab.hover("Make both changes")
+  wait(200ms)
+  match each(0..5) {
+    0 => tab.click("Keep my plan")
+    1 => tab.press("escape")
+    2 => tab.press("ctrl+z")
+    3 => open_tab("/").click("21 days of rest")
+    else => tab.click("Make both changes")
+  }
+
+  tab.drag("Move Spring Bank", "Move Home Field")
+  wait(200ms)
+  expect tab.texts(css(".verdict strong")) == ["Preview: Spring Bank 1st in the round"]
+}
+
 // Spring Bank then can't feed the herd on 1 May.
 fn open_with_little_grass() -> BrowserTab {
   tab = open_tab("/")
