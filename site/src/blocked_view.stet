@@ -83,6 +83,5 @@ fn choice_names(blocker: Blocker) -> Text {
 
 fn close(wanted: Choice) {
   focus_option(wanted)
-  preview.stop()
   planner.dismiss()
 }

@@ -18,6 +18,13 @@ task settle {
   @settled = @pointed
 }
 
+// An offer's button can go from under the pointer, which then never leaves it.
+task forget_offer {
+  restart on planner.wanted
+
+  stop()
+}
+
 live on_show = titled_season()
 pub live title = @on_show.0
 pub live shown = @on_show.1
