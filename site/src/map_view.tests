@@ -47,3 +47,9 @@ test "a click in the middle of the calendar goes to the middle of the season" {
   tab.pointer_up()
   expect tab.is_visible("16 Jul: Spring Bank")
 }
+
+test "a stay's grass can be read without a mouse" {
+  tab = open_tab("/")
+  tab.type("Day", "32")
+  expect tab.has_text(css(".map"), "Offers 3,094 kg, and the herd needs 1,278 kg.")
+}

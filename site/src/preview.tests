@@ -76,3 +76,15 @@ fn open_with_little_grass() -> BrowserTab {
   tab.click("Use these figures")
   tab
 }
+
+test "an offer is previewed while its button has the focus" {
+  tab = open_tab("/")
+  tab.click("28 cows")
+  tab.press("tab")
+  wait(200ms)
+  expect tab.is_focused("Make both changes")
+  expect tab.texts(css(".verdict strong")) == ["Preview: both changes"]
+  tab.press("tab")
+  wait(200ms)
+  expect tab.texts(css(".verdict strong")) == ["Preview: 28 cows"]
+}
