@@ -53,3 +53,18 @@ test "a stay's grass can be read without a mouse" {
   tab.type("Day", "32")
   expect tab.has_text(css(".map"), "Offers 3,094 kg, and the herd needs 1,278 kg.")
 }
+
+test "the slider's keys reach every stay's tip, in her plan or a blocked one" {
+  set_time_limit(120s)
+  tab = open_tab("/")
+  tab.click(each("22 cows", "July hay from Far Ley"))
+  tab.type("Day", "0")
+  var tips = Set<Text>()
+  for _ in 0..153 {
+    for tip in tab.texts(css(".day-tip span")) { _ = tips.add(tip) }
+    tab.press_in("Day", "right")
+  }
+
+  expect tips.size == tab.count(css(".stay"))
+  for tip in tips { expect tab.count(css(".stay[data-tip='{tip}']")) == 1 }
+}
