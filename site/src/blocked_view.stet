@@ -61,6 +61,8 @@ view Offer(wanted: Choice) {
           class="primary"
           on.pointermove={if not event.touch { preview.point_at(:offer) }}
           on.pointerleave={preview.leave(:offer)}
+          on.focus={preview.point_at(:offer)}
+          on.blur={preview.leave(:offer)}
           on.click={accept(fix)}
         >
           "Make both changes"

@@ -29,5 +29,6 @@ text {
 
 .player { display: grid; grid-template-columns: 96px 1fr; gap: 14px; align-items: center }
 .player input { width: 100%; max-width: none }
+.day-tip { min-height: 2lh; margin: 0; color: var(--muted-foreground); font-size: 13px }
 
 @media (prefers-reduced-motion) { .cow { transition: none } }

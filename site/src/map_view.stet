@@ -4,6 +4,8 @@ import ./dates { date_text }
 import ./farm { Paddock, tallest_grass }
 import ./planner
 import ./playhead
+import ./preview
+import ./season { Season }
 import ./sketch { Point, points_text }
 import ./timeline
 import ./words
@@ -42,7 +44,18 @@ pub view FarmMap() {
         on.input={playhead.go_to(value)}
       />
     </div>
+    <DayTip season={preview.shown}/>
   </section>
+}
+
+// The calendar's tip for the slider's day, which is how a keyboard reaches it.
+view DayTip(season: Season) {
+  <p class="day-tip">
+    if season.visits.first_where(it => it.stay.covers(playhead.day)) is some(visit) {
+      if season != planner.current { <strong>"In the preview: "</strong> }
+      <span>{words.visit_summary(visit, season.plan.usage(visit.stay.paddock).strips)}</span>
+    }
+  </p>
 }
 
 view Field(paddock: Paddock) {
