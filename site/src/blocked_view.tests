@@ -73,3 +73,10 @@ test "another choice withdraws an offer" {
   tab.click("14 heifers")
   expect tab.count(css(".explanation")) == 0 and grid(tab)[..2] == ["22", "14"]
 }
+
+test "she isn't told to move a paddock to where it already is" {
+  tab = open_tab("/")
+  for pick in ["26 cows", "26 days of rest", "Home Field 2nd in the round"] { tab.click(pick) }
+  for _ in 0..2 { tab.click("Suggest another") }
+  expect tab.texts(css(".fix")) == ["Move Long Meadow to just before Top Moor"]
+}
