@@ -42,13 +42,7 @@ view Offer(wanted: Choice) {
   <div class="offer">
     if planner.offered_fix is some(fix) {
       <h3>"One change would free it"</h3>
-      <p class="fix" aria-live="polite">
-        {words.change_text(
-          planner.accepted.plan,
-          planner.accepted.plan.after(fix).after(wanted),
-          fix.setting(),
-        )}
-      </p>
+      <p class="fix" aria-live="polite">{words.fix_text(planner.accepted.plan, wanted, fix)}</p>
     } else {
       <h3>"No single change would free it"</h3>
       <p>

@@ -64,6 +64,11 @@ pub fn change_text(from: Plan, to: Plan, setting: Setting) -> Text {
   }
 }
 
+// Says what to do to free the `wanted` option.
+pub fn fix_text(plan: Plan, wanted: Choice, fix: Choice) -> Text {
+  change_text(plan, plan.after(fix).after(wanted), fix.setting())
+}
+
 pub fn hectares(area: Area) -> Text { "{area / 10}.{area % 10} ha" }
 
 pub fn water_lasts(dry_from: Day) -> Text {
