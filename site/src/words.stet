@@ -66,7 +66,15 @@ pub fn change_text(from: Plan, to: Plan, setting: Setting) -> Text {
 
 // Says what to do to free the `wanted` option.
 pub fn fix_text(plan: Plan, wanted: Choice, fix: Choice) -> Text {
-  change_text(plan, plan.after(fix).after(wanted), fix.setting())
+  both = plan.after(fix).after(wanted)
+
+  // A paddock that she's moving too is no landmark, so go by the neighbor on the other side.
+  if fix is :place(paddock, _) and wanted is :place(_, place) and both.place(paddock) == place + 1 {
+    next = both.order.get(place + 2) else return "Move {paddock.label} to the end of the round"
+    return "Move {paddock.label} to just before {next.label}"
+  }
+
+  change_text(plan, both, fix.setting())
 }
 
 pub fn hectares(area: Area) -> Text { "{area / 10}.{area % 10} ha" }
