@@ -59,3 +59,11 @@ test "a paddock that's too small to graze first gives up its place, and nothing 
   found = refit_for(farm, plan) else panic("a move makes it work")
   expect found.changes == [:place(:home_field, 0)] and lists_what_differs(plan, found)
 }
+
+test "Far Ley keeps its days when longer turns in Home Field are enough" {
+  var farm = example_farm
+  farm.lands[Int(Paddock.long_meadow)].dry_from = 123
+  for paddock in [Paddock.oak_piece, :mill_close] { farm.lands[Int(paddock)].dry_from = 20 }
+  changes = changes_for(farm) else panic("there's a plan")
+  expect changes.filter(it => it is :days(_, _)) == [:days(:home_field, 8)]
+}
