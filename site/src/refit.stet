@@ -54,6 +54,13 @@ pub fn refit_for(farm: Farm, plan: Plan) -> Refit? {
     if works(farm, plan.after(change)) { result is some(found) and found.changes.size <= 1 }
   }
 
+  // Of several changes, there's none that she could go without.
+  claim if result is some(found) and found.changes.size > 1 {
+    every change in found.changes {
+      not works(farm, found.setup.plan.after(plan.chosen(change.setting())))
+    }
+  }
+
   if Setup.checked(farm, plan) is some(setup) { return Refit { setup, changes: [] } }
   changes = try needed_changes(farm, plan)
   Refit { setup: try Setup.checked(farm, after_all(plan, changes)), changes }
