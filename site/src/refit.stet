@@ -77,12 +77,31 @@ fn needed_changes(farm: Farm, plan: Plan) -> List<Choice>? {
     if works(farm, plan.after(change)) { result is some([only]) and works(farm, plan.after(only)) }
   }
 
+  claim if result is some(changes) and changes.size > 1 {
+    every change in changes { not is_needless(farm, plan, changes, change) }
+  }
+
   if gentlest_first(plan).first_where(change => works(farm, plan.after(change))) is some(change) {
     return [change]
   }
 
   retreat = try retreats().first_where(changes => works(farm, after_all(plan, changes)))
-  softened(farm, plan, retreat)
+  var changes = softened(farm, plan, retreat)
+
+  // Softening one change shifts the dates, which can leave another with nothing to do.
+  while changes.find_where(change => is_needless(farm, plan, changes, change)) is some(at) {
+    decreases changes.size
+    invariant are_separate(changes) and every change in changes { not plan.has(change) }
+
+    _ = changes.remove(at)
+    changes = softened(farm, plan, changes)
+  }
+
+  changes
+}
+
+fn is_needless(farm: Farm, plan: Plan, changes: [Choice], change: Choice) -> Bool {
+  works(farm, after_all(plan, changes).after(plan.chosen(change.setting())))
 }
 
 // Ever more drastic ways to ask less of the farm.
@@ -106,6 +125,7 @@ fn retreats() -> List<List<Choice>> {
 fn softened(farm: Farm, plan: Plan, take changes: List<Choice>) -> List<Choice> {
   proved require are_separate(changes)
   claim are_separate(result) and every change in result { not plan.has(change) }
+  claim result.size <= old changes.size
 
   options = gentlest_first(plan)
   for at in reverse 0..changes.size {
