@@ -67,3 +67,9 @@ test "Far Ley keeps its days when longer turns in Home Field are enough" {
   changes = changes_for(farm) else panic("there's a plan")
   expect changes.filter(it => it is :days(_, _)) == [:days(:home_field, 8)]
 }
+
+test "a farm with one tiny paddock has a plan" {
+  var farm = example_farm
+  farm.lands[Int(Paddock.mill_close)].area = 1
+  expect changes_for(farm) is some(changes) and changes.any(it => it is :days(:mill_close, 2 | 3))
+}
