@@ -73,3 +73,23 @@ test "a farm with one tiny paddock has a plan" {
   farm.lands[Int(Paddock.mill_close)].area = 1
   expect changes_for(farm) is some(changes) and changes.any(it => it is :days(:mill_close, 2 | 3))
 }
+
+test "whichever paddocks are small, a plan is found if hurrying through them makes one" {
+  set_time_limit(120s)
+  var workable = 0
+  for small in 0..256 {
+    var farm = Farm { ..example_farm, cow_appetite: 30 }
+    var hurried = after_all(example_plan, [:cows(2), :heifers(0), :rest(16)])
+    for at, paddock in Paddock.all {
+      if (small >> at) % 2 == 0 { continue }
+      farm.lands[at].area = 2
+      hurried = after_all(hurried, [:days(paddock, 2), :strips(paddock, 2)])
+    }
+
+    if not works(farm, hurried) { continue }
+    workable += 1
+    expect (small, changes_for(farm)) is (_, some(_))
+  }
+
+  expect workable > 50
+}
