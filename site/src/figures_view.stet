@@ -210,6 +210,9 @@ view NeededChanges() {
       }
     </ul>
   } else {
-    <p>"No working plan was found for these figures, even with two cows."</p>
+    <p>
+      "No working plan was found for these figures, even with two cows. Not every order and length "
+      "of turn was tried."
+    </p>
   }
 }

@@ -1,7 +1,7 @@
 // Looks for changes that make a plan work with new figures. It tries every single change, but only
 // some ways of making several, so it can miss a plan that exists.
-import ./choices { Choice, Setting }
-import ./farm { Farm, Paddock }
+import ./choices { Choice, Days, Setting }
+import ./farm { Farm, Land, Paddock }
 import ./fixes { gentlest_first }
 import ./plan { Plan }
 import ./season { works }
@@ -85,7 +85,7 @@ fn needed_changes(farm: Farm, plan: Plan) -> List<Choice>? {
     return [change]
   }
 
-  retreat = try retreats().first_where(changes => works(farm, after_all(plan, changes)))
+  retreat = try retreats(farm, plan).first_where(changes => works(farm, after_all(plan, changes)))
   var changes = softened(farm, plan, retreat)
 
   // Softening one change shifts the dates, which can leave another with nothing to do.
@@ -105,21 +105,42 @@ fn is_needless(farm: Farm, plan: Plan, changes: [Choice], change: Choice) -> Boo
 }
 
 // Ever more drastic ways to ask less of the farm.
-fn retreats() -> List<List<Choice>> {
+fn retreats(farm: Farm, plan: Plan) -> List<List<Choice>> {
   claim every changes in result { are_separate(changes) }
 
   small_herd: List<Choice> = [:heifers(0), :cows(2)]
   short_rest = small_herd + [Choice.rest(16)]
   no_hay = short_rest + Paddock.all.map(paddock => Choice.hay(paddock, :no_cut))
   var found: List<List<Choice>> = [small_herd, short_rest, no_hay]
-  for days in reverse 2..9 {
-    turns = Paddock.all.map(paddock => Choice.days(paddock, days))
-    strips = Paddock.all.map(paddock => Choice.strips(paddock, min(days, 4)))
-    found.push(no_hay + turns + strips)
+  for days in reverse 2..9 { found.push(with_turns(no_hay, _ => days)) }
+
+  // Small paddocks need short turns, and to get their rest, they may need long ones elsewhere.
+  for ample in farm.lands {
+    shortened =
+      with_turns(small_herd, it => min(plan.usage(it).days, days_by_area(farm.land(it), ample)))
+    found.push(shortened)
+  }
+
+  for ample in farm.lands {
+    found.push(with_turns(no_hay, it => days_by_area(farm.land(it), ample)))
   }
 
   found
 }
+
+// Adds each paddock's days, in as many strips as those allow.
+fn with_turns(changes: List<Choice>, days: fn(Paddock) -> Days) -> List<Choice> {
+  proved require are_separate(changes)
+    and every change in changes { change is not :days(_, _) | :strips(_, _) }
+  claim are_separate(result)
+
+  turns = Paddock.all.map(paddock => Choice.days(paddock, days(paddock)))
+  strips = Paddock.all.map(paddock => Choice.strips(paddock, min(days(paddock), 4)))
+  changes + turns + strips
+}
+
+// The days that `land` gets, if one the size of `ample` gets the longest turn.
+fn days_by_area(land: Land, ample: Land) -> Days { (8 * land.area / ample.area).clamp(2, 8) }
 
 // Takes back as much of each change as the season allows.
 fn softened(farm: Farm, plan: Plan, take changes: List<Choice>) -> List<Choice> {
