@@ -90,7 +90,10 @@ fn save(setup: Setup) -> ignorable Bool {
 
   if not is_saved {
     follow_other_tab()
-    toasts.show("Another tab has changed your plan or figures. Have a look, and try again.", kind: :warning)
+    toasts.show(
+      "Another tab has changed your plan or figures. Have a look, and try again.",
+      kind: :warning,
+    )
   }
 
   is_saved
