@@ -16,14 +16,26 @@ pub fn frees(setup: Setup, wanted: Choice, fix: Choice) -> Bool {
 pub fn fixes_for(setup: Setup, wanted: Choice) -> List<Choice> {
   claim never panics
   claim terminates
-  claim every fix in result { frees(setup, wanted, fix) }
+
+  // These don't go by `frees`, or a slip there would change them too.
+  claim every fix in result {
+    fix.setting() != wanted.setting() and works(setup.farm, setup.plan.after(fix).after(wanted))
+  }
+
   claim every fix: Choice {
-    if frees(setup, wanted, fix) { not result.is_empty() }
+    if fix.setting() != wanted.setting()
+        and works(setup.farm, setup.plan.after(fix).after(wanted)) {
+      any offered in result { offered.setting() == fix.setting() }
+    }
   }
 
   freeing = gentlest_first(setup.plan).filter(fix => frees(setup, wanted, fix))
   var found = List<Choice>()
-  for fix in freeing {
+  for at, fix in freeing {
+    invariant every earlier in 0..at {
+      any offered in found { offered.setting() == freeing[earlier].setting() }
+    }
+
     if found.all(other => other.setting() != fix.setting()) { found.push(fix) }
   }
 

@@ -98,6 +98,9 @@ pub fn works(farm: Farm, plan: Plan) -> Bool {
   claim never panics
   claim terminates
 
+  // Many claims go by this function, so a shortcut here would otherwise change what they all mean.
+  claim result == keeps_the_rules(farm, plan, forecast(farm, plan))
+
   forecast(farm, plan).fault is none
 }
 
