@@ -64,3 +64,11 @@ test "a second cut has only what grew since the first" {
   // On 4.6 ha, that's 3,000 kg, and then 21 days at 44 kg and 19 at 30.
   expect bales(twice) == 55 + 27
 }
+
+test "slow grass still counts as feed" {
+  var drought = farm.Farm { ..farm.example_farm, growth: [2; 5] }
+  for edit land in drought.lands { land = farm.Land { area: 100, vigor: 95 } }
+
+  // Each paddock grows 19 kg a day, and the eight shares that are eaten add up to 552%.
+  expect feed_grown(season.forecast(drought, plan.example_plan), 152) == 104
+}
