@@ -72,3 +72,20 @@ test "slow grass still counts as feed" {
   // Each paddock grows 19 kg a day, and the eight shares that are eaten add up to 552%.
   expect feed_grown(season.forecast(drought, plan.example_plan), 152) == 104
 }
+
+test "ten days of the chart's feed are what the budget grows in ten days" (
+  figures: farm.Farm,
+  month: dates.Month,
+) {
+  var watered = copy figures
+  for edit land in watered.lands { land.dry_from = dates.season_days }
+  no_hay = plan.example_plan.after(:hay(:long_meadow, :no_cut))
+  budgeted = Paddock.all.sum(paddock => {
+    standing = watered.regrown(paddock, 0, month.from, month.from + 10) * watered.land(paddock).area
+    standing * grass.percent_eaten(no_hay.usage(paddock).strips)
+  }) / 1000
+
+  // The chart may round off a kilogram a day, and the budget a kilogram a hectare.
+  charted = 10 * feed_grown(season.forecast(watered, no_hay), month.from)
+  expect budgeted - 10 <= charted <= budgeted + watered.lands.sum(land => land.area) / 10 + 1
+}
