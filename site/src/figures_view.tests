@@ -28,8 +28,10 @@ test "each growth figure goes to its own month or paddock" {
   tab.type("September", "50")
   tab.type("Growth in Home Field", "200")
   tab.click("Use these figures")
-  may = 476 + 159 + 157 + 182 + 231 + 282 + 169
-  september = 238 + 174 + 91 + 115 + 141 + 84
+
+  // Each paddock's feed is in tenths of a kilogram.
+  may = (4760 + 1596 + 1575 + 1827 + 2310 + 2827 + 1694) / 10
+  september = (2380 + 1748 + 914 + 1155 + 1414 + 847) / 10
   expect tab.has_text(css(".feed"), "{may.with_commas()} kg → {september} kg")
 }
 

@@ -19,7 +19,7 @@ test "the chart sets the herd's appetite against the feed that grows" {
   tab = open_tab("/")
   expect tab.is_visible("Herd eats 426 kg") and tab.attribute(css(".appetite"), "y1") == "-426"
   points = tab.attribute(css(".feed polygon"), "points") else ""
-  expect points.starts_with("0,0 0,-781 1,-781 ") and points.ends_with(" 153,-255 153,0")
+  expect points.starts_with("0,0 0,-788 1,-788 ") and points.ends_with(" 153,-263 153,0")
   expect tab.texts(css("[data-paddock=long_meadow] .crop")) == ["55 bales"]
 }
 

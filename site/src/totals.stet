@@ -1,6 +1,6 @@
 // The figures that sum a season up.
 import ./choices { Crop }
-import ./dates { Day }
+import ./dates { Day, Month }
 import ./farm { Paddock }
 import ./grass { Visit }
 import ./round
@@ -38,24 +38,28 @@ pub fn moves(season: Season) -> Int { max(0, season.visits.size - 1) }
 
 // The feed that grows in a day where the herd could go, less what would be trampled.
 pub fn feed_grown(season: Season, day: Day) -> Int {
+  growth = Month.all.sum(month => season.farm.growth[Int(month)] * month.days_within(day, day + 1))
   var weight = 0
   for paddock in Paddock.all {
     if season.farm.has_water(paddock, day)
         and not round.is_shut(season.plan, paddock, day, day + 1) {
-      growth = season.farm.regrown(paddock, 0, day, day + 1) * season.farm.land(paddock).area
-      weight += growth * grass.percent_eaten(season.plan.usage(paddock).strips) / 1000
+      land = season.farm.land(paddock)
+      eaten = grass.percent_eaten(season.plan.usage(paddock).strips)
+      weight += growth * land.area * land.vigor * eaten
     }
   }
 
-  weight
+  // That's in tenths of a hectare and two percentages, so that it's rounded only once.
+  weight / (10 * 100 * 100)
 }
 
 test "feed grows only where the herd could go" {
   example = season.forecast(farm.example_farm, plan.example_plan)
 
-  // Long Meadow is shut up in May, and Spring Bank and Top Moor are dry in September.
-  expect feed_grown(example, 0) == 135 + 87 + 86 + 99 + 127 + 155 + 92
-  expect feed_grown(example, 152) == 42 + 62 + 32 + 41 + 49 + 29
+  // Long Meadow is shut up in May, and Spring Bank and Top Moor are dry in September. Each
+  // paddock's feed is in tenths of a kilogram.
+  expect feed_grown(example, 0) == (1374 + 878 + 866 + 1005 + 1271 + 1555 + 932) / 10
+  expect feed_grown(example, 152) == (450 + 629 + 329 + 416 + 509 + 305) / 10
 }
 
 test "a second cut has only what grew since the first" {
@@ -75,7 +79,7 @@ test "slow grass still counts as feed" {
 
 test "ten days of the chart's feed are what the budget grows in ten days" (
   figures: farm.Farm,
-  month: dates.Month,
+  month: Month,
 ) {
   var watered = copy figures
   for edit land in watered.lands { land.dry_from = dates.season_days }
