@@ -275,3 +275,7 @@ test "the browser asks before a reload exactly when the sheet has typing to lose
   tab.reload()
   expect tab.browser_messages().has("Leave site?") == asks
 }
+
+test "the sheet says that the grass she enters leaves out the stubble" {
+  expect open_figures().has_text(css(".entries"), "above the stubble")
+}
