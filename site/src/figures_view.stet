@@ -82,7 +82,10 @@ pub view Figures() {
       <div class="entries">
         <hgroup>
           <h2>"Farm figures"</h2>
-          <p>"These are made up, so put in your own. Grass is in kilograms of dry matter."</p>
+          <p>
+            "These are made up, so put in your own. Grass is in kilograms of dry matter. Count only "
+            "what stands above the stubble that you always leave."
+          </p>
         </hgroup>
         <GrassFields/>
         <LandTable/>

@@ -13,14 +13,15 @@ pub view Guide() {
     </p>
     <p>
       <strong>"Strips. "</strong>
-      "Each is fenced off to rest as soon as the herd leaves it. Cattle eat {percent_eaten(1)}% of "
+      "Each is as big as its share of the days, so for 5 days on 2 strips, the first has three fifths. "
+      "It's fenced off to rest as soon as the herd leaves it. Cattle eat {percent_eaten(1)}% of "
       "an undivided paddock's grass and trample the rest. On two, three or four strips they eat "
       "{percent_eaten(2)}%, {percent_eaten(3)}% or {percent_eaten(4)}%."
     </p>
     <p>
       <strong>"Grass. "</strong>
       "What the herd leaves goes on growing, up to {kilograms(tallest_grass)} of dry matter a "
-      "hectare. That store carries it through any weeks when less grows than it eats."
+      "hectare above the stubble. That store carries it through any weeks when less grows than it eats."
     </p>
     <p>
       <strong>"Hay. "</strong>
