@@ -31,3 +31,10 @@ test "a preview's totals stand beside her own" {
   expect tab.texts(css(".summary b"))[0] == "22 days"
   expect tab.texts(css(".summary small"))[0] == "from 26"
 }
+
+test "a total of one is singular" {
+  tab = open_tab("/")
+  tab.click("Farm figures")
+  tab.type("Hectares of Long Meadow", "0.1")
+  expect tab.texts(css(".summary b"))[2] == "1 bale"
+}
