@@ -24,25 +24,25 @@ pub view Summary() {
     <dl>
       <Total
         label="Shortest rest"
-        unit=" days"
+        text={days => words.days_text(days)}
         shown={totals.shortest_rest(@shown.visits)}
         current={totals.shortest_rest(@current.visits)}
       />
       <Total
         label="Least grass to spare"
-        unit="%"
+        text={percent => "{percent}%"}
         shown={totals.least_spare(@shown.visits)}
         current={totals.least_spare(@current.visits)}
       />
       <Total
         label="Hay made"
-        unit=" bales"
+        text={bales => bales.with_noun("bale", "bales")}
         shown={totals.bales(@shown)}
         current={totals.bales(@current)}
       />
       <Total
         label="Herd moves"
-        unit=""
+        text={moves => "{moves}"}
         shown={totals.moves(@shown)}
         current={totals.moves(@current)}
       />
@@ -50,12 +50,12 @@ pub view Summary() {
   </section>
 }
 
-view Total(label: Str, unit: Str, shown: Int?, current: Int?) {
+view Total(label: Str, text: fn(Int) -> Text, shown: Int?, current: Int?) {
   <div>
     <dt>{label}</dt>
     <dd>
       <b>
-        if shown is some(number) { "{number}{unit}" } else { "None" }
+        if shown is some(number) { "{text(number)}" } else { "None" }
       </b>
       if shown != current and current is some(was) { <small>"from {was}"</small> }
     </dd>
