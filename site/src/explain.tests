@@ -101,19 +101,23 @@ fn is_closed_by_hay_alone(season: Season, paddock: Paddock, arrival: Int) -> Boo
     and days.any(day => is_shut_on(season.plan, paddock, day))
 }
 
-fn loses_a_turn_to_hay(season: Season, paddock: Paddock, from: Int, through: Int) -> Bool {
-  var due = 0
+fn days_passed_by(season: Season, paddock: Paddock, from: Int, through: Int) -> List<Int> {
+  var due = 0, days = List<Int>()
   for (grazed, day) in turns_in(season) {
     while season.plan.order[due % 8] != grazed {
-      is_missed = season.plan.order[due % 8] == paddock and from <= day <= through
-      if is_missed and is_closed_by_hay_alone(season, paddock, day) { return true }
+      if season.plan.order[due % 8] == paddock and from <= day <= through { days.push(day) }
       due += 1
     }
 
     due += 1
   }
 
-  false
+  days
+}
+
+fn loses_a_turn_to_hay(season: Season, paddock: Paddock, from: Int, through: Int) -> Bool {
+  days_passed_by(season, paddock, from, through)
+    .any(day => is_closed_by_hay_alone(season, paddock, day))
 }
 
 fn is_grazed(season: Season, paddock: Paddock, from: Int, to: Int) -> Bool {
@@ -289,5 +293,36 @@ test "a stranded herd is put down to the hay in the paddocks that still have wat
     == [Paddock.all[4..].map(it => Setting.hay(it)), Paddock.all[..5].map(it => Setting.days(it))]
   for wanted in setup.blocked() {
     expect not checked_reasons(setup, wanted, fixes_for(setup, wanted)).is_empty()
+  }
+}
+
+test "a bad stay's sentence has its date, place and needs, and the paddocks missed for water" {
+  setup = setup_for(each(0..30)) else Setup.example()
+  for wanted in setup.blocked() {
+    (farm, plan) = (setup.farm, setup.plan.after(wanted))
+    tried = forecast(farm, plan)
+    fault = tried.fault else panic("it's blocked")
+    :unrested(visit) | :hungry(visit) = fault else continue
+    (stay, left) = (visit.stay, last_left(tried, visit.stay) else 0)
+    (text, note) = fault_text(tried, fault).cut_text(" The round is shorter")
+    strip = if plan.usage(stay.paddock).strips > 1 { "strip {stay.strip + 1} of " } else { "" }
+    expect text.starts_with(
+      "On {date_text(stay.from)} the herd would reach {strip}{stay.paddock.label} "
+    )
+    needed = (plan.cows * farm.cow_appetite + plan.heifers * farm.heifer_appetite) * stay.days()
+    expect text.ends_with(
+      if fault is :unrested(_) {
+        "after {days_text(stay.from - left)} of rest, and it needs {plan.rest}."
+      } else {
+        "find {kilograms(visit.offered)} to eat, when it needs {kilograms(needed)}."
+      }
+    )
+
+    cleared = max(left, cuts_of(plan, stay.paddock).last_where(cut => cut <= stay.from) else 0)
+    for paddock in Paddock.all {
+      is_missed = days_passed_by(tried, paddock, cleared, stay.from)
+        .any(day => farm.land(paddock).dry_from < min(day + plan.usage(paddock).days, 153))
+      expect (note else "").contains(paddock.label) == is_missed
+    }
   }
 }
