@@ -49,8 +49,6 @@ pub fn Entries.follow(edit self, before: Farm, after: Farm) {
 }
 
 fn follow_figure<T: Equal + Copy + Owned>(edit entry: T, was: T, now: T) {
-  from now
-
   if entry == was { entry = now }
 }
 

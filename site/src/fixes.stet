@@ -5,7 +5,7 @@ import ./season { works }
 import ./setup { Setup }
 
 // Whether the season works with `wanted`, once `fix` has been made to some other setting.
-pub fn frees(setup: Setup, wanted: Choice, fix: Choice) -> Bool {
+fn frees(setup: Setup, wanted: Choice, fix: Choice) -> Bool {
   claim never panics
   claim terminates
 
