@@ -8,22 +8,34 @@ It's written in Stet, whose pages are experimental. It has no server, and has on
     stet test
     stet prove
 
+## Questions for the owner
+
+The brief doesn't settle these, and each can cost her something.
+
+1. **Should she be able to keep figures that have no working plan?** She can't now, and the search for one can miss. Of 2,000 harsh made-up farms it turns away 179, and at least 17 of those have a plan for two cows. Keeping them would let her plan be one that doesn't work.
+2. **Should she choose how her plan gives way to new figures?** She gets one list, and when one change isn't enough, the herd gives way first. With Mill Close at 0.4 ha she's offered 6 cows, though a 2-day turn there would carry 10. She can make that trade in the grid afterward.
+3. **Does she need odd numbers of cattle, or appetites in half kilograms?** With 23 cows she has to pick 22, which can pass a plan that runs short, or 24, which can strike one that works.
+4. **Should the herd take a short turn in a paddock that's about to close?** It now passes the paddock by. A small change can therefore add or drop a whole turn, so that with July hay from Oak Piece, 18 days of rest is struck though 22 works.
+5. **Is a paddock's place a number that she has chosen, or just its order among the rest?** It's now the order. Top Moor 1st and then Far Ley 2nd leaves Far Ley 2nd, but the reverse leaves it 3rd.
+6. **May a paddock that's never grazed have more strips than days?** That's now struck, though it would harm no cattle.
+7. **Does she need a copy of her plan outside the browser?** Clearing the browser's data loses it, a crash can lose the last minute's changes, and after "Start over" and a reload it can't be undone.
+
 ## Using it
 
 - **Choose** the herd and its rest period, and each paddock's place, strips, days and hay. Rows can also be dragged.
 - **Point at an option,** or reach it with the arrow keys, to preview it on the calendar. There, taller green is more grass, and it darkens once it has rested.
-- **Select a struck option** to see what would go wrong, which of your choices are in its way, and one change that would free it.
-- **Farm figures** has the growth, appetites, areas and water dates, to replace with your own. While one is blank or mistyped, the sheet says what it needs and gives no verdict, and the calendar shows your earlier figures.
-- **The map** plays the season through, and **the diary** lists every move, to download.
+- **Select a struck option** to see what would go wrong, which of your choices are in its way, and one change that would free it. Point at the offer's button, or Tab to it, to preview both.
+- **Farm figures** has the growth, appetites, areas and water dates, to replace with your own. Grass is counted above the stubble. While one is blank or mistyped, the sheet says what it needs and gives no verdict, and the calendar shows your earlier figures.
+- **The map** plays the season through, and gives each day's rest and grass under its slider. **The diary** lists every move, to download.
 
-The plan is kept in the browser. Each change can be undone until you reload, or until another tab changes the plan.
+The plan is kept in the browser. Each change can be undone until you reload, or until another tab changes the plan. A tab that has missed such a change catches up and says so, in place of saving. An open sheet takes up another tab's figures, apart from those that you've changed in it, and the browser asks before a reload would lose those.
 
 ## Where the brief was open
 
 - **An option is judged with her other choices as they stand.** One that would work only after some other change is struck, and that change is what's offered.
 - **New figures may break her plan.** They then stay a draft until she accepts the listed changes with them. Figures for which no working plan is found can be previewed, but not kept. That search tries every single change but only some combinations, so it can miss a plan.
 - **A paddock that would be dry or shut up on any day of its turn is passed by.** Only the end of the season cuts a turn short.
-- **Rest is counted for each strip,** from the day that the herd leaves it or it's mown. A strip needs at least a whole day.
+- **Rest is counted for each strip,** from the day that the herd leaves it or it's mown. A strip needs at least a whole day, and its share of the paddock is its share of the days.
 - **A hay paddock stays shut until its stubble has rested.** So even a shorter rest, or giving up a cut, can be struck, if it shifts the herd's turns onto worse dates.
 - **The order is one choice.** Moving a paddock renumbers those that it passes, but they keep their order.
 - **An explanation is about the first thing that goes wrong.** The calendar marks every bad stay, and an offer mends them all.
@@ -39,9 +51,9 @@ The grass model is a simple one, and the foot of the page spells it out. It hasn
 | An option is available exactly when the season works with it | The blocked options, and those that are refused, are exactly those with which the season fails. That depends only on the present figures and plan (`setup`). Choices for two different settings give the same plan in either order, unless both move a paddock (`plan`) | That the grid strikes those options |
 | Cattle never go onto unrested or insufficient grass | A season works exactly when every day has its place, no paddock has more strips than days, no strip is grazed again within the rest period, and each stay offers what the herd needs (`season`, `grass`). In any plan, cattle are never in a standing crop or on unrested stubble (`hay`) | |
 | Grass is counted once | Each stay finds just what the herd, the mower or the winter last left on its strip, plus what has grown since, up to the limit. It's offered what isn't trampled, and leaves the share that it doesn't need (`ledger`). In a working plan, all that has been eaten from a strip is never more than stood there on 1 May and has grown since (`once`) | |
-| A struck option says what blocks it | The fault that's explained is a real one, and a bad stay or a stranding has no bad stay before it (`season`). The choices named include the one that the fix would change, and never the one that she's changing (`explain`) | Which other choices are named, and that the reason beside each is true. Tests work these out again from the herd's stays, on the example and on generated farms and plans. The fault's own sentence has only examples |
-| A single change is offered if there is one | Every fix that's found makes the season work with the wanted option, and none is found only if no option of any other setting would do (`fixes`). New figures call for just one change whenever one would do (`refit`) | Which fix comes first, and the search for several changes |
-| Nothing changes without her accepting it | A choice changes only its own setting, a refused one changes nothing, and an accepted offer makes just its two changes (`plan`, `setup`). New figures leave a plan alone if it still works. Otherwise they make every listed change and no other, and if a paddock moves, the rest keep their order (`refit`) | That the page makes changes only when she asks, and shows the whole list. That it reads the figures as she typed them, and names any that it can't |
+| A struck option says what blocks it | The fault that's explained is a real one, and a bad stay or a stranding has no bad stay before it (`season`). The choices named include the one that the fix would change, and never the one that she's changing (`explain`) | Which other choices are named, that the reason beside each is true, and a bad stay's own sentence. Tests work these out again from the herd's stays, on generated farms and plans. A stranded herd has only examples |
+| A single change is offered if there is one | Every fix that's found makes the season work with the wanted option, and one is found for every other setting that has one (`fixes`). New figures call for just one change whenever one would do. If they call for several, the season fails with any one of them taken back (`refit`) | Which fix comes first, how it's worded, and whether a plan that needs several changes is found |
+| Nothing changes without her accepting it | A choice changes only its own setting, a refused one changes nothing, and an accepted offer makes just its two changes (`plan`, `setup`). New figures leave a plan alone if it still works. Otherwise they make every listed change and no other, and if a paddock moves, the rest keep their order (`refit`) | That the page makes changes only when she asks, shows the whole list above its button, and doesn't save over another tab's change. That it reads the figures as she typed them, and names any that it can't |
 
 It's also proved that working out a season, the blocked options, the fixes or the changes for new figures always ends, and never panics. The other proofs are about calls that return. All that the page draws, its totals, saving and undo are only tested. A saved plan is checked each time that it's loaded.
 
@@ -59,4 +71,4 @@ It's in site/src.
 
 A saved plan has to work, so `stet check` treats a change to the code behind `works` as a change to saved data (`stet doc old-bytes`).
 
-It uses Stet's look, icons, sortable list, data table, dialogs, tooltips, shortcuts, list keys and undo. The grid of choices isn't a data table, because its rows are dragged, and extra/sortable doesn't suit a `<table>`. An explanation isn't a dialog, a popover or a toast, because it has to stay open beside the grid and the calendar that it points at.
+It uses Stet's look, icons, sortable list, data table, dialogs, toasts, tooltips, shortcuts, list keys and undo. The grid of choices isn't a data table, because its rows are dragged, and extra/sortable doesn't suit a `<table>`. An explanation isn't a dialog, a popover or a toast, because it has to stay open beside the grid and the calendar that it points at.
