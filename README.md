@@ -8,39 +8,30 @@ It's written in Stet, whose pages are experimental. It has no server, and has on
     stet test
     stet prove
 
-## Questions for the owner
-
-The brief doesn't settle these, and each can cost her something.
-
-1. **Should she be able to keep figures that have no working plan?** She can't now, and the search for one can miss. Of 2,000 harsh made-up farms it turns away 179, and at least 17 of those have a plan for two cows. Keeping them would let her plan be one that doesn't work.
-2. **Should she choose how her plan gives way to new figures?** She gets one list, and when one change isn't enough, the herd gives way first. With Mill Close at 0.4 ha she's offered 6 cows, though a 2-day turn there would carry 10. She can make that trade in the grid afterward.
-3. **Does she need odd numbers of cattle, or appetites in half kilograms?** With 23 cows she has to pick 22, which can pass a plan that runs short, or 24, which can strike one that works.
-4. **Should the herd take a short turn in a paddock that's about to close?** It now passes the paddock by. A small change can therefore add or drop a whole turn, so that with July hay from Oak Piece, 18 days of rest is struck though 22 works.
-5. **Is a paddock's place a number that she has chosen, or just its order among the rest?** It's now the order. Top Moor 1st and then Far Ley 2nd leaves Far Ley 2nd, but the reverse leaves it 3rd.
-6. **May a paddock that's never grazed have more strips than days?** That's now struck, though it would harm no cattle.
-7. **Does she need a copy of her plan outside the browser?** Clearing the browser's data loses it, a crash can lose the last minute's changes, and after "Start over" and a reload it can't be undone.
-
 ## Using it
 
-- **Choose** the herd and its rest period, and each paddock's place, strips, days and hay. Rows can also be dragged.
+- **Choose** the herd and its rest period, and each paddock's place, strips, days and hay. The herd is any number of cows from 1 to 40, and of heifers from 0 to 39. Rows can also be dragged.
 - **Point at an option,** or reach it with the arrow keys, to preview it on the calendar. There, taller green is more grass, and it darkens once it has rested.
 - **Select a struck option** to see what would go wrong, which of your choices are in its way, and one change that would free it. Point at the offer's button, or Tab to it, to preview both.
-- **Farm figures** has the growth, appetites, areas and water dates, to replace with your own. Grass is counted above the stubble. While one is blank or mistyped, the sheet says what it needs and gives no verdict, and the calendar shows your earlier figures.
+- **Farm figures** has the growth, appetites, areas and water dates, to replace with your own. Grass is counted above the stubble. Appetites are in whole kilograms, and the sheet says to round them up. While a figure is blank or mistyped, the sheet says what it needs and gives no verdict, and the calendar shows your earlier figures.
 - **The map** plays the season through, and gives each day's rest and grass under its slider. **The diary** lists every move, to download.
 
-The plan is kept in the browser. Each change can be undone until you reload, or until another tab changes the plan. A tab that has missed such a change catches up and says so, in place of saving. An open sheet takes up another tab's figures, apart from those that you've changed in it, and the browser asks before a reload would lose those.
+The plan is kept in the browser alone, and the diary's download is your copy. Clearing the browser's data loses the plan, and a crash can lose the last minute's changes. Each change, even "Start over", can be undone until you reload, or until another tab changes the plan. A tab that has missed such a change catches up and says so, in place of saving. An open sheet takes up another tab's figures, apart from those that you've changed in it, and the browser asks before a reload would lose those.
 
 ## Where the brief was open
 
 - **An option is judged with her other choices as they stand.** One that would work only after some other change is struck, and that change is what's offered.
-- **New figures may break her plan.** They then stay a draft until she accepts the listed changes with them. Figures for which no working plan is found can be previewed, but not kept. That search tries every single change but only some combinations, so it can miss a plan.
-- **A paddock that would be dry or shut up on any day of its turn is passed by.** Only the end of the season cuts a turn short.
-- **Rest is counted for each strip,** from the day that the herd leaves it or it's mown. A strip needs at least a whole day, and its share of the paddock is its share of the days.
+- **New figures may break her plan.** They then stay a draft until she accepts the listed changes with them.
+- **She gets one list of changes.** When one change isn't enough, the herd gives way first, so the list may carry fewer cattle than the farm could. Whenever it lowers her cows or heifers, and only then, the sheet says that other turns, strips or hay may carry more.
+- **Figures for which no working plan is found can be previewed, but not kept.** The search tries every single change, and goes down to one cow and no heifers before it gives up. It tries only some combinations, so it can miss a plan.
+- **A paddock that would be dry or shut up on any day of its turn is passed by.** Only the end of the season cuts a turn short. A small change can therefore add or drop a whole turn, so that with July hay from Oak Piece, 18 days of rest is struck though 22 works.
+- **Rest is counted for each strip,** from the day that the herd leaves it or it's mown. Its share of the paddock is its share of the days.
+- **A strip needs at least a whole day.** More strips than days is struck, even in a paddock that's never grazed.
 - **A hay paddock stays shut until its stubble has rested.** So even a shorter rest, or giving up a cut, can be struck, if it shifts the herd's turns onto worse dates.
-- **The order is one choice.** Moving a paddock renumbers those that it passes, but they keep their order.
+- **A paddock's place is just its order among the rest.** Moving one renumbers those that it passes, but they keep their order. So Top Moor 1st and then Far Ley 2nd leaves Far Ley 2nd, and the reverse leaves it 3rd.
 - **An explanation is about the first thing that goes wrong.** The calendar marks every bad stay, and an offer mends them all.
 
-The grass model is a simple one, and the foot of the page spells it out. It hasn't been checked against a real farm. Its trampling losses and hay dates are fixed, and cattle are counted in twos, up to 40 cows and 38 heifers.
+The grass model is a simple one, and the foot of the page spells it out. It hasn't been checked against a real farm. Its trampling losses and hay dates are fixed.
 
 ## The rules, and how they're checked
 
