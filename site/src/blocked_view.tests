@@ -1,4 +1,6 @@
 import test_tabs { css, open_tab }
+import ./dates { Month }
+import ./farm { Paddock }
 import ./helpers { grid, is_chosen }
 
 with test_tabs
@@ -79,4 +81,26 @@ test "she isn't told to move a paddock to where it already is" {
   for pick in ["26 cows", "26 days of rest", "Home Field 2nd in the round"] { tab.click(pick) }
   for _ in 0..2 { tab.click("Suggest another") }
   expect tab.texts(css(".fix")) == ["Move Long Meadow to just before Top Moor"]
+}
+
+test "the explanation and the banner both give the day on which the herd would be stranded" {
+  tab = open_tab("/")
+  for pick in ["2 cows", "0 heifers", "16 days of rest"] { tab.click(pick) }
+  for paddock in Paddock.all { tab.click("8 days in {paddock.label}") }
+  tab.click("No hay from Long Meadow")
+  tab.click("Farm figures")
+  for month in Month.all { tab.type(month.label, "100") }
+  for paddock in Paddock.all[..4] { tab.type("Water in {paddock.label}", "96") }
+  expect tab.texts(css(".water span"))[3..5] == ["Until 4 Aug", "All season"]
+  tab.click("Use these figures")
+  for paddock in Paddock.all[4..] {
+    tab.click("July hay from {paddock.label}")
+    expect is_chosen(tab, "July hay from {paddock.label}")
+  }
+
+  tab.click("17 days of rest")
+  expect tab.texts(css(".fault")) == [
+    "On 5 Aug the herd would have nowhere to go, as no open paddock has water for a whole turn.",
+  ]
+  expect tab.texts(css(".verdict span")) == ["The herd has nowhere to go on 5 Aug"]
 }

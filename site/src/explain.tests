@@ -326,3 +326,18 @@ test "a bad stay's sentence has its date, place and needs, and the paddocks miss
     }
   }
 }
+
+test "whenever the water gives out, she's told the first day on which the herd has no place" {
+  var farm = Farm { ..example_farm, growth: [100; 5] }
+  dry_from = each(0..153)
+  for edit land in farm.lands { land.dry_from = dry_from }
+
+  // With equal turns, all eight close together, so nothing else goes wrong first.
+  var plan = example_plan
+  for paddock in Paddock.all { plan = plan.after(:days(paddock, 4)) }
+  tried = forecast(farm, plan)
+  fault = tried.fault else panic("there's no water on the last day")
+  date = date_text(tried.round.stays.sum(stay => stay.days()))
+  expect fault_text(tried, fault).starts_with("On {date} the herd would have nowhere to go,")
+  expect words.fault_headline(fault) == "The herd has nowhere to go on {date}"
+}
