@@ -19,3 +19,16 @@ test "the download has every job" {
   expect lines.has(`2 Jun,"Herd to Home Field, strip 1 of 2",29,142`)
   expect lines.has(`10 Jun,"Cut Long Meadow, for 55 bales",,`)
 }
+
+test "on a phone, the diary has just its dates and jobs, and the download has all four columns" {
+  tab = open_tab("/")
+  tab.resize(390, 800)
+  expect tab.texts(css(".diary th")) == ["Date", "Job"]
+  job = tab.bounding_box(css(".diary tr:first-child td:nth-child(2)"))
+  expect job.width > tab.bounding_box(css(".diary")).width / 2.0
+  expect not tab.overflows_horizontally(css(".jobs"))
+  tab.click("Download")
+  lines = tab.downloads()[0].text().lines()
+  expect lines[0].ends_with(`Date,Job,Days rested,"Spare grass, %"`)
+  expect lines.has(`2 Jun,"Herd to Home Field, strip 1 of 2",29,142`)
+}
