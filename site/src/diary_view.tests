@@ -32,3 +32,19 @@ test "on a phone, the diary has just its dates and jobs, and the download has al
   expect lines[0].ends_with(`Date,Job,Days rested,"Spare grass, %"`)
   expect lines.has(`2 Jun,"Herd to Home Field, strip 1 of 2",29,142`)
 }
+
+test "at any width, each heading has its cells, and together they fill the diary" {
+  set_time_limit(120s)
+  tab = open_tab("/")
+  row = ".diary tbody tr:last-child"
+  for width in [320, 390, 600, 760, 768, 769, 1100, 1366] {
+    tab.resize(width, 800)
+    room = tab.bounding_box(css(row)).width
+    columns = tab.texts(css("{row} td")).size
+    expect (width, tab.texts(css(".diary th")).size) == (width, columns)
+    expect (width, columns) == (width, if width <= 768 { 2 } else { 4 })
+    cells = List.filled_by(columns, at => tab.bounding_box(css("{row} td:nth-child({at + 1})")))
+    expect (room - cells.sum(cell => cell.width)).abs() < 1.0
+    expect (width, tab.overflows_horizontally(css(".jobs"))) == (width, false)
+  }
+}
