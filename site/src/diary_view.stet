@@ -15,8 +15,8 @@ pub view Diary() {
   live columns = [
     data_table.column("day", "Date"),
     data_table.column("what", "Job", cell_class: "wrap"),
-    data_table.column("rested", "Days rested", cell_class: "wide-only"),
-    data_table.column("spare", "Spare grass, %", cell_class: "wide-only"),
+    data_table.column("rested", "Days rested"),
+    data_table.column("spare", "Spare grass, %"),
   ]
   live table = data_table.table(
     @jobs,
