@@ -1,8 +1,8 @@
 import random
 import ./choices { Choice }
-import ./farm { Farm, example_farm }
+import ./farm { Area, Farm, Land, example_farm }
 import ./fixes { fixes_for }
-import ./plan { Plan, example_plan }
+import ./plan { Plan, Usage, example_plan }
 import ./season { forecast }
 import ./setup { Setup }
 import ./refit
@@ -267,9 +267,29 @@ test "no choice with a part in the fault is left out" {
 }
 
 test "something is named when the herd has to go straight back into the same paddock" {
+  var farm = Farm { ..example_farm, growth: [55, 60, 44, 59, 44] }
+  var plan = example_plan.after(:cows(2)).after(:heifers(10)).after(:rest(17))
+
+  // Each paddock has its area and its first dry day, in grazing order.
+  rows: List<(Paddock, Area, Day, Usage)> = [
+    (:oak_piece, 47, 146, Usage { days: 4, hay: :june }),
+    (:top_moor, 51, 150, Usage { days: 5, strips: 2, hay: :both }),
+    (:far_ley, 54, 147, Usage { days: 8, strips: 3 }),
+    (:river_flat, 18, 149, Usage { days: 6, strips: 4 }),
+    (:home_field, 33, 153, Usage { days: 5 }),
+    (:long_meadow, 18, 146, Usage { days: 5, strips: 3, hay: :both }),
+    (:mill_close, 37, 149, Usage { days: 8, strips: 3 }),
+    (:spring_bank, 31, 121, Usage { days: 4, strips: 2, hay: :july }),
+  ]
+  for place, (paddock, area, dry_from, usage) in rows {
+    farm.lands[Int(paddock)] = Land { ..farm.land(paddock), area, dry_from }
+    plan = plan.after(:place(paddock, place)).after(:days(paddock, usage.days))
+    plan = plan.after(:strips(paddock, usage.strips)).after(:hay(paddock, usage.hay))
+  }
+
   // On 27 September, only Home Field has water for a turn, and the herd has just finished one
   // there.
-  setup = setup_for(1102) else panic("this farm has a plan")
+  setup = Setup.checked(farm, plan) else panic("this plan works")
   tried = forecast(setup.farm, setup.plan.after(:rest(19)))
   expect tried.fault is some(:unrested(visit)) and visit.days_rested() == 0
   expect checked_reasons(setup, :rest(19), []) == ["These set the date of that move."]
