@@ -1,5 +1,5 @@
 import test_tabs { BrowserTab, css, open_tab }
-import ./helpers { grid, is_chosen }
+import ./helpers { grid, is_chosen, is_struck }
 
 with test_tabs
 
@@ -33,6 +33,34 @@ test "a plan that was saved by the first version still loads" {
   expect grid(tab)[..4] == ["22", "6", "22", "Top Moor"]
 }
 
+test "a plan that was saved when cattle came in twos opens as it was" {
+  saved = [
+    `{"farm":{"lands":[{"area":34,"vigor":105,"dry_from":153},`,
+    `{"area":46,"vigor":100,"dry_from":153},{"area":28,"vigor":95,"dry_from":92},`,
+    `{"area":35,"vigor":75,"dry_from":71},{"area":29,"vigor":90,"dry_from":153},`,
+    `{"area":33,"vigor":100,"dry_from":153},{"area":31,"vigor":120,"dry_from":153},`,
+    `{"area":22,"vigor":110,"dry_from":153}],"growth":[55,44,30,21,18],"opening_grass":1400,`,
+    `"cow_appetite":15,"heifer_appetite":8},"plan":{"cows":26,"heifers":12,"rest":22,`,
+    `"order":["home_field","long_meadow","spring_bank","top_moor","oak_piece","far_ley",`,
+    `"river_flat","mill_close"],"usages":[{"days":5,"strips":2,"hay":"no_cut"},`,
+    `{"days":5,"strips":3,"hay":"june"},{"days":4,"strips":1,"hay":"no_cut"},`,
+    `{"days":4,"strips":1,"hay":"no_cut"},{"days":4,"strips":2,"hay":"no_cut"},`,
+    `{"days":5,"strips":2,"hay":"no_cut"},{"days":6,"strips":3,"hay":"no_cut"},`,
+    `{"days":4,"strips":2,"hay":"no_cut"}]}}`,
+  ]
+  tab = open_tab("/")
+  example = grid(tab)
+  tab.store(:local, "setup", saved.join(""))
+  tab.reload()
+  expect grid(tab)[0] == "26" and grid(tab)[1..] == example[1..]
+  expect tab.texts(css(".summary b"))[1] == "9%"
+  expect not is_struck(tab, "13 heifers") and is_struck(tab, "14 heifers")
+
+  // Every other choice and figure is saved again just as it was read.
+  tab.click("13 heifers")
+  expect tab.stored(:local, "setup") == saved.join("").replace(`"heifers":12`, `"heifers":13`)
+}
+
 test "a save that doesn't work, or repeats or omits a paddock, isn't loaded" {
   tab = open_tab("/")
   tab.click("6 cows")
@@ -53,7 +81,7 @@ test "a fix is one step to undo, and choosing what's chosen is none" {
   tab.press("ctrl+z")
   expect grid(tab)[..2] == ["22", "12"] and tab.is_disabled("Undo")
   tab.click("Redo")
-  expect grid(tab)[..2] == ["28", "8"]
+  expect grid(tab)[..2] == ["28", "9"]
 }
 
 test "Undo withdraws an offer" {

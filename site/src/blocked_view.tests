@@ -32,9 +32,9 @@ test "accepting a fix makes those two changes and no others" {
   tab = open_tab("/")
   before = grid(tab)
   tab.click("28 cows")
-  expect tab.texts(css(".fix")) == ["Carry 8 heifers instead of 12"] and grid(tab) == before
+  expect tab.texts(css(".fix")) == ["Carry 9 heifers instead of 12"] and grid(tab) == before
   tab.click("Make both changes")
-  expect grid(tab)[..2] == ["28", "8"] and grid(tab)[2..] == before[2..]
+  expect grid(tab)[..2] == ["28", "9"] and grid(tab)[2..] == before[2..]
   expect tab.count(css(".explanation, .faulty")) == 0 and tab.is_focused("28 cows")
 }
 
@@ -103,4 +103,18 @@ test "the explanation and the banner both give the day on which the herd would b
     "On 5 Aug the herd would have nowhere to go, as no open paddock has water for a whole turn.",
   ]
   expect tab.texts(css(".verdict span")) == ["The herd has nowhere to go on 5 Aug"]
+}
+
+test "one cow too many is explained, and freed by one heifer fewer" {
+  tab = open_tab("/")
+  tab.click("27 cows")
+  expect tab.texts(css(".fault"))[0].starts_with(
+    "On 29 Sep the herd would reach strip 1 of Mill Close and find 973 kg to eat, when it needs 1,002 kg."
+  )
+  expect tab.texts(css(".fix")) == ["Carry 11 heifers instead of 12"]
+  expect grid(tab)[..2] == ["22", "12"]
+  tab.click("Make both changes")
+  expect grid(tab)[..2] == ["27", "11"]
+  tab.click("Undo")
+  expect grid(tab)[..2] == ["22", "12"]
 }

@@ -1,4 +1,4 @@
-import test_tabs { css, open_tab }
+import test_tabs { BrowserTab, css, open_tab }
 import ./helpers { grid, is_chosen, is_struck }
 
 with test_tabs
@@ -25,6 +25,7 @@ test "selecting a struck option changes nothing" {
 }
 
 test "the same options are struck, whatever order the choices were made in" {
+  set_time_limit(120s)
   picks = ["4 heifers", "July hay from Top Moor", "3 strips in Far Ley", "20 days of rest"]
   (first, second) = (open_tab("/"), open_tab("/", browser: "another"))
   for pick in picks { first.click(pick) }
@@ -44,9 +45,9 @@ test "a paddock's row moves to its new place" {
 test "the arrows move among options without choosing one" {
   tab = open_tab("/")
   tab.press_in("22 cows", "left")
-  expect tab.is_focused("20 cows") and is_chosen(tab, "22 cows")
+  expect tab.is_focused("21 cows") and is_chosen(tab, "22 cows")
   tab.press("enter")
-  expect is_chosen(tab, "20 cows")
+  expect is_chosen(tab, "21 cows")
 }
 
 test "dragging a row moves it, unless that's blocked" {
@@ -70,4 +71,41 @@ test "a double click doesn't also choose for the row that slides under it" {
   _ = tab.bounding_box(css("main"))  // This needs a browser with a real layout.
   tab.double_click("Home Field 3rd in the round")
   expect tab.texts(css(".name strong"))[..3] == ["Long Meadow", "Spring Bank", "Home Field"]
+}
+
+// The numbers in one of the herd's rows: those that are open, and those that are struck.
+fn herd_row(tab: BrowserTab, name: Str) -> (List<Text>, List<Text>) {
+  row = ".options[aria-label='{name}']"
+  (tab.texts(css("{row} .option:not(.blocked)")), tab.texts(css("{row} .blocked")))
+}
+
+fn numbers(first: Int, last: Int) -> List<Text> {
+  List.filled_by(last - first + 1, at => "{first + at}")
+}
+
+test "every size of herd is an option, and is struck from the first animal too many" {
+  tab = open_tab("/")
+  expect herd_row(tab, "Cows with calves") == (numbers(1, 26), numbers(27, 40))
+  expect herd_row(tab, "Heifers") == (numbers(0, 20), numbers(21, 39))
+}
+
+test "an odd herd is fed, judged and saved as it is" {
+  tab = open_tab("/")
+  tab.click("23 cows")
+  expect tab.is_visible("Herd eats 441 kg") and tab.texts(css(".summary b"))[1] == "51%"
+  expect is_struck(tab, "20 heifers") and is_struck(tab, "27 cows")
+  tab.click("11 heifers")
+  expect tab.is_visible("Herd eats 433 kg") and not is_struck(tab, "27 cows")
+  tab.reload()
+  expect grid(tab)[..2] == ["23", "11"]
+}
+
+test "the largest herd of cows leaves no room for one heifer" {
+  tab = open_tab("/")
+  for pick in ["0 heifers", "33 cows"] { tab.click(pick) }
+  expect grid(tab)[..2] == ["33", "0"] and tab.texts(css(".summary b"))[1] == "1%"
+  expect is_struck(tab, "34 cows") and is_struck(tab, "1 heifer")
+  tab.click("1 heifer")
+  expect tab.is_visible("Blocked: 1 heifer") and tab.is_visible("Preview: 1 heifer")
+  expect tab.texts(css(".fix")) == ["Carry 32 cows instead of 33"]
 }

@@ -2,8 +2,8 @@
 import ./dates { Day }
 import ./farm { Paddock, paddock_count }
 
-pub type Cows = Int where 2 <= it <= 40 and it % 2 == 0
-pub type Heifers = Int where 0 <= it <= 38 and it % 2 == 0
+pub type Cows = Int where 1 <= it <= 40
+pub type Heifers = Int where 0 <= it <= 39
 pub type Rest = Int where 16 <= it <= 35
 pub type Place = Int where 0 <= it < paddock_count
 pub type Strips = Int where 1 <= it <= 4
@@ -66,8 +66,8 @@ pub fn all_choices() -> List<Choice> {
   claim every choice: Choice { result.has(choice) }
 
   var choices = List<Choice>()
-  for pairs in 1..21 { choices.push(:cows(2 * pairs)) }
-  for pairs in 0..20 { choices.push(:heifers(2 * pairs)) }
+  for cows in 1..41 { choices.push(:cows(cows)) }
+  for heifers in 0..40 { choices.push(:heifers(heifers)) }
   for days in 16..36 { choices.push(:rest(days)) }
   for paddock in Paddock.all {
     for place in 0..paddock_count { choices.push(:place(paddock, place)) }
@@ -83,7 +83,7 @@ pub fn Setting.options(self) -> List<Choice> {
   all_choices().filter(choice => choice.setting() == self)
 }
 
-expect all_choices().size == 3 * 20 + 8 * (8 + 4 + 7 + 4)
+expect all_choices().size == 40 + 40 + 20 + 8 * (8 + 4 + 7 + 4)
 
 test "each choice is among its setting's options, once" (choice: Choice) {
   expect choice.setting().options().count(option => option == choice) == 1

@@ -49,7 +49,7 @@ pub fn gentlest_first(plan: Plan) -> List<Choice> {
 }
 
 // A rough measure of how much a farmer would mind a change. She'd sooner put up a fence or sell two
-// heifers than sell cows or give up a crop of hay.
+// heifers than sell two cows or give up a crop of hay.
 fn upheaval(plan: Plan, change: Choice) -> Int {
   match change {
     :heifers(heifers) => (heifers - plan.heifers).abs()
@@ -62,8 +62,9 @@ fn upheaval(plan: Plan, change: Choice) -> Int {
   }
 }
 
-test "two more cows, at 30 kg a day, take the place of four heifers" {
-  expect fixes_for(Setup.example(), :cows(28))[0] == :heifers(8)
+test "more cows take the place of as few heifers as they can" {
+  expect fixes_for(Setup.example(), :cows(27))[0] == :heifers(11)
+  expect fixes_for(Setup.example(), :cows(28))[0] == :heifers(9)
 }
 
 test "the only cure for more strips than days is fewer strips" {

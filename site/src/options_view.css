@@ -5,6 +5,8 @@
   gap: 1px;
 }
 
+.options:has(> :nth-child(21)) { grid-auto-flow: row; grid-template-columns: repeat(20, 1fr) }
+
 .option {
   min-width: 0;
   min-height: 0;

@@ -6,11 +6,11 @@ fn changes_for(farm: Farm) -> List<Choice>? { refit_for(farm, example_plan)?.cha
 test "one change is enough for slightly less grass" {
   // With 895 kg, the first stay is one kilogram short.
   expect changes_for(Farm { ..example_farm, growth: [150; 5], opening_grass: 895 })
-    is some([:heifers(10)])
+    is some([:heifers(11)])
 }
 
 test "a late spring takes the heifers, and as few cows as it can" {
-  // The first strip offers 285 kg for three days, which feeds six cows and not eight.
+  // The first strip offers 285 kg for three days, which feeds six cows and not seven.
   farm = Farm { ..example_farm, opening_grass: 200 }
   expect changes_for(farm) is some([:heifers(0), :cows(6)])
 }

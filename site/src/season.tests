@@ -120,6 +120,15 @@ test "the slow model agrees on each of the example's options" {
 }
 
 test "the slow model agrees on any farm" (farm: Farm, choice: Choice) {
-  plan = example_plan.after(:cows(2)).after(:heifers(0)).after(choice)
+  plan = example_plan.after(:cows(each(1, 2))).after(:heifers(0)).after(choice)
   expect works(farm, plan) == works_day_by_day(farm, plan)
+}
+
+test "the slow model agrees on every size of herd" {
+  for cows in 1..=40 {
+    for heifers in 0..=39 {
+      plan = example_plan.after(:cows(cows)).after(:heifers(heifers))
+      expect works(example_farm, plan) == works_day_by_day(example_farm, plan)
+    }
+  }
 }

@@ -34,8 +34,8 @@ pub fn choice_face(choice: Choice) -> Text {
 
 pub fn choice_name(choice: Choice) -> Text {
   match choice {
-    :cows(cows) => "{cows} cows"
-    :heifers(heifers) => "{heifers} heifers"
+    :cows(cows) => cows.with_noun("cow", "cows")
+    :heifers(heifers) => heifers.with_noun("heifer", "heifers")
     :rest(days) => "{days} days of rest"
     :place(paddock, place) => "{paddock.label} {ordinal(place + 1)} in the round"
     :strips(paddock, strips) => "{strips.with_noun("strip", "strips")} in {paddock.label}"
@@ -48,8 +48,7 @@ pub fn choice_name(choice: Choice) -> Text {
 pub fn change_text(from: Plan, to: Plan, setting: Setting) -> Text {
   instead = "instead of {choice_face(from.chosen(setting))}"
   match to.chosen(setting) {
-    :cows(cows) => "Carry {cows} cows {instead}"
-    :heifers(heifers) => "Carry {heifers} heifers {instead}"
+    :cows(_) | :heifers(_) => "Carry {choice_name(to.chosen(setting))} {instead}"
     :rest(days) => "Rest the grass for {days} days {instead}"
     :place(paddock, 0) => "Move {paddock.label} to the start of the round"
     :place(paddock, place) => "Move {paddock.label} to follow {to.order[place - 1].label}"

@@ -2,6 +2,8 @@ import ./plan { example_plan }
 
 test "each kind of change is put as an instruction" {
   cases: List<(Choice, Text)> = [
+    (:cows(1), "Carry 1 cow instead of 22"),
+    (:heifers(1), "Carry 1 heifer instead of 12"),
     (:rest(20), "Rest the grass for 20 days instead of 22"),
     (:place(:far_ley, 0), "Move Far Ley to the start of the round"),
     (:place(:home_field, 2), "Move Home Field to follow Spring Bank"),
