@@ -30,10 +30,10 @@ html, body { background: var(--paper) }
 main {
   display: grid;
   grid-template-columns: minmax(0, 1fr);
-  gap: 12px;
+  gap: 8px;
   max-width: 1680px;
   margin: 0 auto;
-  padding: 14px clamp(8px, 1.6vw, 24px) 24px;
+  padding: 8px clamp(8px, 1.6vw, 24px) 24px;
 }
 
 .masthead { display: flex; flex-wrap: wrap; gap: 8px 24px; align-items: center; justify-content: space-between }

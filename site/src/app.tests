@@ -117,9 +117,24 @@ test "starting over asks first, and can be undone" {
 
 test "the page fits the window, even with an explanation open" {
   tab = open_tab("/")
-  tab.resize(each(360, 800, 1180), 800)
+  tab.resize(each(360, 390, 800, 1180), 800)
   tab.click("28 cows")
   expect not tab.overflows_horizontally(css("html"))
+}
+
+test "on a laptop, the herd, all eight paddocks and an explanation are in view together" {
+  tab = open_tab("/")
+  tab.resize(1366, 768)
+  tab.click("27 cows")
+  last_paddock = tab.bounding_box(css(".paddocks > li:nth-child(8)"))
+  explanation = tab.bounding_box(css(".explanation"))
+  expect tab.bounding_box(css(".herd")).y >= 0.0
+  expect last_paddock.y + last_paddock.height <= explanation.y
+  expect explanation.y + explanation.height <= 768.0
+
+  // The room isn't found by making the herd's buttons too small to hit.
+  button = tab.bounding_box("27 cows")
+  expect button.width >= 24.0 and button.height >= 24.0
 }
 
 test "clicking and typing at random breaks nothing" {

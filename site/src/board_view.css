@@ -1,6 +1,6 @@
 .board {
   --handle: 28px;
-  padding: 12px 14px 10px 4px;
+  padding: 8px 14px 10px 4px;
   border: 1px solid var(--border);
   border-radius: 12px;
   background: var(--card);
@@ -16,11 +16,11 @@
 }
 
 .herd, .controls { display: grid; gap: 5px 12px; align-items: center }
-.herd { grid-template-columns: 112px 1fr; font-size: 13px; font-weight: 600 }
+.herd { grid-template-columns: 112px 1fr; row-gap: 8px; align-items: baseline; font-size: 13px; font-weight: 600 }
 .controls { grid-template-columns: 112px 8fr 4fr 7fr 6.2fr }
 
 .headings {
-  padding: 10px 0 4px;
+  padding: 6px 0 2px;
   color: var(--muted-foreground);
   font-size: 12px;
   font-weight: 600;

@@ -1,6 +1,6 @@
 .lane {
   position: relative;
-  height: clamp(36px, 4.9vh, 52px);
+  height: clamp(34px, 4.9vh - 3px, 52px);
   background: var(--soil);
   print-color-adjust: exact;
   forced-color-adjust: none;

@@ -10,7 +10,7 @@
 .option {
   min-width: 0;
   min-height: 0;
-  height: 26px;
+  height: 24px;
   padding: 0;
   display: block;
   border-radius: 4px;
