@@ -76,6 +76,28 @@ test "figures with no working plan can't be used" {
   expect tab.is_disabled("Use these figures")
 }
 
+test "with very little grass on 1 May, she's offered a plan for one cow" {
+  tab = open_figures()
+  tab.type("On 1 May", "20")
+  expect tab.texts(css(".outcome li")).has("Carry 1 cow instead of 22")
+  tab.click("Use them and change my plan")
+  tab.reload()
+  expect grid(tab)[..2] == ["1", "0"] and tab.is_visible("Your plan works")
+  tab.click("Farm figures")
+  expect tab.value("On 1 May") == "20"
+}
+
+test "with no grass on 1 May, she's told that even one cow has no plan" {
+  tab = open_figures()
+  tab.type("On 1 May", "0")
+  expect tab.has_text(
+    css(".outcome"),
+    "No working plan was found for these figures, even with one cow.",
+  )
+  tab.press("enter")
+  expect tab.is_disabled("Use these figures") and tab.stored(:local, "setup") is none
+}
+
 test "a blank or mistyped figure stops the form" {
   tab = open_figures()
   tab.type(each("Heifer", "Hectares of Far Ley"), each("", "lots", "0", "500"))
