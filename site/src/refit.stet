@@ -54,6 +54,9 @@ pub fn refit_for(farm: Farm, plan: Plan) -> Refit? {
     if works(farm, plan.after(change)) { result is some(found) and found.changes.size <= 1 }
   }
 
+  // Nor is she turned away if her plan would carry the smallest herd.
+  claim if works(farm, plan.after(:heifers(0)).after(:cows(1))) { result is not none }
+
   // Of several changes, there's none that she could go without.
   claim if result is some(found) and found.changes.size > 1 {
     every change in found.changes {

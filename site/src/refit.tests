@@ -93,3 +93,31 @@ test "whichever paddocks are small, a plan is found if hurrying through them mak
 
   expect workable > 50
 }
+
+test "however late the spring, a plan is found if any herd can go round in equal turns" {
+  (plans, cow_appetite) = (equal_rounds(), each(8, 15, 40))
+  var workable = 0
+  for opening_grass in 0..=120 {
+    farm = Farm { ..example_farm, opening_grass, cow_appetite }
+    if not plans.any(plan => works(farm, plan)) { continue }
+    workable += 1
+    expect (opening_grass, changes_for(farm)) is (_, some(_))
+  }
+
+  expect workable > 50
+}
+
+// Each number of cows that she can pick, with each length of turn in every paddock.
+fn equal_rounds() -> List<Plan> {
+  var plans = List<Plan>()
+  for days in 2..=8 {
+    var plan = after_all(example_plan, [:heifers(0), :rest(16), :hay(:long_meadow, :no_cut)])
+    for paddock in Paddock.all {
+      plan = after_all(plan, [:days(paddock, days), :strips(paddock, min(days, 4))])
+    }
+
+    plans += Setting.cows.options().map(cows => plan.after(cows))
+  }
+
+  plans
+}
