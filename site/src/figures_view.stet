@@ -214,7 +214,7 @@ view NeededChanges() {
     </ul>
   } else {
     <p>
-      "No working plan was found for these figures, even with two cows. Not every order and length "
+      "No working plan was found for these figures, even with one cow. Not every order and length "
       "of turn was tried."
     </p>
   }

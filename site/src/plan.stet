@@ -65,6 +65,24 @@ pub fn Plan.chosen(self, setting: Setting) -> Choice {
 
 pub fn Plan.has(self, choice: Choice) -> Bool { @chosen(choice.setting()) == choice }
 
+pub proof fn same_choices_make_the_same_plan(one: Plan, other: Plan) {
+  require one.order == other.order
+  require every setting: Setting { one.chosen(setting) == other.chosen(setting) }
+  claim identical(one, other)
+
+  prove one.chosen(:cows) == other.chosen(:cows) and one.chosen(:rest) == other.chosen(:rest)
+  prove one.chosen(:heifers) == other.chosen(:heifers)
+  prove every paddock: Paddock { one.usage(paddock) == other.usage(paddock) } by {
+    prove one.chosen(:days(paddock)) == other.chosen(:days(paddock))
+    prove one.chosen(:strips(paddock)) == other.chosen(:strips(paddock))
+    prove one.chosen(:hay(paddock)) == other.chosen(:hay(paddock))
+  }
+
+  prove every at in 0..paddock_count { one.usages[at] == other.usages[at] } by {
+    prove one.usage(Paddock.all[at]) == other.usage(Paddock.all[at])
+  }
+}
+
 // This plan with one choice made, and nothing else changed. Moving a paddock renumbers those that
 // it passes, but they keep their order.
 pub fn Plan.after(self, choice: Choice) -> Plan {

@@ -3,7 +3,7 @@
 import ./choices { Choice, Days, Setting }
 import ./farm { Farm, Land, Paddock }
 import ./fixes { gentlest_first }
-import ./plan { Plan }
+import ./plan { Plan, same_choices_make_the_same_plan }
 import ./season { works }
 import ./setup { Setup }
 
@@ -84,6 +84,9 @@ fn needed_changes(farm: Farm, plan: Plan) -> List<Choice>? {
     every change in changes { not is_needless(farm, plan, changes, change) }
   }
 
+  claim if result is some(changes) { works(farm, after_all(plan, changes)) }
+  claim if works(farm, plan.after(:heifers(0)).after(:cows(1))) { result is not none }
+
   if gentlest_first(plan).first_where(change => works(farm, plan.after(change))) is some(change) {
     return [change]
   }
@@ -95,8 +98,11 @@ fn needed_changes(farm: Farm, plan: Plan) -> List<Choice>? {
   while changes.find_where(change => is_needless(farm, plan, changes, change)) is some(at) {
     decreases changes.size
     invariant are_separate(changes) and every change in changes { not plan.has(change) }
+    invariant works(farm, after_all(plan, changes))
 
+    spec without = after_all(plan, changes).after(plan.chosen(changes[at].setting()))
     _ = changes.remove(at)
+    proof changes_make_one_plan(plan, changes, without)
     changes = softened(farm, plan, changes)
   }
 
@@ -110,8 +116,9 @@ fn is_needless(farm: Farm, plan: Plan, changes: [Choice], change: Choice) -> Boo
 // Ever more drastic ways to ask less of the farm.
 fn retreats(farm: Farm, plan: Plan) -> List<List<Choice>> {
   claim every changes in result { are_separate(changes) }
+  claim result is [[:heifers(0), :cows(1)], ..]
 
-  small_herd: List<Choice> = [:heifers(0), :cows(2)]
+  small_herd: List<Choice> = [:heifers(0), :cows(1)]
   short_rest = small_herd + [Choice.rest(16)]
   no_hay = short_rest + Paddock.all.map(paddock => Choice.hay(paddock, :no_cut))
   var found: List<List<Choice>> = [small_herd, short_rest, no_hay]
@@ -147,27 +154,32 @@ fn days_by_area(land: Land, ample: Land) -> Days { (8 * land.area / ample.area).
 
 // Takes back as much of each change as the season allows.
 fn softened(farm: Farm, plan: Plan, take changes: List<Choice>) -> List<Choice> {
-  proved require are_separate(changes)
+  proved require are_separate(changes) and works(farm, after_all(plan, changes))
   claim are_separate(result) and every change in result { not plan.has(change) }
   claim result.size <= old changes.size
+  claim works(farm, after_all(plan, result))
 
   options = gentlest_first(plan)
   for at in reverse 0..changes.size {
-    invariant are_separate(changes)
+    invariant are_separate(changes) and works(farm, after_all(plan, changes))
 
     working = after_all(plan, changes)
     setting = changes[at].setting()
     if options.first_where(it => it.setting() == setting and works(farm, working.after(it)))
         is some(gentler) {
       changes[at] = gentler
+      proof changes_make_one_plan(plan, changes, working.after(gentler))
     }
   }
 
-  changes.filter(change => not plan.has(change))
+  kept = changes.filter(change => not plan.has(change))
+  proof changes_make_one_plan(plan, kept, after_all(plan, changes))
+  kept
 }
 
 fn after_all(plan: Plan, changes: [Choice]) -> Plan {
   claim if changes is [only] { identical(result, plan.after(only)) }
+  claim if changes is [first, second] { identical(result, plan.after(first).after(second)) }
   claim if changes.size == 1 or are_separate(changes) {
     differs_only_by(plan, result, changes) and every change in changes { result.has(change) }
   }
@@ -175,4 +187,16 @@ fn after_all(plan: Plan, changes: [Choice]) -> Plan {
   var changed = copy plan
   for change in changes { changed = changed.after(change) }
   changed
+}
+
+// Only one plan has these changes and no others.
+proof fn changes_make_one_plan(plan: Plan, changes: [Choice], changed: Plan) {
+  require are_separate(changes) and differs_only_by(plan, changed, changes)
+  require every change in changes { changed.has(change) }
+  claim identical(after_all(plan, changes), changed)
+
+  made = after_all(plan, changes)
+  prove made.order == changed.order
+  prove every setting: Setting { made.chosen(setting) == changed.chosen(setting) }
+  same_choices_make_the_same_plan(made, changed)
 }

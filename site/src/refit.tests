@@ -71,6 +71,10 @@ test "Far Ley keeps its days when longer turns in Home Field are enough" {
 test "a farm with one tiny paddock has a plan" {
   var farm = example_farm
   farm.lands[Int(Paddock.mill_close)].area = 1
+  expect changes_for(farm) is some([:heifers(0), :cows(1)])
+
+  // Its turn is cut short only once the herd can give no more.
+  farm.cow_appetite = 30
   expect changes_for(farm) is some(changes) and changes.any(it => it is :days(:mill_close, 2 | 3))
 }
 
