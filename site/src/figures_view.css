@@ -22,3 +22,4 @@ input:invalid { border-color: var(--trouble); background: var(--trouble-wash) }
 .outcome.broken { background: var(--trouble-wash) }
 .outcome p { margin: 0 0 4px }
 .outcome ul { margin: 0; font-weight: 700 }
+.outcome ul + p { margin-top: 6px }

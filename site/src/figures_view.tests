@@ -301,3 +301,33 @@ test "the browser asks before a reload exactly when the sheet has typing to lose
 test "the sheet says that the grass she enters leaves out the stubble" {
   expect open_figures().has_text(css(".entries"), "above the stubble")
 }
+
+const more_cattle =
+  "Other turns, strips or hay may carry more cattle. You can try them in the grid afterward."
+
+test "a list that lowers her cows or her heifers says that the farm may carry more" {
+  tab = open_figures()
+  cases: List<(Text, List<Text>)> = [
+    ("250", ["Carry 1 cow instead of 22"]),
+    ("200", ["Carry 0 heifers instead of 12", "Carry 6 cows instead of 22"]),
+    ("895", ["Carry 11 heifers instead of 12"]),
+  ]
+  for (grass, changes) in cases {
+    tab.type("On 1 May", grass)
+    expect tab.texts(css(".outcome li")) == changes and tab.is_visible(more_cattle)
+  }
+
+  // Her plan works with the first, none is found for the second, and the third can't be read.
+  for grass in ["1500", "0", "lots"] {
+    tab.type("On 1 May", grass)
+    expect not tab.is_visible(more_cattle)
+    expect tab.is_visible("Your plan works with these figures.") == (grass == "1500")
+  }
+}
+
+test "a list that leaves her herd alone says nothing of more cattle" {
+  tab = open_figures()
+  tab.type("Water in Far Ley", "100")
+  expect tab.texts(css(".outcome li")) == ["Rest the grass for 21 days instead of 22"]
+  expect not tab.is_visible(more_cattle)
+}

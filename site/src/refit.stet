@@ -10,6 +10,10 @@ import ./setup { Setup }
 // `setup` has the new figures, and the plan with `changes` made.
 pub data Refit { setup: Setup, changes: List<Choice> }
 
+pub fn Refit.lowers_the_herd(self, before: Plan) -> Bool {
+  @setup.plan.cows < before.cows or @setup.plan.heifers < before.heifers
+}
+
 // Whether `to` is `from` in all but the settings that `changes` name. If a paddock is moved, that's
 // the only change, and the others keep their order.
 pub spec fn differs_only_by(from: Plan, to: Plan, changes: [Choice]) -> Bool {
