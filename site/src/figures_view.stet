@@ -104,6 +104,7 @@ view GrassFields() {
     <label>
       "Heifer" <input inputmode="numeric" required value={edit @draft.heifer_appetite}/>
     </label>
+    <small class="rounding muted">"Round up to whole kilograms."</small>
   </fieldset>
   <fieldset>
     <legend>"Grass at turnout and daily growth, in kg a hectare"</legend>

@@ -331,3 +331,7 @@ test "a list that leaves her herd alone says nothing of more cattle" {
   expect tab.texts(css(".outcome li")) == ["Rest the grass for 21 days instead of 22"]
   expect not tab.is_visible(more_cattle)
 }
+
+test "the sheet says, beside the appetites, to round them up" {
+  expect open_figures().has_text(css("fieldset:first-of-type"), "Round up to whole kilograms.")
+}
