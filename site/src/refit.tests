@@ -80,13 +80,14 @@ test "a farm with one tiny paddock has a plan" {
 
 test "whichever paddocks are small, a plan is found if hurrying through them makes one" {
   set_time_limit(120s)
+  cows = each(1, 2)
   var workable = 0
   for small in 0..256 {
     var farm = Farm { ..example_farm, cow_appetite: 30 }
-    var hurried = after_all(example_plan, [:cows(2), :heifers(0), :rest(16)])
+    var hurried = after_all(example_plan, [:cows(cows), :heifers(0), :rest(16)])
     for at, paddock in Paddock.all {
       if (small >> at) % 2 == 0 { continue }
-      farm.lands[at].area = 2
+      farm.lands[at].area = cows
       hurried = after_all(hurried, [:days(paddock, 2), :strips(paddock, 2)])
     }
 
