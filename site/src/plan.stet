@@ -77,10 +77,6 @@ pub proof fn same_choices_make_the_same_plan(one: Plan, other: Plan) {
     prove one.chosen(:strips(paddock)) == other.chosen(:strips(paddock))
     prove one.chosen(:hay(paddock)) == other.chosen(:hay(paddock))
   }
-
-  prove every at in 0..paddock_count { one.usages[at] == other.usages[at] } by {
-    prove one.usage(Paddock.all[at]) == other.usage(Paddock.all[at])
-  }
 }
 
 // This plan with one choice made, and nothing else changed. Moving a paddock renumbers those that

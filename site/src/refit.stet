@@ -199,8 +199,5 @@ proof fn changes_make_one_plan(plan: Plan, changes: [Choice], changed: Plan) {
   require every change in changes { changed.has(change) }
   claim identical(after_all(plan, changes), changed)
 
-  made = after_all(plan, changes)
-  prove made.order == changed.order
-  prove every setting: Setting { made.chosen(setting) == changed.chosen(setting) }
-  same_choices_make_the_same_plan(made, changed)
+  same_choices_make_the_same_plan(after_all(plan, changes), changed)
 }
