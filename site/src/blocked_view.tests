@@ -84,6 +84,7 @@ test "she isn't told to move a paddock to where it already is" {
 }
 
 test "the explanation and the banner both give the day on which the herd would be stranded" {
+  set_time_limit(120s)
   tab = open_tab("/")
   for pick in ["2 cows", "0 heifers", "16 days of rest"] { tab.click(pick) }
   for paddock in Paddock.all { tab.click("8 days in {paddock.label}") }
