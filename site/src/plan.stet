@@ -116,8 +116,7 @@ pub proof fn either_order_gives_the_same_plan(plan: Plan, first: Choice, second:
   claim plan.after(first).after(second) == plan.after(second).after(first)
 
   (one, other) = (plan.after(first).after(second), plan.after(second).after(first))
-  prove one.cows == other.cows and one.heifers == other.heifers and one.rest == other.rest
-  prove every at in 0..paddock_count { one.usages[at] == other.usages[at] }
+  same_choices_make_the_same_plan(one, other)
 }
 
 fn reordered(order: [Paddock], from: Place, to: Place) -> List<Paddock> {
