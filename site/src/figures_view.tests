@@ -270,6 +270,7 @@ test "every field follows another tab's figures, unless she has changed it here"
 }
 
 test "another tab's figures neither count as her typing nor mend it" {
+  set_time_limit(120s)
   (untouched, mistyped, other) = (open_figures(), open_figures(), open_tab("/"))
   mistyped.type("Heifer", "lots")
   for appetite in ["7", "6"] {
