@@ -18,6 +18,17 @@ It's written in Stet, whose pages are experimental. It has no server, and has on
 
 The plan is kept in the browser alone, and the diary's download is your copy. Clearing the browser's data loses the plan, and a crash can lose the last minute's changes. Each change, even "Start over", can be undone until you reload, or until another tab changes the plan. A tab that has missed such a change catches up and says so, in place of saving. An open sheet takes up another tab's figures, apart from those that you've changed in it, and the browser asks before a reload would lose those.
 
+## Hay and the barn
+
+- **Three settings** are 0 in the example, and in a plan that was saved without them. "Hay in the diet" is up to 0, 25, 50, 75 or 100%, and "Winter hay" is 0 to 24 weeks, in twos. "Bales carried over", in Farm figures, is 0 to 999.
+- **The herd eats the grass first.** If a stay's grass falls short, it's grazed bare and hay makes up the rest, provided that the shortfall is at most her share of that stay's need, compared exactly. Hay changes no dates, and never excuses unrested grass or a lack of water.
+- **A shortfall is rounded up to whole bales** of 250 kg, which all leave the barn on the stay's first day. What's left of a bale is lost.
+- **The barn** starts with the bales carried over. A cut reaches it five days after mowing, on 15 June or 25 July, and can be fed that day. No bale is fed twice, or before it's in the barn.
+- **After 30 September** the barn must hold the herd's daily appetite for her weeks of winter, rounded up once to whole bales.
+- **Within a stay,** an explanation looks at rest, then her share, then the barn. Winter comes last of all.
+- **In offers and lists,** allowing more hay, at the least share that works, comes after selling one or two heifers and before any other change. Each week less of winter hay counts like one cow fewer. Figures are never refused if her plan would work with one cow, no heifers, 100% hay and no winter weeks.
+- **"Least grass to spare" counts only grass,** so it's below zero in a plan that feeds hay.
+
 ## Where the brief was open
 
 - **An option is judged with her other choices as they stand.** One that would work only after some other change is struck, and that change is what's offered.
