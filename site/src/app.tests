@@ -56,9 +56,12 @@ test "a plan that was saved when cattle came in twos opens as it was" {
   expect tab.texts(css(".summary b"))[1] == "9%"
   expect not is_struck(tab, "13 heifers") and is_struck(tab, "14 heifers")
 
-  // Every other choice and figure is saved again just as it was read.
+  // Every other choice and figure is saved again just as it was read, beside the newer ones.
   tab.click("13 heifers")
-  expect tab.stored(:local, "setup") == saved.join("").replace(`"heifers":12`, `"heifers":13`)
+  expect tab.stored(:local, "setup")
+    == saved.join("")
+      .replace(`"heifers":12`, `"heifers":13`)
+      .replace(`"heifer_appetite":8`, `"heifer_appetite":8,"carried_over":0`)
 }
 
 test "a save that doesn't work, or repeats or omits a paddock, isn't loaded" {

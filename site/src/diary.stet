@@ -1,6 +1,6 @@
 // The season as a list of jobs, to take out to the fields.
 import fields
-import ./farm { Paddock }
+import ./barn { Cut }
 import ./season { Season }
 import ./totals
 import ./words
@@ -17,16 +17,14 @@ pub fn jobs(season: Season) -> List<Job> {
     spare: totals.percent_spare(visit),
   })
 
-  (Paddock.all.flat_map(paddock => hay_jobs(season, paddock)) + moves).sorted_by(job => job.day)
+  (season.barn.cuts.flat_map(hay_jobs) + moves).sorted_by(job => job.day)
 }
 
-fn hay_jobs(season: Season, paddock: Paddock) -> List<Job> {
-  var found = List<Job>()
-  for crop in season.plan.usage(paddock).hay.crops() {
-    bales = totals.bales_from(season, paddock, crop).with_noun("bale", "bales")
-    found.push(Job { day: crop.shut, what: "Shut {paddock.label} up for hay" })
-    found.push(Job { day: crop.cut, what: "Cut {paddock.label}, for {bales}" })
-  }
-
-  found
+fn hay_jobs(cut: Cut) -> List<Job> {
+  (name, bales) = (cut.paddock.label, words.bales_text(cut.bales))
+  [
+    Job { day: cut.crop.shut, what: "Shut {name} up for hay" },
+    Job { day: cut.crop.cut, what: "Cut {name}, for {bales}" },
+    Job { day: cut.stacked_on(), what: "Stack {bales} from {name}" },
+  ]
 }

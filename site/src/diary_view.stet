@@ -3,13 +3,14 @@ import browser
 import csv
 import icons { Icon }
 import extra/data_table
-import ./dates { date_text }
+import ./dates { date_text, season_days }
 import ./diary { Job }
 import ./planner
 
 pub view Diary() {
-  // One page holds the busiest season, which has a move every day and sixteen crops of hay.
-  var query = data_table.Query { page_size: 200 }
+  // One page holds the busiest season, which has a move every day and three jobs for each of
+  // sixteen crops.
+  var query = data_table.Query { page_size: season_days + 3 * 16 }
 
   live jobs = diary.jobs(planner.current)
   live columns = [

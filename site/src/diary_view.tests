@@ -6,7 +6,7 @@ test "the diary lists the plan's jobs by date" {
   tab = open_tab("/")
   expect tab.texts(css(".diary td"))[..8].join("|")
     == "1 May|Shut Long Meadow up for hay|||1 May|Herd to Home Field, strip 1 of 2||56"
-  expect tab.count(css(".diary tbody tr")) == 68 + 2
+  expect tab.count(css(".diary tbody tr")) == 68 + 3
   tab.click("No hay from Long Meadow")
   expect tab.texts(css(".diary td"))[8..10] == ["6 May", "Herd to Long Meadow, strip 1 of 3"]
 }
@@ -15,9 +15,11 @@ test "the download has every job" {
   tab = open_tab("/")
   tab.click("Download")
   lines = tab.downloads()[0].text().lines()
-  expect lines.size == 1 + 68 + 2
+  expect lines.size == 1 + 68 + 3
   expect lines.has(`2 Jun,"Herd to Home Field, strip 1 of 2",29,142`)
   expect lines.has(`10 Jun,"Cut Long Meadow, for 55 bales",,`)
+  expect lines.filter(line => line.starts_with("15 Jun")).map(line => line.cut_text(", strip").0)
+    == ["15 Jun,Stack 55 bales from Long Meadow,,", `15 Jun,"Herd to Oak Piece`]
 }
 
 test "on a phone, the diary has just its dates and jobs, and the download has all four columns" {

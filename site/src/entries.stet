@@ -1,7 +1,7 @@
 // The farm's figures as she has typed them. Each is none while its field is blank or mistyped, so
 // that no verdict is given on a figure that she can't see.
 import ./dates { Day, Month }
-import ./farm { Appetite, Farm, Grass, Growth, Land, Paddock, Vigor, paddock_count }
+import ./farm { Appetite, Bales, Farm, Grass, Growth, Land, Paddock, Vigor, paddock_count }
 
 pub type Hectares = Decimal(1) where 0.1 <= it <= 99.9, "Enter an area from 0.1 to 99.9."
 
@@ -13,6 +13,7 @@ pub data Entries {
   opening_grass: Grass? = none,
   cow_appetite: Appetite? = none,
   heifer_appetite: Appetite? = none,
+  carried_over: Bales? = none,
 }
 
 pub fn Entries.of(farm: Farm) -> Entries {
@@ -20,6 +21,7 @@ pub fn Entries.of(farm: Farm) -> Entries {
     opening_grass: farm.opening_grass,
     cow_appetite: farm.cow_appetite,
     heifer_appetite: farm.heifer_appetite,
+    carried_over: farm.carried_over,
   }
 
   for at, growth in farm.growth { entries.growth[at] = growth }
@@ -40,6 +42,7 @@ pub fn Entries.follow(edit self, before: Farm, after: Farm) {
   follow_figure(edit @opening_grass, was.opening_grass, now.opening_grass)
   follow_figure(edit @cow_appetite, was.cow_appetite, now.cow_appetite)
   follow_figure(edit @heifer_appetite, was.heifer_appetite, now.heifer_appetite)
+  follow_figure(edit @carried_over, was.carried_over, now.carried_over)
   for at, growth in now.growth { follow_figure(edit @growth[at], was.growth[at], growth) }
   for at, land in now.lands {
     follow_figure(edit @lands[at].hectares, was.lands[at].hectares, land.hectares)
@@ -60,6 +63,7 @@ pub fn Entries.farm(self) -> Farm? {
     opening_grass: try @opening_grass,
     cow_appetite: try @cow_appetite,
     heifer_appetite: try @heifer_appetite,
+    carried_over: try @carried_over,
   }
 
   for at, growth in @growth { farm.growth[at] = try growth }
@@ -84,6 +88,10 @@ pub fn Entries.mistakes(self) -> List<Text> {
     if @growth[at] is none { found.push("{month.label}: a whole number from 0 to 150") }
   }
 
+  if @carried_over is none {
+    found.push("Bales carried over: a whole number from 0 to 999")
+  }
+
   for at, paddock in Paddock.all {
     if @lands[at].hectares is none {
       found.push("Hectares of {paddock.label}: from 0.1 to 99.9, to one decimal place")
@@ -103,5 +111,5 @@ test "any farm's figures read back as they were" (farm: Farm) {
 
 test "a blank sheet has no farm, and a mistake for each field" {
   blank = Entries {}
-  expect blank.farm() is none and blank.mistakes().size == 3 + 5 + 2 * 8
+  expect blank.farm() is none and blank.mistakes().size == 4 + 5 + 2 * 8
 }

@@ -23,6 +23,7 @@ pub type Grass = Int where 0 <= it <= tallest_grass, "Enter a whole number from 
 pub type Growth = Int where 0 <= it <= 150, "Enter a whole number from 0 to 150."
 pub type Appetite = Int where 1 <= it <= 40, "Enter a whole number from 1 to 40."
 pub type Vigor = Int where 10 <= it <= 200, "Enter a whole number from 10 to 200."
+pub type Bales = Int where 0 <= it <= 999, "Enter a whole number from 0 to 999."
 
 // An area in tenths of a hectare.
 pub type Area = Int where 1 <= it <= 999
@@ -44,6 +45,8 @@ pub data Farm {
   // Kilograms a day. A cow's includes her calf's.
   cow_appetite: Appetite,
   heifer_appetite: Appetite,
+  // What's in the barn on 1 May.
+  carried_over: Bales = 0,
 }
 
 pub const example_farm = Farm {

@@ -10,6 +10,7 @@ form { display: flex; flex-direction: column; gap: 0; height: 100%; max-width: n
 fieldset { display: grid; grid-template-columns: repeat(auto-fill, minmax(88px, 1fr)); gap: 8px }
 legend { margin-bottom: 4px; font-weight: 700 }
 label { gap: 2px; font-weight: 400 }
+.wide { grid-column: span 2 }
 .rounding { grid-column: 3 / -1; align-self: end; padding-bottom: 6px }
 input { min-width: 0 }
 input:invalid { border-color: var(--trouble); background: var(--trouble-wash) }

@@ -4,6 +4,7 @@ import fields
 import router
 import extra/data_table
 import widgets/dialog
+import ./barn { kilograms_in_a_bale }
 import ./dates { Month }
 import ./entries { Entries }
 import ./explain
@@ -116,6 +117,14 @@ view GrassFields() {
         {month.label} <input inputmode="numeric" required value={edit @draft.growth[at]}/>
       </label>
     }
+  </fieldset>
+  <fieldset>
+    <legend>
+      "Hay in the barn at turnout, in bales of {words.kilograms(kilograms_in_a_bale)}"
+    </legend>
+    <label class="wide">
+      "Bales carried over" <input inputmode="numeric" required value={edit @draft.carried_over}/>
+    </label>
   </fieldset>
 }
 

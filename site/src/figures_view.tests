@@ -125,6 +125,7 @@ test "each field takes just the range that she's told" {
     ("Heifer", 1, 40),
     ("On 1 May", 0, 3000),
     ("August", 0, 150),
+    ("Bales carried over", 0, 999),
     ("Growth in Top Moor", 10, 200),
   )
   for outside in [low - 1, high + 1] {
@@ -247,6 +248,7 @@ test "every field follows another tab's figures, unless she has changed it here"
   // Each has its label, what's typed here, and what's saved there.
   var typings: List<(Text, Text, Text)> = [
     ("Cow and calf", "14", "13"), ("Heifer", "7", "6"), ("On 1 May", "1500", "1600"),
+    ("Bales carried over", "10", "20"),
   ]
   for month in Month.all { typings.push((month.label, "60", "70")) }
   for paddock in Paddock.all {
@@ -335,4 +337,22 @@ test "a list that leaves her herd alone says nothing of more cattle" {
 
 test "the sheet says, beside the appetites, to round them up" {
   expect open_figures().has_text(css("fieldset:first-of-type"), "Round up to whole kilograms.")
+}
+
+test "the bales carried over are checked and kept like any figure" {
+  tab = open_figures()
+  expect tab.value("Bales carried over") == "0"
+  for mistyped in ["1000", "-1", "2.5", ""] {
+    tab.type("Bales carried over", mistyped)
+    expect tab.texts(css(".outcome p, .outcome li")) == [
+      "These figures can't be tried yet. Please enter:",
+      "Bales carried over: a whole number from 0 to 999",
+    ]
+  }
+
+  tab.type("Bales carried over", "17")
+  tab.click("Use these figures")
+  tab.reload()
+  tab.click("Farm figures")
+  expect tab.value("Bales carried over") == "17"
 }

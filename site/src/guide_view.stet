@@ -1,7 +1,7 @@
 // The assumptions behind the calendar, for a farmer who wants to check them.
+import ./barn { kilograms_in_a_bale }
 import ./farm { tallest_grass }
 import ./grass { percent_eaten }
-import ./totals { kilograms_in_a_bale }
 import ./words { kilograms }
 
 pub view Guide() {

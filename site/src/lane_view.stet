@@ -7,7 +7,6 @@ import ./plan { Usage }
 import ./playhead
 import ./season { Season }
 import ./timeline { Spell }
-import ./totals
 import ./words
 import ./round
 
@@ -45,9 +44,9 @@ pub view Lane(season: Season, paddock: Paddock) {
     if @dry_from < season_days {
       <div class="dry" style.left="{percent_of_season(@dry_from)}%"><span>"No water"</span></div>
     }
-    for crop in @usage.hay.crops() key crop.cut {
-      <span class="crop" style.right="{percent_of_season(season_days - crop.cut)}%">
-        {totals.bales_from(season, paddock, crop).with_noun("bale", "bales")}
+    for cut in season.barn.cuts.filter(it => it.paddock == paddock) key cut.crop.cut {
+      <span class="crop" style.right="{percent_of_season(season_days - cut.crop.cut)}%">
+        {words.bales_text(cut.bales)}
       </span>
     }
     if season.round.end < season_days {

@@ -1,4 +1,5 @@
 // Plays a plan through the whole season, and finds whatever goes wrong.
+import ./barn { Barn }
 import ./dates { Day, season_days }
 import ./farm { Farm, Paddock }
 import ./grass { Visit }
@@ -18,7 +19,14 @@ pub type Fault =
   | stranded(Day)
 
 // `fault` is the first thing that goes wrong.
-pub data Season { farm: Farm, plan: Plan, round: Round, visits: List<Visit>, fault: Fault? }
+pub data Season {
+  farm: Farm,
+  plan: Plan,
+  round: Round,
+  visits: List<Visit>,
+  barn: Barn,
+  fault: Fault?,
+}
 
 // What it means for a season to work, in the brief's terms.
 pub spec fn keeps_the_rules(farm: Farm, plan: Plan, season: Season) -> Bool {
@@ -86,12 +94,13 @@ pub fn forecast(farm: Farm, plan: Plan) -> Season {
 
   walked = round.walk(farm, plan)
   visits = grass.budget(farm, plan, walked.stays)
+  stored = barn.budget(farm, plan, visits)
   fault = first_fault(plan, visits, walked.end)
   prove if fault is none { once.eat_only_what_grew(farm, plan, walked.stays) } by {
     once.nothing_is_eaten_twice(farm, plan, walked.stays, visits)
   }
 
-  Season { farm, plan, round: walked, visits, fault }
+  Season { farm, plan, round: walked, visits, barn: stored, fault }
 }
 
 pub fn works(farm: Farm, plan: Plan) -> Bool {

@@ -36,9 +36,9 @@ pub view Summary() {
       />
       <Total
         label="Hay made"
-        text={bales => bales.with_noun("bale", "bales")}
-        shown={totals.bales(@shown)}
-        current={totals.bales(@current)}
+        text={bales => words.bales_text(bales)}
+        shown={@shown.barn.made()}
+        current={@current.barn.made()}
       />
       <Total
         label="Herd moves"

@@ -1,5 +1,4 @@
 // The figures that sum a season up.
-import ./choices { Crop }
 import ./dates { Day, Month }
 import ./farm { Paddock }
 import ./grass { Visit }
@@ -7,24 +6,6 @@ import ./round
 import ./season { Season }
 import ./timeline
 import ./plan
-
-pub const kilograms_in_a_bale = 250
-
-pub fn bales_from(season: Season, paddock: Paddock, crop: Crop) -> Int {
-  var weight = 0
-  for strip in 0..season.plan.usage(paddock).strips {
-    standing = timeline.strip_days(season, paddock, strip)[crop.cut - 1].evening
-    weight += grass.on_strip(season.farm, season.plan, paddock, strip, standing)
-  }
-
-  weight / kilograms_in_a_bale
-}
-
-pub fn bales(season: Season) -> Int {
-  Paddock.all.sum(paddock => {
-    season.plan.usage(paddock).hay.crops().sum(crop => bales_from(season, paddock, crop))
-  })
-}
 
 pub fn shortest_rest(visits: [Visit]) -> Int? { visits.filter_map(it => it.days_rested()).min() }
 
@@ -66,7 +47,7 @@ test "a second cut has only what grew since the first" {
   twice = season.forecast(farm.example_farm, plan.example_plan.after(:hay(:long_meadow, :both)))
 
   // On 4.6 ha, that's 3,000 kg, and then 21 days at 44 kg and 19 at 30.
-  expect bales(twice) == 55 + 27
+  expect twice.barn.made() == 55 + 27
 }
 
 test "slow grass still counts as feed" {

@@ -87,6 +87,8 @@ pub fn kilograms(weight: Int) -> Text { "{weight.with_commas()} kg" }
 
 pub fn days_text(days: Int) -> Text { days.with_noun("day", "days") }
 
+pub fn bales_text(bales: Int) -> Text { bales.with_noun("bale", "bales") }
+
 // Joins items as in "a, b and c".
 pub fn listed(items: [Text]) -> Text {
   if items.size < 2 { return items.join("") }
