@@ -30,7 +30,7 @@ test "a plan that was saved by the first version still loads" {
   tab = open_tab("/")
   tab.store(:local, "setup", saved.join(""))
   tab.reload()
-  expect grid(tab)[..4] == ["22", "6", "22", "Top Moor"]
+  expect grid(tab)[..5] == ["22", "6", "22", "0%", "Top Moor"]
 }
 
 test "a plan that was saved when cattle came in twos opens as it was" {
@@ -62,6 +62,7 @@ test "a plan that was saved when cattle came in twos opens as it was" {
     == saved.join("")
       .replace(`"heifers":12`, `"heifers":13`)
       .replace(`"heifer_appetite":8`, `"heifer_appetite":8,"carried_over":0`)
+      .replace(`"rest":22`, `"rest":22,"share":0`)
 }
 
 test "a save that doesn't work, or repeats or omits a paddock, isn't loaded" {
@@ -82,9 +83,9 @@ test "a fix is one step to undo, and choosing what's chosen is none" {
   tab.click("Make both changes")
   tab.click("28 cows")
   tab.press("ctrl+z")
-  expect grid(tab)[..2] == ["22", "12"] and tab.is_disabled("Undo")
+  expect grid(tab)[..4] == ["22", "12", "22", "0%"] and tab.is_disabled("Undo")
   tab.click("Redo")
-  expect grid(tab)[..2] == ["28", "9"]
+  expect grid(tab)[..4] == ["28", "12", "22", "25%"]
 }
 
 test "Undo withdraws an offer" {

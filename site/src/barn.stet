@@ -1,5 +1,7 @@
-// The hay budget: what's carried over, and what each cut brings in.
+// The hay budget: what's carried over, what each cut brings in, and what each stay takes out. Hay
+// changes neither the dates nor the grass, so it's worked out after them.
 import ./choices { Crop }
+import ./dates { Day }
 import ./farm { Bales, Farm, Paddock }
 import ./grass { Visit }
 import ./plan { Plan }
@@ -9,15 +11,36 @@ pub const days_to_dry = 5
 
 pub data Cut { paddock: Paddock, crop: Crop, bales: Int }
 
-pub data Barn { carried_over: Bales, cuts: List<Cut> }
+// `rations` has the bales that are fed at each of the season's stays.
+pub data Barn { carried_over: Bales, cuts: List<Cut>, rations: List<Int> = [] }
 
 // The day on which it reaches the barn, and can first be fed.
 pub fn Cut.stacked_on(self) -> Int { @crop.cut + days_to_dry }
 
 pub fn Barn.made(self) -> Int { @cuts.sum(cut => cut.bales) }
 
+pub fn Barn.fed(self) -> Int { @rations.sum() }
+
+pub fn Barn.left(self) -> Int { @carried_over + @made() - @fed() }
+
+// What it holds on `day`, once the first `stays` stays have been fed.
+pub fn Barn.holds(self, day: Day, stays: Int) -> Int {
+  stacked = @cuts.sum(cut => if cut.stacked_on() <= day { cut.bales } else { 0 })
+  @carried_over + stacked - @rations[..stays].sum()
+}
+
+pub fn bales_short(visit: Visit) -> Int { visit.shortfall().ceil_div(kilograms_in_a_bale) }
+
+// A stay gets all the hay that it's short of, or none if her share or the barn won't run to that.
 pub fn budget(farm: Farm, plan: Plan, visits: [Visit]) -> Barn {
-  Barn { carried_over: farm.carried_over, cuts: harvest(farm, plan, visits) }
+  var barn = Barn { carried_over: farm.carried_over, cuts: harvest(farm, plan, visits) }
+  for at, visit in visits {
+    bales = bales_short(visit)
+    is_fed = bales > 0 and visit.is_within_share(plan) and bales <= barn.holds(visit.stay.from, at)
+    barn.rations.push(if is_fed { bales } else { 0 })
+  }
+
+  barn
 }
 
 fn harvest(farm: Farm, plan: Plan, visits: [Visit]) -> List<Cut> {

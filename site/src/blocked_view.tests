@@ -1,7 +1,7 @@
 import test_tabs { css, open_tab }
 import ./dates { Month }
 import ./farm { Paddock }
-import ./helpers { grid, is_chosen }
+import ./helpers { grid, is_chosen, is_struck }
 
 with test_tabs
 
@@ -32,6 +32,7 @@ test "accepting a fix makes those two changes and no others" {
   tab = open_tab("/")
   before = grid(tab)
   tab.click("28 cows")
+  tab.click("Suggest another")
   expect tab.texts(css(".fix")) == ["Carry 9 heifers instead of 12"] and grid(tab) == before
   tab.click("Make both changes")
   expect grid(tab)[..2] == ["28", "9"] and grid(tab)[2..] == before[2..]
@@ -118,4 +119,37 @@ test "one cow too many is explained, and freed by one heifer fewer" {
   expect grid(tab)[..2] == ["27", "11"]
   tab.click("Undo")
   expect grid(tab)[..2] == ["22", "12"]
+}
+
+test "hay is the second offer for 27 cows, and then her share is what's too small for 29" {
+  tab = open_tab("/")
+  tab.click("27 cows")
+  expect tab.texts(css(".blockers li"))[1] == "0% hay. That stay needs 3%."
+  tab.click("Suggest another")
+  expect tab.texts(css(".fix")) == ["Allow 25% hay instead of 0%"]
+  tab.click("Make both changes")
+  expect grid(tab)[..4] == ["27", "12", "22", "25%"] and is_struck(tab, "0% hay")
+  tab.click("29 cows")
+  expect tab.texts(css(".fault")) == [
+    "On 29 Sep the herd would reach strip 1 of Mill Close and find 793 kg to eat, when it needs "
+      + "1,062 kg. Hay would have to make up 26%, and you allow 25%. The round is shorter by then, "
+      + "for want of water in Spring Bank and Top Moor.",
+  ]
+  tab.click("Undo")
+  expect grid(tab)[..4] == ["22", "12", "22", "0%"]
+}
+
+test "with any amount of hay allowed, the barn limits the herd" {
+  tab = open_tab("/")
+  tab.click("100% hay")
+  expect tab.texts(css("[aria-label='Cows with calves'] .blocked"))[0] == "36"
+  tab.click("35 cows")
+  tab.click("36 cows")
+  expect tab.texts(css(".fault")) == [
+    "On 29 Sep the herd would reach strip 1 of Mill Close and need 4 bales, when the barn has 2.",
+  ]
+  named = tab.texts(css(".blockers strong"))
+  expect named[0] == "12 heifers." and not named.has("100% hay.")
+  tab.reload()
+  expect is_chosen(tab, "35 cows") and is_chosen(tab, "100% hay")
 }

@@ -15,9 +15,14 @@
   margin-inline-start: var(--handle);
 }
 
-.herd, .controls { display: grid; gap: 5px 12px; align-items: center }
+.herd, .barn, .controls { display: grid; gap: 5px 12px; align-items: center }
 .herd { grid-template-columns: 112px 1fr; row-gap: 8px; align-items: baseline; font-size: 13px; font-weight: 600 }
+.barn { grid-template-columns: 128px 1fr; font-size: 13px; font-weight: 600 }
+.barn small { color: var(--muted-foreground); font-size: 11px; font-weight: 400 }
 .controls { grid-template-columns: 112px 8fr 4fr 7fr 6.2fr }
+
+/* Hay is set above the chart, since a laptop has no room for more rows below the herd's. */
+.fodder { display: grid; grid-template-rows: auto 1fr; gap: 6px; align-self: stretch }
 
 .headings {
   padding: 6px 0 2px;
@@ -65,7 +70,7 @@
 }
 
 @media (max-width: 760px) {
-  .herd { grid-template-columns: 1fr }
+  .herd, .barn { grid-template-columns: 1fr }
   .headings .controls { display: none }
   .controls { grid-template-columns: 8fr 5fr }
   .name { grid-column: 1 / -1; display: flex; gap: 8px; align-items: baseline; font-size: 15px }

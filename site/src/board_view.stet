@@ -19,7 +19,13 @@ pub view Board() {
           <Options setting={setting}/>
         }
       </div>
-      <FeedChart season={preview.shown}/>
+      <div class="fodder">
+        <div class="barn">
+          <span>{words.setting_name(:share)}<small>", up to"</small></span>
+          <Options setting={:share}/>
+        </div>
+        <FeedChart season={preview.shown}/>
+      </div>
     </div>
     <div class="band headings">
       <div class="controls" aria-hidden="true">

@@ -5,7 +5,7 @@ with test_tabs
 
 test "the grid opens on the example plan" {
   tab = open_tab("/")
-  expect grid(tab)[..13].join(" ") == "22 12 22 Home Field 1 2 5 No Long Meadow 2 3 5 Jun"
+  expect grid(tab)[..14].join(" ") == "22 12 22 0% Home Field 1 2 5 No Long Meadow 2 3 5 Jun"
 }
 
 test "fewer heifers make room for more cows, and the reverse" {
@@ -107,5 +107,7 @@ test "the largest herd of cows leaves no room for one heifer" {
   expect is_struck(tab, "34 cows") and is_struck(tab, "1 heifer")
   tab.click("1 heifer")
   expect tab.is_visible("Blocked: 1 heifer") and tab.is_visible("Preview: 1 heifer")
+  expect tab.texts(css(".fix")) == ["Allow 25% hay instead of 0%"]
+  tab.click("Suggest another")
   expect tab.texts(css(".fix")) == ["Carry 32 cows instead of 33"]
 }

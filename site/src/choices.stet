@@ -5,6 +5,9 @@ import ./farm { Paddock, paddock_count }
 pub type Cows = Int where 1 <= it <= 40
 pub type Heifers = Int where 0 <= it <= 39
 pub type Rest = Int where 16 <= it <= 35
+
+// The most that hay may make up of a stay's need, as a percentage.
+pub type Share = Int where 0 <= it <= 100 and it % 25 == 0
 pub type Place = Int where 0 <= it < paddock_count
 pub type Strips = Int where 1 <= it <= 4
 pub type Days = Int where 2 <= it <= 8
@@ -35,6 +38,7 @@ pub type Setting =
   | cows
   | heifers
   | rest
+  | share
   | place(Paddock)
   | strips(Paddock)
   | days(Paddock)
@@ -45,6 +49,7 @@ pub type Choice =
   | cows(Cows)
   | heifers(Heifers)
   | rest(Rest)
+  | share(Share)
   | place(Paddock, Place)
   | strips(Paddock, Strips)
   | days(Paddock, Days)
@@ -55,6 +60,7 @@ pub fn Choice.setting(self) -> Setting {
     :cows(_) => :cows
     :heifers(_) => :heifers
     :rest(_) => :rest
+    :share(_) => :share
     :place(paddock, _) => :place(paddock)
     :strips(paddock, _) => :strips(paddock)
     :days(paddock, _) => :days(paddock)
@@ -69,6 +75,7 @@ pub fn all_choices() -> List<Choice> {
   for cows in 1..41 { choices.push(:cows(cows)) }
   for heifers in 0..40 { choices.push(:heifers(heifers)) }
   for days in 16..36 { choices.push(:rest(days)) }
+  for quarters in 0..5 { choices.push(:share(25 * quarters)) }
   for paddock in Paddock.all {
     for place in 0..paddock_count { choices.push(:place(paddock, place)) }
     for strips in 1..5 { choices.push(:strips(paddock, strips)) }
@@ -83,7 +90,7 @@ pub fn Setting.options(self) -> List<Choice> {
   all_choices().filter(choice => choice.setting() == self)
 }
 
-expect all_choices().size == 40 + 40 + 20 + 8 * (8 + 4 + 7 + 4)
+expect all_choices().size == 40 + 40 + 20 + 5 + 8 * (8 + 4 + 7 + 4)
 
 test "each choice is among its setting's options, once" (choice: Choice) {
   expect choice.setting().options().count(option => option == choice) == 1

@@ -1,11 +1,12 @@
 // Traces what goes wrong in a season back to the choices behind it.
+import ./barn
 import ./choices { Setting }
 import ./dates { Day, date_text, season_days }
 import ./farm { Paddock }
 import ./grass { Visit }
 import ./round { Closure }
 import ./season { Fault, Season }
-import ./words { days_text, kilograms, listed }
+import ./words { bales_text, days_text, kilograms, listed }
 
 // Some choices that are in the way for the same reason.
 pub data Blocker { settings: List<Setting>, why: Text }
@@ -23,7 +24,11 @@ pub fn fault_text(season: Season, fault: Fault) -> Text {
     }
     :hungry(visit) => {
       "{arrival(season, visit)} and find {kilograms(visit.offered)} to eat, when it needs {kilograms(visit.needed)}."
+        + share_note(season, visit)
         + dry_note(season, visit.sward.since, visit.stay.from)
+    }
+    :out_of_hay(visit, in_barn) => {
+      "{arrival(season, visit)} and need {bales_text(barn.bales_short(visit))}, when the barn has {in_barn}."
     }
     :stranded(day) => {
       "On {date_text(day)} the herd would have nowhere to go, as no open paddock has water for a whole turn."
@@ -36,6 +41,13 @@ fn arrival(season: Season, visit: Visit) -> Text {
   strip = if season.plan.usage(stay.paddock).strips > 1 { "strip {stay.strip + 1} of " } else { "" }
   "On {date_text(stay.from)} the herd would reach {strip}{stay.paddock.label}"
 }
+
+fn share_note(season: Season, visit: Visit) -> Text {
+  if season.plan.share == 0 { return "" }
+  " Hay would have to make up {percent_short(visit)}%, and you allow {season.plan.share}%."
+}
+
+fn percent_short(visit: Visit) -> Int { (100 * visit.shortfall()).ceil_div(visit.needed) }
 
 // Water isn't a choice, but it's often half of the reason.
 fn dry_note(season: Season, from: Day, through: Day) -> Text {
@@ -58,7 +70,7 @@ pub fn blockers(season: Season, fault: Fault, wanted: Setting, freeing: Setting?
 
   var found = causes(season, fault)
   if freeing is some(setting) and not found.any(blocker => blocker.settings.has(setting)) {
-    found.push(Blocker { settings: [setting], why: effect_on_dates(setting) })
+    found.push(Blocker { settings: [setting], why: effect_of(setting, fault) })
   }
 
   without(found, wanted)
@@ -83,8 +95,12 @@ pub spec fn is_named(found: [Blocker], setting: Setting) -> Bool {
   any blocker in found { blocker.settings.has(setting) }
 }
 
-// Strips only divide a turn up, and move no paddock's dates.
-fn effect_on_dates(setting: Setting) -> Text {
+fn effect_of(setting: Setting, fault: Fault) -> Text {
+  if fault is :out_of_hay(_, _) {
+    return "This affects how much hay is made or needed, or when."
+  }
+
+  // Strips only divide a turn up, and move no paddock's dates.
   match setting {
     :strips(_) => "This sets how long each strip is grazed, and how long it rests."
     else => "This shifts the dates of the herd's turns."
@@ -100,7 +116,11 @@ fn causes(season: Season, fault: Fault) -> List<Blocker> {
       },
     ]
     :unrested(visit) => causes_of_haste(season, visit)
-    :hungry(visit) => causes_of_hunger(season, visit)
+    :hungry(visit) => [
+      herd(season),
+      Blocker { settings: [:share], why: "That stay needs {percent_short(visit)}%." },
+    ] + causes_of_short_grass(season, visit)
+    :out_of_hay(visit, _) => [herd(season)] + causes_of_short_grass(season, visit)
     :stranded(day) => [
       Blocker { settings: hay_passed(season, day, day), why: "The gate is shut that day." },
       date_of_move(season, day),
@@ -129,16 +149,16 @@ fn date_of_move(season: Season, day: Day) -> Blocker {
   Blocker { settings: days_grazed(season, 0, day), why: "These set the date of that move." }
 }
 
-fn causes_of_hunger(season: Season, visit: Visit) -> List<Blocker> {
+fn herd(season: Season) -> Blocker {
+  settings: List<Setting> = if season.plan.heifers > 0 { [:cows, :heifers] } else { [:cows] }
+  appetite = kilograms(grass.daily_appetite(season.farm, season.plan))
+  Blocker { settings, why: "The herd would eat {appetite} a day." }
+}
+
+fn causes_of_short_grass(season: Season, visit: Visit) -> List<Blocker> {
   paddock = visit.stay.paddock
   strips = season.plan.usage(paddock).strips
-  herd: List<Setting> = if season.plan.heifers > 0 { [:cows, :heifers] } else { [:cows] }
-  appetite = kilograms(grass.daily_appetite(season.farm, season.plan))
-  var found: List<Blocker> = [
-    Blocker { settings: herd, why: "The herd would eat {appetite} a day." },
-    length_of_turn(season, visit),
-  ]
-
+  var found: List<Blocker> = [length_of_turn(season, visit)]
   if strips < 4 {
     trampled = 100 - grass.percent_eaten(strips)
     found.push(Blocker { settings: [:strips(paddock)], why: "{trampled}% gets trampled." })

@@ -36,7 +36,8 @@ test "hay elsewhere is named when it brings the herd back too soon" {
 test "June's hay is named when grass runs short in September" {
   (text, settings) = explained(:hay(:river_flat, :june))
   expect text.starts_with("On 10 Sep") and text.contains("when it needs 852 kg")
-  expect settings == [:cows, :heifers, :days(:river_flat), :strips(:river_flat), :hay(:long_meadow)]
+  expect settings
+    == [:cows, :heifers, :share, :days(:river_flat), :strips(:river_flat), :hay(:long_meadow)]
 }
 
 test "too few days are blocked by the paddock's strips" {
@@ -142,10 +143,13 @@ fn true_reason(season: Season, fault: Fault, setting: Setting) -> Text? {
     (:stranded(day), :days(paddock)) if is_grazed(season, paddock, 0, day) =>
       "These set the date of that move."
     (:unrested(visit), _) => true_of_haste(season, visit.stay, setting)
-    (:hungry(visit), _) => true_of_hunger(season, visit.stay, setting)
+    (:hungry(visit), :share) => "That stay needs {percent_of_hay(visit)}%."
+    (:hungry(visit) | :out_of_hay(visit, _), _) => true_of_hunger(season, visit.stay, setting)
     else => none
   }
 }
+
+fn percent_of_hay(visit: Visit) -> Int { 100 - 100 * visit.offered / visit.needed }
 
 fn true_of_haste(season: Season, stay: round.Stay, setting: Setting) -> Text? {
   left = try last_left(season, stay)
@@ -183,8 +187,20 @@ fn true_of_hunger(season: Season, stay: round.Stay, setting: Setting) -> Text? {
   }
 }
 
+// The day and the bales of each cut, and then of each shortfall.
+fn hay_flows(season: Season) -> List<(Int, Int)> {
+  short = season.visits.filter(it => it.offered < it.needed)
+  season.barn.cuts.map(cut => (Int(cut.crop.cut), Int(cut.bales)))
+    + short.map(it => (Int(it.stay.from), (it.offered - it.needed).floor_div(250)))
+}
+
 // What can truly be said of a fix's setting, which is found by making the fix.
 fn true_of_fix(season: Season, fault: Fault, fixed: Season, setting: Setting) -> Text? {
+  if fault is :out_of_hay(_, _) {
+    if hay_flows(fixed) == hay_flows(season) { return none }
+    return "This affects how much hay is made or needed, or when."
+  }
+
   if turns_in(fixed) != turns_in(season) { return "This shifts the dates of the herd's turns." }
   if fault is :unrested(visit) | :hungry(visit)
       and setting == :strips(visit.stay.paddock)
@@ -246,6 +262,7 @@ test "every reason is true on other farms and plans" {
   kinds = [
     "one place", "grazed again", "round sooner", "back only", "would eat", "last that long",
     "season ends", "trampled", "grow first", "mown bare", "shifts the dates", "each strip",
+    "stay needs", "hay is made",
   ]
   expect kinds.filter(kind => not reasons.any(reason => reason.contains(kind))) == []
 }
@@ -259,7 +276,8 @@ test "no choice with a part in the fault is left out" {
     named = blockers(tried, fault, wanted.setting(), none).flat_map(it => it.settings)
     for setting in settings {
       // Four strips already waste the least, so their trampling isn't blamed.
-      is_thriftiest = fault is :hungry(_) and tried.plan.chosen(setting) is :strips(_, 4)
+      is_thriftiest =
+        fault is :hungry(_) | :out_of_hay(_, _) and tried.plan.chosen(setting) is :strips(_, 4)
       if setting == wanted.setting() or is_thriftiest { continue }
       expect named.has(setting) == (true_reason(tried, fault, setting) is not none)
     }
@@ -322,7 +340,7 @@ test "a bad stay's sentence has its date, place and needs, and the paddocks miss
     (farm, plan) = (setup.farm, setup.plan.after(wanted))
     tried = forecast(farm, plan)
     fault = tried.fault else panic("it's blocked")
-    :unrested(visit) | :hungry(visit) = fault else continue
+    :unrested(visit) | :hungry(visit) | :out_of_hay(visit, _) = fault else continue
     (stay, left) = (visit.stay, last_left(tried, visit.stay) else 0)
     (text, note) = fault_text(tried, fault).cut_text(" The round is shorter")
     strip = if plan.usage(stay.paddock).strips > 1 { "strip {stay.strip + 1} of " } else { "" }
@@ -333,10 +351,23 @@ test "a bad stay's sentence has its date, place and needs, and the paddocks miss
     expect text.ends_with(
       if fault is :unrested(_) {
         "after {days_text(stay.from - left)} of rest, and it needs {plan.rest}."
+      } else if fault is :out_of_hay(_, _) {
+        bales = bales_text((needed - visit.offered + 249) / 250)
+        flows = hay_flows(tried)
+          .filter(((day, flow)) => day + (if flow > 0 { 5 } else { 1 }) <= stay.from)
+        "need {bales}, when the barn has {farm.carried_over + flows.sum(it => it.1)}."
+      } else if plan.share > 0 {
+        "find {kilograms(visit.offered)} to eat, when it needs {kilograms(needed)}. "
+          + "Hay would have to make up {percent_of_hay(visit)}%, and you allow {plan.share}%."
       } else {
         "find {kilograms(visit.offered)} to eat, when it needs {kilograms(needed)}."
       }
     )
+
+    if fault is :out_of_hay(_, _) {
+      expect note is none
+      continue
+    }
 
     cleared = max(left, cuts_of(plan, stay.paddock).last_where(cut => cut <= stay.from) else 0)
     for paddock in Paddock.all {

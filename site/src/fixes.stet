@@ -49,22 +49,25 @@ pub fn gentlest_first(plan: Plan) -> List<Choice> {
 }
 
 // A rough measure of how much a farmer would mind a change. She'd sooner put up a fence or sell two
-// heifers than sell two cows or give up a crop of hay.
+// heifers than sell two cows or give up a crop of hay. More hay in the diet comes between the
+// second heifer and the third. Changes that tie keep the order of `all_choices`, so the least share
+// is first.
 fn upheaval(plan: Plan, change: Choice) -> Int {
   match change {
-    :heifers(heifers) => (heifers - plan.heifers).abs()
-    :cows(cows) => 3 * (cows - plan.cows).abs()
-    :rest(days) => 3 * (days - plan.rest).abs()
-    :strips(paddock, strips) => 4 * (strips - plan.usage(paddock).strips).abs()
-    :days(paddock, days) => 4 * (days - plan.usage(paddock).days).abs()
-    :place(paddock, place) => 7 * (place - plan.place(paddock)).abs()
-    :hay(paddock, hay) => if hay == plan.usage(paddock).hay { 0 } else { 14 }
+    :heifers(heifers) => 2 * (heifers - plan.heifers).abs()
+    :share(share) => if share == plan.share { 0 } else { 5 }
+    :cows(cows) => 6 * (cows - plan.cows).abs()
+    :rest(days) => 6 * (days - plan.rest).abs()
+    :strips(paddock, strips) => 8 * (strips - plan.usage(paddock).strips).abs()
+    :days(paddock, days) => 8 * (days - plan.usage(paddock).days).abs()
+    :place(paddock, place) => 14 * (place - plan.place(paddock)).abs()
+    :hay(paddock, hay) => if hay == plan.usage(paddock).hay { 0 } else { 28 }
   }
 }
 
 test "more cows take the place of as few heifers as they can" {
   expect fixes_for(Setup.example(), :cows(27))[0] == :heifers(11)
-  expect fixes_for(Setup.example(), :cows(28))[0] == :heifers(9)
+  expect fixes_for(Setup.example(), :cows(28))[1] == :heifers(9)
 }
 
 test "the only cure for more strips than days is fewer strips" {
@@ -74,3 +77,13 @@ test "the only cure for more strips than days is fewer strips" {
 }
 
 expect fixes_for(Setup.example(), :cows(40)) == []
+
+test "the least share of hay that works comes after two heifers, and before three" {
+  var setup = Setup.example()
+  expect fixes_for(setup, :cows(27))[..2] == [:heifers(11), :share(25)]
+  expect fixes_for(setup, :cows(28))[..2] == [:share(25), :heifers(9)]
+  expect fixes_for(setup, :cows(29))[0] == :share(50)
+  expect fixes_for(setup, :heifers(21))[..2] == [:share(25), :cows(21)]
+  expect setup.choose(:heifers(11))
+  expect fixes_for(setup, :cows(28))[..2] == [:heifers(9), :share(25)]
+}

@@ -46,7 +46,15 @@ pub fn Visit.is_rested(self, plan: Plan) -> Bool {
   if @days_rested() is some(days) { days >= plan.rest } else { true }
 }
 
-pub fn Visit.is_fed(self) -> Bool { @offered >= @needed }
+pub fn Visit.has_enough_grass(self) -> Bool { @offered >= @needed }
+
+pub fn Visit.shortfall(self) -> Int {
+  if @has_enough_grass() { 0 } else { @needed - @offered }
+}
+
+pub fn Visit.is_within_share(self, plan: Plan) -> Bool {
+  100 * @shortfall() <= plan.share * @needed
+}
 
 // What a strip is growing back from on `day`, after the herd's `earlier` visits.
 pub fn sward_on(
@@ -97,7 +105,7 @@ pub fn budget(farm: Farm, plan: Plan, stays: [Stay]) -> List<Visit> {
   claim every at in 0..stays.size { result[at].stay == stays[at] }
   claim every at in 0..stays.size { result[at].is_rested(plan) == keeps_rest(plan, stays, at) }
   claim every visit in result {
-    if visit.is_fed() { has_enough_standing(farm, plan, visit) }
+    if visit.has_enough_grass() { has_enough_standing(farm, plan, visit) }
   }
 
   claim ledger.balances(farm, plan, result)
@@ -124,7 +132,7 @@ proof fn the_last_stay_decides(plan: Plan, stays: [Stay], earlier: [Visit]) {
 }
 
 fn visit_for(farm: Farm, plan: Plan, earlier: [Visit], stay: Stay) -> Visit {
-  claim if result.is_fed() { has_enough_standing(farm, plan, result) }
+  claim if result.has_enough_grass() { has_enough_standing(farm, plan, result) }
   claim result.stay == stay
   claim if round.is_open(farm, plan, stay) {
     result.is_rested(plan)

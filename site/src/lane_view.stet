@@ -52,8 +52,9 @@ pub view Lane(season: Season, paddock: Paddock) {
     if season.round.end < season_days {
       <span class="stranded" style.left="{percent_of_season(season.round.end)}%"></span>
     }
-    for at, visit in @visits key at {
-      <StayBlock season={season} visit={visit} usage={@usage}/>
+    for at, visit in season.visits key at {
+      if visit.stay.paddock != paddock { continue }
+      <StayBlock visit={visit} usage={@usage} is_bad={season.is_bad_stay(at)}/>
     }
     <span class="playhead" style.left="{percent_of_season(2 * playhead.day + 1) / 2.0}%"></span>
   </div>
@@ -80,10 +81,10 @@ view Regrowth(season: Season, paddock: Paddock) {
   </svg>
 }
 
-view StayBlock(season: Season, visit: Visit, usage: Usage) {
+view StayBlock(visit: Visit, usage: Usage, is_bad: Bool) {
   <div
     class="stay"
-    class.faulty={not (visit.is_fed() and visit.is_rested(season.plan))}
+    class.faulty={is_bad}
     style.left="{percent_of_season(visit.stay.from)}%"
     style.width="{percent_of_season(visit.stay.days())}%"
     style.top="{percent_above(usage, visit.stay.strip)}%"

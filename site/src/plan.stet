@@ -1,7 +1,7 @@
 // A plan has one choice for every setting. It needn't work, since plans are also made just to see
 // what would happen.
 import json { Json }
-import ./choices { Choice, Cows, Days, Hay, Heifers, Place, Rest, Setting, Strips }
+import ./choices { Choice, Cows, Days, Hay, Heifers, Place, Rest, Setting, Share, Strips }
 import ./farm { Paddock, paddock_count }
 
 // How one paddock is managed. `days` is the length of each of the herd's turns there.
@@ -12,6 +12,7 @@ pub type Plan {
   pub readonly heifers: Heifers,
   // The fewest days for which grass is left alone after it's grazed or cut.
   pub readonly rest: Rest,
+  pub readonly share: Share = 0,
   pub readonly order: List<Paddock>,
   pub readonly usages: [Usage; paddock_count],
 }
@@ -56,6 +57,7 @@ pub fn Plan.chosen(self, setting: Setting) -> Choice {
     :cows => :cows(@cows)
     :heifers => :heifers(@heifers)
     :rest => :rest(@rest)
+    :share => :share(@share)
     :place(paddock) => :place(paddock, @place(paddock))
     :strips(paddock) => :strips(paddock, @usage(paddock).strips)
     :days(paddock) => :days(paddock, @usage(paddock).days)
@@ -72,6 +74,7 @@ pub proof fn same_choices_make_the_same_plan(one: Plan, other: Plan) {
 
   prove one.chosen(:cows) == other.chosen(:cows) and one.chosen(:rest) == other.chosen(:rest)
   prove one.chosen(:heifers) == other.chosen(:heifers)
+  prove one.chosen(:share) == other.chosen(:share)
   prove every paddock: Paddock { one.usage(paddock) == other.usage(paddock) } by {
     prove one.chosen(:days(paddock)) == other.chosen(:days(paddock))
     prove one.chosen(:strips(paddock)) == other.chosen(:strips(paddock))
@@ -100,6 +103,7 @@ pub fn Plan.after(self, choice: Choice) -> Plan {
     :cows(cows) => plan.cows = cows
     :heifers(heifers) => plan.heifers = heifers
     :rest(rest) => plan.rest = rest
+    :share(share) => plan.share = share
     :place(paddock, place) => plan.order = reordered(@order, @place(paddock), place)
     :strips(paddock, strips) => plan.usages[Int(paddock)].strips = strips
     :days(paddock, days) => plan.usages[Int(paddock)].days = days

@@ -14,7 +14,9 @@ pub type Fault =
   // With more strips than days, the herd would have two places on one day.
   | too_many_strips(Paddock)
   | unrested(Visit)
+  // The grass falls short by more than her share of hay.
   | hungry(Visit)
+  | out_of_hay(Visit, in_barn: Int)
   // Every paddock is dry or shut up.
   | stranded(Day)
 
@@ -28,6 +30,15 @@ pub data Season {
   fault: Fault?,
 }
 
+// Whether grass and hay together meet the need of the stay at `at`.
+fn is_fed(visits: [Visit], stored: Barn, at: Int) -> Bool {
+  stored.rations[at] >= barn.bales_short(visits[at])
+}
+
+pub fn Season.is_bad_stay(self, at: Int) -> Bool {
+  not (@visits[at].is_rested(@plan) and is_fed(@visits, @barn, at))
+}
+
 // What it means for a season to work, in the brief's terms.
 pub spec fn keeps_the_rules(farm: Farm, plan: Plan, season: Season) -> Bool {
   stays = season.round.stays
@@ -35,17 +46,45 @@ pub spec fn keeps_the_rules(farm: Farm, plan: Plan, season: Season) -> Bool {
     and (every stay in stays { round.is_open(farm, plan, stay) })
     and (every paddock in Paddock.all { plan.usage(paddock).strips <= plan.usage(paddock).days })
     and (every at in 0..stays.size { grass.keeps_rest(plan, stays, at) })
-    and (every visit in season.visits { visit.offered >= visit.needed })
+    and (every at in 0..season.visits.size { is_fed(season.visits, season.barn, at) })
 }
 
 // Whether the fault is one that the season really has, with no bad stay before it.
-pub spec fn is_its_first_fault(plan: Plan, visits: [Visit], end: Int, fault: Fault) -> Bool {
-  first_bad = visits.first_where(visit => not (visit.is_rested(plan) and visit.is_fed()))
+pub spec fn is_its_first_fault(
+  plan: Plan,
+  visits: [Visit],
+  stored: Barn,
+  end: Int,
+  fault: Fault,
+) -> Bool {
   match fault {
     :too_many_strips(paddock) => plan.usage(paddock).strips > plan.usage(paddock).days
-    :unrested(visit) => first_bad == visit and not visit.is_rested(plan)
-    :hungry(visit) => first_bad == visit and visit.offered < visit.needed
-    :stranded(day) => first_bad is none and day == end and end < season_days
+    :stranded(day) =>
+      are_good(plan, visits, stored, visits.size) and day == end and end < season_days
+    else => any at in 0..visits.size {
+      are_good(plan, visits, stored, at) and is_fault_of_stay(plan, visits, stored, at, fault)
+    }
+  }
+}
+
+// Whether the first `count` stays are all rested and fed.
+spec fn are_good(plan: Plan, visits: [Visit], stored: Barn, count: Int) -> Bool {
+  every at in 0..count { visits[at].is_rested(plan) and is_fed(visits, stored, at) }
+}
+
+// Within a stay, the order is rest, her share, and then the barn.
+spec fn is_fault_of_stay(plan: Plan, visits: [Visit], stored: Barn, at: Int, fault: Fault) -> Bool {
+  visit = visits[at]
+  is_allowed = 100 * (visit.needed - visit.offered) <= plan.share * visit.needed
+  match fault {
+    :unrested(named) => named == visit and not visit.is_rested(plan)
+    :hungry(named) => named == visit and visit.is_rested(plan) and not is_allowed
+    :out_of_hay(named, in_barn) => named == visit
+      and visit.is_rested(plan)
+      and is_allowed
+      and in_barn == stored.holds(visit.stay.from, at)
+      and visit.offered + 250 * in_barn < visit.needed
+    else => false
   }
 }
 
@@ -56,7 +95,7 @@ pub fn forecast(farm: Farm, plan: Plan) -> Season {
   claim (result.fault is none) == keeps_the_rules(farm, plan, result)
   claim result.farm == farm and result.plan == plan
   claim if result.fault is some(fault) {
-    is_its_first_fault(plan, result.visits, result.round.end, fault)
+    is_its_first_fault(plan, result.visits, result.barn, result.round.end, fault)
   }
 
   // The season that's judged is the one that she planned, and it isn't given up early.
@@ -95,7 +134,7 @@ pub fn forecast(farm: Farm, plan: Plan) -> Season {
   walked = round.walk(farm, plan)
   visits = grass.budget(farm, plan, walked.stays)
   stored = barn.budget(farm, plan, visits)
-  fault = first_fault(plan, visits, walked.end)
+  fault = first_fault(plan, visits, stored, walked.end)
   prove if fault is none { once.eat_only_what_grew(farm, plan, walked.stays) } by {
     once.nothing_is_eaten_twice(farm, plan, walked.stays, visits)
   }
@@ -113,20 +152,23 @@ pub fn works(farm: Farm, plan: Plan) -> Bool {
   forecast(farm, plan).fault is none
 }
 
-fn first_fault(plan: Plan, visits: [Visit], end: Day) -> Fault? {
-  claim if result is some(fault) { is_its_first_fault(plan, visits, end, fault) }
+fn first_fault(plan: Plan, visits: [Visit], stored: Barn, end: Day) -> Fault? {
+  claim if result is some(fault) { is_its_first_fault(plan, visits, stored, end, fault) }
   claim (result is none)
     == (end == season_days
       and (every paddock in Paddock.all { plan.usage(paddock).strips <= plan.usage(paddock).days })
-      and every visit in visits { visit.is_rested(plan) and visit.is_fed() })
+      and are_good(plan, visits, stored, visits.size))
 
   for paddock in Paddock.all {
     if plan.usage(paddock).strips > plan.usage(paddock).days { return :too_many_strips(paddock) }
   }
 
-  for visit in visits {
+  for at, visit in visits {
     if not visit.is_rested(plan) { return :unrested(visit) }
-    if not visit.is_fed() { return :hungry(visit) }
+    if not visit.is_within_share(plan) { return :hungry(visit) }
+    if not is_fed(visits, stored, at) {
+      return :out_of_hay(visit, stored.holds(visit.stay.from, at))
+    }
   }
 
   if end < season_days { :stranded(end) } else { none }

@@ -45,7 +45,9 @@ fn works_day_by_day(farm: Farm, plan: Plan) -> Bool {
   if plan.usages.any(usage => usage.strips > usage.days) { return false }
   var plots = List.filled(8, List.filled(4, Plot { grass: farm.opening_grass }))
   var ahead = List<(Int, Int)>(), next = 0, yesterday = (-1, -1)
+  var in_barn: Int = farm.carried_over, drying = 0
   for day in 0..153 {
+    if day == 45 or day == 85 { in_barn += replace(edit drying, 0) }
     for _ in 0..8 {
       if not ahead.is_empty() { break }
       ahead = turn_if_open(farm, plan, Int(plan.order[next % 8]), day)
@@ -55,11 +57,13 @@ fn works_day_by_day(farm: Farm, plan: Plan) -> Bool {
 
     here = ahead.first() else return false
     days = ahead.count(place => place == here)
-    if here != yesterday and not eat(farm, plan, here.0, day, days, edit plots[here.0][here.1]) {
-      return false
+    if here != yesterday {
+      bales = eat(farm, plan, here.0, day, days, edit plots[here.0][here.1]) else return false
+      if bales > in_barn { return false }
+      in_barn -= bales
     }
 
-    pass_a_day(farm, plan, day, edit plots)
+    drying += pass_a_day(farm, plan, day, edit plots)
     plots[here.0][here.1] = Plot { grass: plots[here.0][here.1].grass, idle_days: 0 }
     yesterday = ahead.remove(0)
   }
@@ -79,28 +83,45 @@ fn turn_if_open(farm: Farm, plan: Plan, paddock: Int, start: Int) -> List<(Int, 
   List.filled_by(usage.days, day => (paddock, day * usage.strips / usage.days))
 }
 
-fn eat(farm: Farm, plan: Plan, paddock: Int, day: Int, days: Int, edit plot: Plot) -> Bool {
+// Returns the bales that the stay calls for, unless it breaks a rule.
+fn eat(farm: Farm, plan: Plan, paddock: Int, day: Int, days: Int, edit plot: Plot) -> Int? {
   (land, usage) = (farm.lands[paddock], plan.usages[paddock])
   found = min(3000, plot.grass + plot.growth * land.vigor / 100)
   offered = found * land.area * days / (10 * usage.days) * [60, 70, 76, 80][usage.strips - 1] / 100
   appetite = plan.cows * farm.cow_appetite + plan.heifers * farm.heifer_appetite
   needed = appetite * min(days, 153 - day)
-  if plot.idle_days < plan.rest or offered < needed { return false }
-  plot.grass = found * (offered - needed) / offered
-  true
+  if plot.idle_days < plan.rest or 100 * offered < (100 - plan.share) * needed { return none }
+  plot.grass = if offered < needed { 0 } else { found * (offered - needed) / offered }
+  var bales = 0
+  while offered + 250 * bales < needed { bales += 1 }
+  bales
 }
 
-fn pass_a_day(farm: Farm, plan: Plan, day: Int, edit plots: List<List<Plot>>) {
+// Returns the bales that are mown overnight.
+fn pass_a_day(farm: Farm, plan: Plan, day: Int, edit plots: List<List<Plot>>) -> Int {
+  var bales = 0
   month = [31, 61, 92, 123].count(first => first <= day)
   for paddock, usage in plan.usages {
     is_cut =
       (day == 39 and usage.hay is :june | :both) or (day == 79 and usage.hay is :july | :both)
-    for edit plot in plots[paddock] {
+    var mown = 0
+    for strip in 0..4 {
+      edit plot = plots[paddock][strip]
       plot.growth += farm.growth[month]
       plot.idle_days += 1
-      if is_cut { plot = Plot { grass: 0, idle_days: 0 } }
+      if not is_cut { continue }
+      land = farm.lands[paddock]
+      days =
+        List.filled_by(usage.days, it => it * usage.strips / usage.days).count(it => it == strip)
+      standing = min(3000, plot.grass + plot.growth * land.vigor / 100)
+      mown += standing * land.area * days / (10 * usage.days)
+      plot = Plot { grass: 0, idle_days: 0 }
     }
+
+    bales += mown / 250
   }
+
+  bales
 }
 
 test "the slow model agrees along any run of choices" (wishes: List<Choice>, august: farm.Growth) {
@@ -131,4 +152,45 @@ test "the slow model agrees on every size of herd" {
       expect works(example_farm, plan) == works_day_by_day(example_farm, plan)
     }
   }
+}
+
+test "the slow model agrees on each option, when hay is fed in a late spring or a dry summer" {
+  set_time_limit(120s)
+  farm = Farm {
+    ..example_farm,
+    growth: each([55, 44, 30, 21, 18], [55, 30, 10, 5, 5]),
+    opening_grass: each(600, 1400),
+    carried_over: each(0, 5),
+  }
+
+  plan = example_plan.after(:share(each(50, 100))).after(:hay(:top_moor, each(:no_cut, :july)))
+  for choice in choices.all_choices() {
+    expect works(farm, plan.after(choice)) == works_day_by_day(farm, plan.after(choice))
+  }
+}
+
+test "a shortfall of exactly her share is fed, and a kilogram more isn't" {
+  // The first stay needs 1,200 kg, of which a quarter is 300.
+  plan = example_plan.after(:cows(24)).after(:heifers(5)).after(:share(25))
+  var farm = Farm { ..example_farm, growth: [150; 5], opening_grass: 631, carried_over: 9 }
+  expect forecast(farm, plan).visits[0].offered == 900 and works(farm, plan)
+  farm.opening_grass = 630
+  expect forecast(farm, plan).fault is some(:hungry(visit)) and visit.offered == 899
+}
+
+test "within a stay, rest comes before her share, and her share before the barn" {
+  var farm = Farm { ..example_farm, opening_grass: 600 }
+  expect forecast(farm, example_plan.after(:share(25))).fault is some(:hungry(_))
+  expect forecast(farm, example_plan.after(:share(50))).fault is some(:out_of_hay(_, 0))
+
+  // With no growth, Home Field is both unrested and short on 2 June.
+  farm = Farm { ..example_farm, growth: [0; 5], opening_grass: 1500, carried_over: each(0, 999) }
+  fault = forecast(farm, example_plan.after(:rest(30)).after(:share(each(0, 100)))).fault
+  expect fault is some(:unrested(visit)) and not visit.has_enough_grass()
+}
+
+test "a full barn is no excuse for a lack of water" {
+  var farm = Farm { ..example_farm, carried_over: 999 }
+  for edit land in farm.lands { land.dry_from = min(land.dry_from, 152) }
+  expect forecast(farm, example_plan.after(:share(100))).fault is some(:stranded(_))
 }

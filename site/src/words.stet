@@ -12,6 +12,7 @@ pub fn setting_name(setting: Setting) -> Text {
     :cows => "Cows with calves"
     :heifers => "Heifers"
     :rest => "Days of rest"
+    :share => "Hay in the diet"
     :place(paddock) => "{paddock.label}'s place in the round"
     :strips(paddock) => "Strips in {paddock.label}"
     :days(paddock) => "Days in {paddock.label}"
@@ -25,6 +26,7 @@ pub fn choice_face(choice: Choice) -> Text {
     :cows(cows) => "{cows}"
     :heifers(heifers) => "{heifers}"
     :rest(days) => "{days}"
+    :share(share) => "{share}%"
     :place(_, place) => "{place + 1}"
     :strips(_, strips) => "{strips}"
     :days(_, days) => "{days}"
@@ -37,6 +39,7 @@ pub fn choice_name(choice: Choice) -> Text {
     :cows(cows) => cows.with_noun("cow", "cows")
     :heifers(heifers) => heifers.with_noun("heifer", "heifers")
     :rest(days) => "{days} days of rest"
+    :share(share) => "{share}% hay"
     :place(paddock, place) => "{paddock.label} {ordinal(place + 1)} in the round"
     :strips(paddock, strips) => "{strips.with_noun("strip", "strips")} in {paddock.label}"
     :days(paddock, days) => "{days} days in {paddock.label}"
@@ -50,6 +53,7 @@ pub fn change_text(from: Plan, to: Plan, setting: Setting) -> Text {
   match to.chosen(setting) {
     :cows(_) | :heifers(_) => "Carry {choice_name(to.chosen(setting))} {instead}"
     :rest(days) => "Rest the grass for {days} days {instead}"
+    :share(share) => "Allow {share}% hay {instead}"
     :place(paddock, 0) => "Move {paddock.label} to the start of the round"
     :place(paddock, place) => "Move {paddock.label} to follow {to.order[place - 1].label}"
     :strips(paddock, strips) =>
@@ -122,6 +126,7 @@ pub fn fault_headline(fault: Fault) -> Text {
     :too_many_strips(paddock) => "{paddock.label} has more strips than days"
     :unrested(visit) => "{visit.stay.paddock.label} is unrested on {date_text(visit.stay.from)}"
     :hungry(visit) => "{visit.stay.paddock.label} is short of grass on {date_text(visit.stay.from)}"
+    :out_of_hay(visit, _) => "The barn is short of hay on {date_text(visit.stay.from)}"
     :stranded(day) => "The herd has nowhere to go on {date_text(day)}"
   }
 }
