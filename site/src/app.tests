@@ -30,7 +30,7 @@ test "a plan that was saved by the first version still loads" {
   tab = open_tab("/")
   tab.store(:local, "setup", saved.join(""))
   tab.reload()
-  expect grid(tab)[..5] == ["22", "6", "22", "0%", "Top Moor"]
+  expect grid(tab)[..6] == ["22", "6", "22", "0%", "0", "Top Moor"]
 }
 
 test "a plan that was saved when cattle came in twos opens as it was" {
@@ -62,7 +62,31 @@ test "a plan that was saved when cattle came in twos opens as it was" {
     == saved.join("")
       .replace(`"heifers":12`, `"heifers":13`)
       .replace(`"heifer_appetite":8`, `"heifer_appetite":8,"carried_over":0`)
-      .replace(`"rest":22`, `"rest":22,"share":0`)
+      .replace(`"rest":22`, `"rest":22,"share":0,"weeks":0`)
+}
+
+test "a plan that was saved before there was a barn opens with no hay to feed or keep" {
+  saved = [
+    `{"farm":{"lands":[{"area":34,"vigor":105,"dry_from":153},`,
+    `{"area":46,"vigor":100,"dry_from":153},{"area":28,"vigor":95,"dry_from":92},`,
+    `{"area":35,"vigor":75,"dry_from":71},{"area":29,"vigor":90,"dry_from":153},`,
+    `{"area":33,"vigor":100,"dry_from":153},{"area":31,"vigor":120,"dry_from":153},`,
+    `{"area":22,"vigor":110,"dry_from":153}],"growth":[55,44,30,21,18],"opening_grass":1400,`,
+    `"cow_appetite":15,"heifer_appetite":8},"plan":{"cows":27,"heifers":11,"rest":22,`,
+    `"order":["home_field","long_meadow","spring_bank","top_moor","oak_piece","far_ley",`,
+    `"river_flat","mill_close"],"usages":[{"days":5,"strips":2,"hay":"no_cut"},`,
+    `{"days":5,"strips":3,"hay":"june"},{"days":4,"strips":1,"hay":"no_cut"},`,
+    `{"days":4,"strips":1,"hay":"no_cut"},{"days":4,"strips":2,"hay":"no_cut"},`,
+    `{"days":5,"strips":2,"hay":"no_cut"},{"days":6,"strips":3,"hay":"no_cut"},`,
+    `{"days":4,"strips":2,"hay":"no_cut"}]}}`,
+  ]
+  tab = open_tab("/")
+  tab.store(:local, "setup", saved.join(""))
+  tab.reload()
+  expect grid(tab)[..5] == ["27", "11", "22", "0%", "0"] and tab.texts(css(".summary b"))[1] == "3%"
+  expect is_struck(tab, "28 cows") and is_struck(tab, "12 heifers")
+  tab.click("Farm figures")
+  expect tab.value("Bales carried over") == "0"
 }
 
 test "a save that doesn't work, or repeats or omits a paddock, isn't loaded" {
@@ -132,7 +156,7 @@ test "on a laptop, the herd, all eight paddocks and an explanation are in view t
   tab.click("27 cows")
   last_paddock = tab.bounding_box(css(".paddocks > li:nth-child(8)"))
   explanation = tab.bounding_box(css(".explanation"))
-  expect tab.bounding_box(css(".herd")).y >= 0.0
+  expect tab.bounding_box(css(".herd")).y >= 0.0 and tab.bounding_box(css(".barn")).y >= 0.0
   expect last_paddock.y + last_paddock.height <= explanation.y
   expect explanation.y + explanation.height <= 768.0
 

@@ -31,6 +31,10 @@ pub fn Barn.holds(self, day: Day, stays: Int) -> Int {
 
 pub fn bales_short(visit: Visit) -> Int { visit.shortfall().ceil_div(kilograms_in_a_bale) }
 
+pub fn bales_for_winter(farm: Farm, plan: Plan) -> Int {
+  (grass.daily_appetite(farm, plan) * 7 * plan.weeks).ceil_div(kilograms_in_a_bale)
+}
+
 // A stay gets all the hay that it's short of, or none if her share or the barn won't run to that.
 pub fn budget(farm: Farm, plan: Plan, visits: [Visit]) -> Barn {
   var barn = Barn { carried_over: farm.carried_over, cuts: harvest(farm, plan, visits) }

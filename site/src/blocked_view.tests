@@ -1,4 +1,4 @@
-import test_tabs { css, open_tab }
+import test_tabs { BrowserTab, css, open_tab }
 import ./dates { Month }
 import ./farm { Paddock }
 import ./helpers { grid, is_chosen, is_struck }
@@ -129,6 +129,7 @@ test "hay is the second offer for 27 cows, and then her share is what's too smal
   expect tab.texts(css(".fix")) == ["Allow 25% hay instead of 0%"]
   tab.click("Make both changes")
   expect grid(tab)[..4] == ["27", "12", "22", "25%"] and is_struck(tab, "0% hay")
+  expect is_struck(tab, "4 weeks of winter hay") and not is_struck(tab, "2 weeks of winter hay")
   tab.click("29 cows")
   expect tab.texts(css(".fault")) == [
     "On 29 Sep the herd would reach strip 1 of Mill Close and find 793 kg to eat, when it needs "
@@ -152,4 +153,43 @@ test "with any amount of hay allowed, the barn limits the herd" {
   expect named[0] == "12 heifers." and not named.has("100% hay.")
   tab.reload()
   expect is_chosen(tab, "35 cows") and is_chosen(tab, "100% hay")
+}
+
+// Goes once round the offers.
+fn offers(tab: BrowserTab) -> List<Text> {
+  var seen = List<Text>()
+  while not seen.has(tab.texts(css(".fix"))[0]) {
+    seen += tab.texts(css(".fix"))
+    tab.click("Suggest another")
+  }
+
+  seen
+}
+
+test "six weeks of winter need another cut, or fewer cows" {
+  tab = open_tab("/")
+  tab.click("6 weeks of winter hay")
+  expect tab.texts(css(".fault"))
+    == ["On 30 Sep the barn would have 55 bales, and 6 weeks of winter need 72."]
+  expect tab.texts(css(".verdict span")) == ["The barn is short of hay for winter"]
+  expect tab.texts(css(".blockers li"))[..2] == [
+    "22 cows and 12 heifers. The herd would eat 426 kg a day.",
+    "June hay from Long Meadow. Only 55 bales would be made in all.",
+  ]
+  offered = offers(tab)
+  expect offered.has("Shut Top Moor up for July hay") and offered.has("Carry 15 cows instead of 22")
+}
+
+test "her weeks of winter hold on to a cut, and limit the herd" {
+  tab = open_tab("/")
+  for pick in ["4 weeks of winter hay", "No hay from Long Meadow"] { tab.click(pick) }
+  expect tab.texts(css(".blockers li"))[0]
+    == "4 weeks of winter hay. The barn has to last that long."
+  expect tab.texts(css(".fix")) == ["Keep 0 weeks of winter hay instead of 4"]
+  for pick in ["26 cows", "13 heifers"] { tab.click(pick) }
+  expect tab.texts(css(".fault"))
+    == ["On 30 Sep the barn would have 55 bales, and 4 weeks of winter need 56."]
+  expect tab.texts(css(".fix")) == ["Carry 25 cows instead of 26"]
+  tab.reload()
+  expect grid(tab)[..5] == ["26", "12", "22", "0%", "4"]
 }

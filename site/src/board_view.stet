@@ -23,6 +23,8 @@ pub view Board() {
         <div class="barn">
           <span>{words.setting_name(:share)}<small>", up to"</small></span>
           <Options setting={:share}/>
+          <span>{words.setting_name(:weeks)}<small>", in weeks"</small></span>
+          <Options setting={:weeks}/>
         </div>
         <FeedChart season={preview.shown}/>
       </div>

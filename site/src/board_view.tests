@@ -5,7 +5,7 @@ with test_tabs
 
 test "the grid opens on the example plan" {
   tab = open_tab("/")
-  expect grid(tab)[..14].join(" ") == "22 12 22 0% Home Field 1 2 5 No Long Meadow 2 3 5 Jun"
+  expect grid(tab)[..15].join(" ") == "22 12 22 0% 0 Home Field 1 2 5 No Long Meadow 2 3 5 Jun"
 }
 
 test "fewer heifers make room for more cows, and the reverse" {
@@ -110,4 +110,11 @@ test "the largest herd of cows leaves no room for one heifer" {
   expect tab.texts(css(".fix")) == ["Allow 25% hay instead of 0%"]
   tab.click("Suggest another")
   expect tab.texts(css(".fix")) == ["Carry 32 cows instead of 33"]
+}
+
+test "every share of hay is open, and winter is struck from six weeks" {
+  tab = open_tab("/")
+  expect herd_row(tab, "Hay in the diet").0 == ["0%", "25%", "50%", "75%", "100%"]
+  (open, struck) = herd_row(tab, "Winter hay")
+  expect open.join(" ") == "0 2 4" and struck.join(" ") == "6 8 10 12 14 16 18 20 22 24"
 }

@@ -29,7 +29,7 @@
 .key-hay { --key: var(--hay) }
 .key-fault { --key: var(--fault-hatch) }
 
-.feed { position: relative; align-self: stretch; min-height: 88px; margin: 0; font-size: 12px }
+.feed { position: relative; align-self: stretch; min-height: 78px; margin: 0; font-size: 12px }
 .feed svg { position: absolute; width: 100%; height: 100% }
 .feed svg * { vector-effect: non-scaling-stroke }
 .feed polygon { fill: var(--grass-resting); fill-opacity: 0.55; stroke: var(--grass-ready) }

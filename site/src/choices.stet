@@ -8,6 +8,7 @@ pub type Rest = Int where 16 <= it <= 35
 
 // The most that hay may make up of a stay's need, as a percentage.
 pub type Share = Int where 0 <= it <= 100 and it % 25 == 0
+pub type Weeks = Int where 0 <= it <= 24 and it % 2 == 0
 pub type Place = Int where 0 <= it < paddock_count
 pub type Strips = Int where 1 <= it <= 4
 pub type Days = Int where 2 <= it <= 8
@@ -39,6 +40,7 @@ pub type Setting =
   | heifers
   | rest
   | share
+  | weeks
   | place(Paddock)
   | strips(Paddock)
   | days(Paddock)
@@ -50,6 +52,7 @@ pub type Choice =
   | heifers(Heifers)
   | rest(Rest)
   | share(Share)
+  | weeks(Weeks)
   | place(Paddock, Place)
   | strips(Paddock, Strips)
   | days(Paddock, Days)
@@ -61,6 +64,7 @@ pub fn Choice.setting(self) -> Setting {
     :heifers(_) => :heifers
     :rest(_) => :rest
     :share(_) => :share
+    :weeks(_) => :weeks
     :place(paddock, _) => :place(paddock)
     :strips(paddock, _) => :strips(paddock)
     :days(paddock, _) => :days(paddock)
@@ -73,6 +77,7 @@ pub fn all_choices() -> List<Choice> {
 
   var choices = List<Choice>()
   for cows in 1..41 { choices.push(:cows(cows)) }
+  for fortnights in 0..13 { choices.push(:weeks(2 * fortnights)) }
   for heifers in 0..40 { choices.push(:heifers(heifers)) }
   for days in 16..36 { choices.push(:rest(days)) }
   for quarters in 0..5 { choices.push(:share(25 * quarters)) }
@@ -90,7 +95,7 @@ pub fn Setting.options(self) -> List<Choice> {
   all_choices().filter(choice => choice.setting() == self)
 }
 
-expect all_choices().size == 40 + 40 + 20 + 5 + 8 * (8 + 4 + 7 + 4)
+expect all_choices().size == 40 + 13 + 40 + 20 + 5 + 8 * (8 + 4 + 7 + 4)
 
 test "each choice is among its setting's options, once" (choice: Choice) {
   expect choice.setting().options().count(option => option == choice) == 1

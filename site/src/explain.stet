@@ -33,6 +33,11 @@ pub fn fault_text(season: Season, fault: Fault) -> Text {
     :stranded(day) => {
       "On {date_text(day)} the herd would have nowhere to go, as no open paddock has water for a whole turn."
     }
+    :short_for_winter => {
+      needed = barn.bales_for_winter(season.farm, season.plan)
+      "On {date_text(season_days - 1)} the barn would have {bales_text(season.barn.left())}, "
+        + "and {season.plan.weeks} weeks of winter need {needed}."
+    }
   }
 }
 
@@ -96,7 +101,7 @@ pub spec fn is_named(found: [Blocker], setting: Setting) -> Bool {
 }
 
 fn effect_of(setting: Setting, fault: Fault) -> Text {
-  if fault is :out_of_hay(_, _) {
+  if fault is :out_of_hay(_, _) | :short_for_winter {
     return "This affects how much hay is made or needed, or when."
   }
 
@@ -125,6 +130,7 @@ fn causes(season: Season, fault: Fault) -> List<Blocker> {
       Blocker { settings: hay_passed(season, day, day), why: "The gate is shut that day." },
       date_of_move(season, day),
     ]
+    :short_for_winter => causes_of_a_short_winter(season)
   }
 }
 
@@ -179,6 +185,18 @@ fn causes_of_short_grass(season: Season, visit: Visit) -> List<Blocker> {
   }
 
   found + [hay_on_the_way(season, visit, 0)]
+}
+
+fn causes_of_a_short_winter(season: Season) -> List<Blocker> {
+  mown = season.plan.order.filter(paddock => season.plan.usage(paddock).hay != :no_cut)
+  [
+    Blocker { settings: [:weeks], why: "The barn has to last that long." },
+    herd(season),
+    Blocker {
+      settings: mown.map(paddock => Setting.hay(paddock)),
+      why: "Only {bales_text(season.barn.made())} would be made in all.",
+    },
+  ]
 }
 
 fn length_of_turn(season: Season, visit: Visit) -> Blocker {

@@ -145,6 +145,7 @@ fn true_reason(season: Season, fault: Fault, setting: Setting) -> Text? {
     (:unrested(visit), _) => true_of_haste(season, visit.stay, setting)
     (:hungry(visit), :share) => "That stay needs {percent_of_hay(visit)}%."
     (:hungry(visit) | :out_of_hay(visit, _), _) => true_of_hunger(season, visit.stay, setting)
+    (:short_for_winter, _) => true_of_winter(season, setting)
     else => none
   }
 }
@@ -187,6 +188,16 @@ fn true_of_hunger(season: Season, stay: round.Stay, setting: Setting) -> Text? {
   }
 }
 
+fn true_of_winter(season: Season, setting: Setting) -> Text? {
+  match setting {
+    :weeks => "The barn has to last that long."
+    :cows | :heifers => true_of_hunger(season, season.round.stays[0], setting)
+    :hay(paddock) if not cuts_of(season.plan, paddock).is_empty() =>
+      "Only {bales_text(hay_flows(season).sum(it => max(0, it.1)))} would be made in all."
+    else => none
+  }
+}
+
 // The day and the bales of each cut, and then of each shortfall.
 fn hay_flows(season: Season) -> List<(Int, Int)> {
   short = season.visits.filter(it => it.offered < it.needed)
@@ -196,7 +207,7 @@ fn hay_flows(season: Season) -> List<(Int, Int)> {
 
 // What can truly be said of a fix's setting, which is found by making the fix.
 fn true_of_fix(season: Season, fault: Fault, fixed: Season, setting: Setting) -> Text? {
-  if fault is :out_of_hay(_, _) {
+  if fault is :out_of_hay(_, _) | :short_for_winter {
     if hay_flows(fixed) == hay_flows(season) { return none }
     return "This affects how much hay is made or needed, or when."
   }
@@ -260,9 +271,9 @@ test "every reason is true on other farms and plans" {
 
   // Each kind has to come up, apart from those for a stranded herd, which has the next test.
   kinds = [
-    "one place", "grazed again", "round sooner", "back only", "would eat", "last that long",
+    "one place", "grazed again", "round sooner", "back only", "would eat", "grass has to last",
     "season ends", "trampled", "grow first", "mown bare", "shifts the dates", "each strip",
-    "stay needs", "hay is made",
+    "stay needs", "hay is made", "barn has to last", "made in all",
   ]
   expect kinds.filter(kind => not reasons.any(reason => reason.contains(kind))) == []
 }

@@ -57,6 +57,7 @@ fn upheaval(plan: Plan, change: Choice) -> Int {
     :heifers(heifers) => 2 * (heifers - plan.heifers).abs()
     :share(share) => if share == plan.share { 0 } else { 5 }
     :cows(cows) => 6 * (cows - plan.cows).abs()
+    :weeks(weeks) => 6 * (weeks - plan.weeks).abs()
     :rest(days) => 6 * (days - plan.rest).abs()
     :strips(paddock, strips) => 8 * (strips - plan.usage(paddock).strips).abs()
     :days(paddock, days) => 8 * (days - plan.usage(paddock).days).abs()
@@ -86,4 +87,16 @@ test "the least share of hay that works comes after two heifers, and before thre
   expect fixes_for(setup, :heifers(21))[..2] == [:share(25), :cows(21)]
   expect setup.choose(:heifers(11))
   expect fixes_for(setup, :cows(28))[..2] == [:heifers(9), :share(25)]
+}
+
+test "each week less of winter hay counts like one cow fewer" {
+  // 55 bales last four weeks for 26 cows with 12 heifers, and each two more heifers displace a cow.
+  var setup = Setup.example()
+  expect setup.choose(:weeks(4)) and setup.choose(:cows(26))
+  var farm = copy setup.farm
+  farm.growth = [55; 5]
+  lush = Setup.checked(farm, setup.plan) else panic("it works")
+  expect fixes_for(lush, :heifers(14))[..2] == [:cows(25), :weeks(2)]
+  expect fixes_for(lush, :heifers(16))[..2] == [:cows(24), :weeks(2)]
+  expect fixes_for(lush, :heifers(18))[..2] == [:weeks(2), :cows(23)]
 }

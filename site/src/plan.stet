@@ -1,7 +1,7 @@
 // A plan has one choice for every setting. It needn't work, since plans are also made just to see
 // what would happen.
 import json { Json }
-import ./choices { Choice, Cows, Days, Hay, Heifers, Place, Rest, Setting, Share, Strips }
+import ./choices { Choice, Cows, Days, Hay, Heifers, Place, Rest, Setting, Share, Strips, Weeks }
 import ./farm { Paddock, paddock_count }
 
 // How one paddock is managed. `days` is the length of each of the herd's turns there.
@@ -13,6 +13,8 @@ pub type Plan {
   // The fewest days for which grass is left alone after it's grazed or cut.
   pub readonly rest: Rest,
   pub readonly share: Share = 0,
+  // The weeks of winter that the barn has to hold hay for, once the season is over.
+  pub readonly weeks: Weeks = 0,
   pub readonly order: List<Paddock>,
   pub readonly usages: [Usage; paddock_count],
 }
@@ -58,6 +60,7 @@ pub fn Plan.chosen(self, setting: Setting) -> Choice {
     :heifers => :heifers(@heifers)
     :rest => :rest(@rest)
     :share => :share(@share)
+    :weeks => :weeks(@weeks)
     :place(paddock) => :place(paddock, @place(paddock))
     :strips(paddock) => :strips(paddock, @usage(paddock).strips)
     :days(paddock) => :days(paddock, @usage(paddock).days)
@@ -74,7 +77,7 @@ pub proof fn same_choices_make_the_same_plan(one: Plan, other: Plan) {
 
   prove one.chosen(:cows) == other.chosen(:cows) and one.chosen(:rest) == other.chosen(:rest)
   prove one.chosen(:heifers) == other.chosen(:heifers)
-  prove one.chosen(:share) == other.chosen(:share)
+  prove one.chosen(:share) == other.chosen(:share) and one.chosen(:weeks) == other.chosen(:weeks)
   prove every paddock: Paddock { one.usage(paddock) == other.usage(paddock) } by {
     prove one.chosen(:days(paddock)) == other.chosen(:days(paddock))
     prove one.chosen(:strips(paddock)) == other.chosen(:strips(paddock))
@@ -104,6 +107,7 @@ pub fn Plan.after(self, choice: Choice) -> Plan {
     :heifers(heifers) => plan.heifers = heifers
     :rest(rest) => plan.rest = rest
     :share(share) => plan.share = share
+    :weeks(weeks) => plan.weeks = weeks
     :place(paddock, place) => plan.order = reordered(@order, @place(paddock), place)
     :strips(paddock, strips) => plan.usages[Int(paddock)].strips = strips
     :days(paddock, days) => plan.usages[Int(paddock)].days = days

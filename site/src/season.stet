@@ -19,6 +19,7 @@ pub type Fault =
   | out_of_hay(Visit, in_barn: Int)
   // Every paddock is dry or shut up.
   | stranded(Day)
+  | short_for_winter
 
 // `fault` is the first thing that goes wrong.
 pub data Season {
@@ -47,10 +48,12 @@ pub spec fn keeps_the_rules(farm: Farm, plan: Plan, season: Season) -> Bool {
     and (every paddock in Paddock.all { plan.usage(paddock).strips <= plan.usage(paddock).days })
     and (every at in 0..stays.size { grass.keeps_rest(plan, stays, at) })
     and (every at in 0..season.visits.size { is_fed(season.visits, season.barn, at) })
+    and season.barn.left() >= barn.bales_for_winter(farm, plan)
 }
 
 // Whether the fault is one that the season really has, with no bad stay before it.
 pub spec fn is_its_first_fault(
+  farm: Farm,
   plan: Plan,
   visits: [Visit],
   stored: Barn,
@@ -61,6 +64,9 @@ pub spec fn is_its_first_fault(
     :too_many_strips(paddock) => plan.usage(paddock).strips > plan.usage(paddock).days
     :stranded(day) =>
       are_good(plan, visits, stored, visits.size) and day == end and end < season_days
+    :short_for_winter => are_good(plan, visits, stored, visits.size)
+      and end == season_days
+      and stored.left() < barn.bales_for_winter(farm, plan)
     else => any at in 0..visits.size {
       are_good(plan, visits, stored, at) and is_fault_of_stay(plan, visits, stored, at, fault)
     }
@@ -95,7 +101,7 @@ pub fn forecast(farm: Farm, plan: Plan) -> Season {
   claim (result.fault is none) == keeps_the_rules(farm, plan, result)
   claim result.farm == farm and result.plan == plan
   claim if result.fault is some(fault) {
-    is_its_first_fault(plan, result.visits, result.barn, result.round.end, fault)
+    is_its_first_fault(farm, plan, result.visits, result.barn, result.round.end, fault)
   }
 
   // The season that's judged is the one that she planned, and it isn't given up early.
@@ -134,7 +140,7 @@ pub fn forecast(farm: Farm, plan: Plan) -> Season {
   walked = round.walk(farm, plan)
   visits = grass.budget(farm, plan, walked.stays)
   stored = barn.budget(farm, plan, visits)
-  fault = first_fault(plan, visits, stored, walked.end)
+  fault = first_fault(farm, plan, visits, stored, walked.end)
   prove if fault is none { once.eat_only_what_grew(farm, plan, walked.stays) } by {
     once.nothing_is_eaten_twice(farm, plan, walked.stays, visits)
   }
@@ -152,12 +158,13 @@ pub fn works(farm: Farm, plan: Plan) -> Bool {
   forecast(farm, plan).fault is none
 }
 
-fn first_fault(plan: Plan, visits: [Visit], stored: Barn, end: Day) -> Fault? {
-  claim if result is some(fault) { is_its_first_fault(plan, visits, stored, end, fault) }
+fn first_fault(farm: Farm, plan: Plan, visits: [Visit], stored: Barn, end: Day) -> Fault? {
+  claim if result is some(fault) { is_its_first_fault(farm, plan, visits, stored, end, fault) }
   claim (result is none)
     == (end == season_days
       and (every paddock in Paddock.all { plan.usage(paddock).strips <= plan.usage(paddock).days })
-      and are_good(plan, visits, stored, visits.size))
+      and are_good(plan, visits, stored, visits.size)
+      and stored.left() >= barn.bales_for_winter(farm, plan))
 
   for paddock in Paddock.all {
     if plan.usage(paddock).strips > plan.usage(paddock).days { return :too_many_strips(paddock) }
@@ -171,5 +178,6 @@ fn first_fault(plan: Plan, visits: [Visit], stored: Barn, end: Day) -> Fault? {
     }
   }
 
-  if end < season_days { :stranded(end) } else { none }
+  if end < season_days { return :stranded(end) }
+  if stored.left() < barn.bales_for_winter(farm, plan) { :short_for_winter } else { none }
 }

@@ -68,7 +68,12 @@ fn works_day_by_day(farm: Farm, plan: Plan) -> Bool {
     yesterday = ahead.remove(0)
   }
 
-  true
+  var uneaten = 250 * in_barn
+  for _ in 0..7 * plan.weeks {
+    uneaten -= plan.cows * farm.cow_appetite + plan.heifers * farm.heifer_appetite
+  }
+
+  uneaten >= 0
 }
 
 // The paddock and the strip for each day of a turn.
@@ -193,4 +198,23 @@ test "a full barn is no excuse for a lack of water" {
   var farm = Farm { ..example_farm, carried_over: 999 }
   for edit land in farm.lands { land.dry_from = min(land.dry_from, 152) }
   expect forecast(farm, example_plan.after(:share(100))).fault is some(:stranded(_))
+}
+
+test "winter's hay is rounded up once, and the bales carried over count toward it" {
+  // Six weeks at 426 kg a day are 71.6 bales.
+  plan = example_plan.after(:weeks(6))
+  expect works(Farm { ..example_farm, carried_over: 17 }, plan)
+  expect forecast(Farm { ..example_farm, carried_over: 16 }, plan).fault == some(:short_for_winter)
+
+  // One cow eats less than half a bale a week.
+  one_cow = plan.after(:cows(1)).after(:heifers(0)).after(:weeks(24))
+  expect barn.bales_for_winter(example_farm, one_cow) == 11
+}
+
+test "winter comes last of all" {
+  plan = example_plan.after(:weeks(24))
+  expect forecast(example_farm, plan.after(:cows(27))).fault is some(:hungry(_))
+  var farm = example_farm
+  for edit land in farm.lands { land.dry_from = min(land.dry_from, 152) }
+  expect forecast(farm, plan).fault is some(:stranded(_))
 }

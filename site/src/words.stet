@@ -13,6 +13,7 @@ pub fn setting_name(setting: Setting) -> Text {
     :heifers => "Heifers"
     :rest => "Days of rest"
     :share => "Hay in the diet"
+    :weeks => "Winter hay"
     :place(paddock) => "{paddock.label}'s place in the round"
     :strips(paddock) => "Strips in {paddock.label}"
     :days(paddock) => "Days in {paddock.label}"
@@ -27,6 +28,7 @@ pub fn choice_face(choice: Choice) -> Text {
     :heifers(heifers) => "{heifers}"
     :rest(days) => "{days}"
     :share(share) => "{share}%"
+    :weeks(weeks) => "{weeks}"
     :place(_, place) => "{place + 1}"
     :strips(_, strips) => "{strips}"
     :days(_, days) => "{days}"
@@ -40,6 +42,7 @@ pub fn choice_name(choice: Choice) -> Text {
     :heifers(heifers) => heifers.with_noun("heifer", "heifers")
     :rest(days) => "{days} days of rest"
     :share(share) => "{share}% hay"
+    :weeks(weeks) => "{weeks} weeks of winter hay"
     :place(paddock, place) => "{paddock.label} {ordinal(place + 1)} in the round"
     :strips(paddock, strips) => "{strips.with_noun("strip", "strips")} in {paddock.label}"
     :days(paddock, days) => "{days} days in {paddock.label}"
@@ -54,6 +57,7 @@ pub fn change_text(from: Plan, to: Plan, setting: Setting) -> Text {
     :cows(_) | :heifers(_) => "Carry {choice_name(to.chosen(setting))} {instead}"
     :rest(days) => "Rest the grass for {days} days {instead}"
     :share(share) => "Allow {share}% hay {instead}"
+    :weeks(weeks) => "Keep {weeks} weeks of winter hay {instead}"
     :place(paddock, 0) => "Move {paddock.label} to the start of the round"
     :place(paddock, place) => "Move {paddock.label} to follow {to.order[place - 1].label}"
     :strips(paddock, strips) =>
@@ -128,6 +132,7 @@ pub fn fault_headline(fault: Fault) -> Text {
     :hungry(visit) => "{visit.stay.paddock.label} is short of grass on {date_text(visit.stay.from)}"
     :out_of_hay(visit, _) => "The barn is short of hay on {date_text(visit.stay.from)}"
     :stranded(day) => "The herd has nowhere to go on {date_text(day)}"
+    :short_for_winter => "The barn is short of hay for winter"
   }
 }
 
