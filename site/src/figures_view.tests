@@ -1,5 +1,5 @@
 import test_tabs { BrowserTab, css, open_tab }
-import ./helpers { grid, is_struck }
+import ./helpers { grid, is_struck, type_a_dry_summer }
 
 with test_tabs
 
@@ -355,4 +355,36 @@ test "the bales carried over are checked and kept like any figure" {
   tab.reload()
   tab.click("Farm figures")
   expect tab.value("Bales carried over") == "17"
+}
+
+test "in a dry summer, she keeps her herd by feeding hay" {
+  set_time_limit(120s)
+  tab = open_figures()
+  type_a_dry_summer(tab)
+  expect tab.texts(css(".outcome li")) == ["Allow 100% hay instead of 0%"]
+  expect not tab.is_visible(more_cattle)
+  tab.click("Use them and change my plan")
+  expect grid(tab)[..5] == ["22", "12", "22", "100%", "0"] and is_struck(tab, "27 days of rest")
+  tab.click("75% hay")
+  fault = tab.texts(css(".fault"))[0]
+  expect fault.starts_with("On 9 Sep") and fault.contains("make up 78%, and you allow 75%.")
+}
+
+test "five carried bales see the herd through a late spring, and four don't" {
+  tab = open_figures()
+  tab.type("On 1 May", "600")
+  tab.type("Bales carried over", "5")
+  expect tab.texts(css(".outcome li")) == ["Allow 50% hay instead of 0%"]
+  tab.type("Bales carried over", "4")
+  expect tab.texts(css(".outcome li")) == ["Carry 12 cows instead of 22"]
+}
+
+test "hay that's mown but not yet in the barn can't be fed" {
+  tab = open_tab("/")
+  for step in ["100% hay", "Farm figures"] { tab.click(step) }
+  tab.type("Growth in Top Moor", "10")
+  expect tab.texts(css(".outcome p"))[0]
+    == "Your plan wouldn't work. On 11 Jun the herd would reach Top Moor and need 1 bale, when the barn has 0."
+  tab.type("Bales carried over", "1")
+  expect tab.is_visible("Your plan works with these figures.")
 }

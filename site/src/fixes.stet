@@ -52,7 +52,7 @@ pub fn gentlest_first(plan: Plan) -> List<Choice> {
 // heifers than sell two cows or give up a crop of hay. More hay in the diet comes between the
 // second heifer and the third. Changes that tie keep the order of `all_choices`, so the least share
 // is first.
-fn upheaval(plan: Plan, change: Choice) -> Int {
+pub fn upheaval(plan: Plan, change: Choice) -> Int {
   match change {
     :heifers(heifers) => 2 * (heifers - plan.heifers).abs()
     :share(share) => if share == plan.share { 0 } else { 5 }

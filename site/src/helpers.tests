@@ -1,4 +1,5 @@
 import test_tabs { BrowserTab, css }
+import ./dates { Month }
 
 pub fn is_chosen(tab: BrowserTab, option: Str) -> Bool {
   tab.count(css(".option[aria-pressed=true][aria-label='{option}']")) == 1
@@ -11,4 +12,8 @@ pub fn is_struck(tab: BrowserTab, option: Str) -> Bool {
 // Every choice that the grid shows, and the order of its rows.
 pub fn grid(tab: BrowserTab) -> List<Text> {
   tab.texts(css(".option[aria-pressed=true], .name strong"))
+}
+
+pub fn type_a_dry_summer(tab: BrowserTab) {
+  for at, growth in [55, 30, 10, 5, 5] { tab.type(Month.all[at].label, "{growth}") }
 }

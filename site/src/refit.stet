@@ -2,7 +2,7 @@
 // some ways of making several, so it can miss a plan that exists.
 import ./choices { Choice, Days, Setting }
 import ./farm { Farm, Land, Paddock }
-import ./fixes { gentlest_first }
+import ./fixes { gentlest_first, upheaval }
 import ./plan { Plan, same_choices_make_the_same_plan }
 import ./season { works }
 import ./setup { Setup }
@@ -37,6 +37,15 @@ spec fn are_separate(changes: [Choice]) -> Bool {
   }
 }
 
+spec fn are_about_feed(changes: [Choice]) -> Bool {
+  are_separate(changes)
+    and every change in changes { change is :cows(_) | :heifers(_) | :share(_) | :weeks(_) }
+}
+
+pub spec fn least_demanding(plan: Plan) -> Plan {
+  plan.after(:heifers(0)).after(:share(100)).after(:cows(1)).after(:weeks(0))
+}
+
 pub fn refit_for(farm: Farm, plan: Plan) -> Refit? {
   claim never panics
   claim terminates
@@ -58,7 +67,9 @@ pub fn refit_for(farm: Farm, plan: Plan) -> Refit? {
     if works(farm, plan.after(change)) { result is some(found) and found.changes.size <= 1 }
   }
 
-  // Nor is she turned away if her plan would carry the smallest herd.
+  // Nor is she turned away if her plan would carry the smallest herd, with all the hay that it
+  // needs and none kept for winter, or with hay as she has set it.
+  claim if works(farm, least_demanding(plan)) { result is not none }
   claim if works(farm, plan.after(:heifers(0)).after(:cows(1))) { result is not none }
 
   // Of several changes, there's none that she could go without.
@@ -89,13 +100,39 @@ fn needed_changes(farm: Farm, plan: Plan) -> List<Choice>? {
   }
 
   claim if result is some(changes) { works(farm, after_all(plan, changes)) }
-  claim if works(farm, plan.after(:heifers(0)).after(:cows(1))) { result is not none }
+  claim if works(farm, least_demanding(plan)) { result is not none }
 
   if gentlest_first(plan).first_where(change => works(farm, plan.after(change))) is some(change) {
     return [change]
   }
 
-  retreat = try retreats(farm, plan).first_where(changes => works(farm, after_all(plan, changes)))
+  lists = orders_of_giving_way().filter_map(first => several_changes(farm, plan, first))
+  lists.min_by(changes => changes.sum(change => upheaval(plan, change)))
+}
+
+// The earlier a change comes, the more that setting gives way. No one order is always the gentlest:
+// hay comes between the second heifer and the third, and weeks may cost more than cattle or less.
+fn orders_of_giving_way() -> List<List<Choice>> {
+  [
+    [:heifers(0), :share(100), :cows(1), :weeks(0)],
+    [:share(100), :heifers(0), :cows(1), :weeks(0)],
+    [:heifers(0), :share(100), :weeks(0), :cows(1)],
+    [:share(100), :weeks(0), :heifers(0), :cows(1)],
+  ]
+}
+
+fn several_changes(farm: Farm, plan: Plan, first: List<Choice>) -> List<Choice>? {
+  proved require are_about_feed(first)
+  claim if result is some(changes) {
+    are_separate(changes) and works(farm, after_all(plan, changes)) and every change in changes {
+      not plan.has(change) and not is_needless(farm, plan, changes, change)
+    }
+  }
+
+  claim if works(farm, after_all(plan, first)) { result is not none }
+
+  retreat =
+    try retreats(farm, plan, first).first_where(changes => works(farm, after_all(plan, changes)))
   var changes = softened(farm, plan, retreat)
 
   // Softening one change shifts the dates, which can leave another with nothing to do.
@@ -118,11 +155,11 @@ fn is_needless(farm: Farm, plan: Plan, changes: [Choice], change: Choice) -> Boo
 }
 
 // Ever more drastic ways to ask less of the farm.
-fn retreats(farm: Farm, plan: Plan) -> List<List<Choice>> {
+fn retreats(farm: Farm, plan: Plan, small_herd: List<Choice>) -> List<List<Choice>> {
+  proved require are_about_feed(small_herd)
   claim every changes in result { are_separate(changes) }
-  claim result is [[:heifers(0), :cows(1)], ..]
+  claim result.size > 0 and identical(result[0], small_herd)
 
-  small_herd: List<Choice> = [:heifers(0), :cows(1)]
   short_rest = small_herd + [Choice.rest(16)]
   no_hay = short_rest + Paddock.all.map(paddock => Choice.hay(paddock, :no_cut))
   var found: List<List<Choice>> = [small_herd, short_rest, no_hay]
@@ -183,7 +220,7 @@ fn softened(farm: Farm, plan: Plan, take changes: List<Choice>) -> List<Choice> 
 
 fn after_all(plan: Plan, changes: [Choice]) -> Plan {
   claim if changes is [only] { identical(result, plan.after(only)) }
-  claim if changes is [first, second] { identical(result, plan.after(first).after(second)) }
+  claim if changes is [a, b, c, d] { identical(result, plan.after(a).after(b).after(c).after(d)) }
   claim if changes.size == 1 or are_separate(changes) {
     differs_only_by(plan, result, changes) and every change in changes { result.has(change) }
   }

@@ -1,4 +1,4 @@
-import ./farm { example_farm }
+import ./farm { Grass, example_farm }
 import ./plan { example_plan }
 
 fn changes_for(farm: Farm) -> List<Choice>? { refit_for(farm, example_plan)?.changes }
@@ -71,10 +71,12 @@ test "Far Ley keeps its days when longer turns in Home Field are enough" {
 test "a farm with one tiny paddock has a plan" {
   var farm = example_farm
   farm.lands[Int(Paddock.mill_close)].area = 1
-  expect changes_for(farm) is some([:heifers(0), :cows(1)])
+  expect changes_for(farm) is some([:heifers(0), :share(100), :cows(3)])
 
-  // Its turn is cut short only once the herd can give no more.
+  // Its turn is cut short only once the herd can give no more, and the barn can't help in May.
   farm.cow_appetite = 30
+  expect changes_for(farm) is some([:share(100), :heifers(2), :cows(1)])
+  farm.lands[Int(Paddock.mill_close)].vigor = 10
   expect changes_for(farm) is some(changes) and changes.any(it => it is :days(:mill_close, 2 | 3))
 }
 
@@ -125,4 +127,37 @@ fn equal_rounds() -> List<Plan> {
   }
 
   plans
+}
+
+test "with no grass on 1 May, she's offered the herd that her carried bales can feed" {
+  var farm = Farm { ..example_farm, opening_grass: 0, carried_over: 1 }
+  plan = example_plan.after(:weeks(4))
+  found = refit_for(farm, plan) else panic("one cow can live on hay")
+  expect found.changes == [:heifers(0), :share(100), :cows(5)]
+
+  // With no cuts, nothing is left for winter either.
+  uncut = plan.after(:hay(:long_meadow, :no_cut))
+  expect refit_for(farm, uncut) is some(bare) and bare.changes.has(:weeks(0))
+}
+
+test "in a list of several, hay also comes after two heifers and before a third" {
+  // The rest is too long, and the first stay is short of one heifer's grass, two, three or more.
+  cases: List<(Grass, Choice)> = [
+    (895, :heifers(11)), (870, :heifers(10)), (850, :share(25)), (600, :share(50)),
+  ]
+  for (opening_grass, change) in cases {
+    farm = Farm { ..example_farm, growth: [150; 5], opening_grass, carried_over: 9 }
+    found = refit_for(farm, example_plan.after(:rest(30))) else panic("there's a plan")
+    expect found.changes == [change, :rest(26)]
+  }
+}
+
+test "in a list of several, either weeks or cows give way, whichever are fewer" {
+  // This calls for a shorter rest, and leaves 55 bales, which are 13,750 kg.
+  var farm = Farm { ..example_farm, growth: [150; 5] }
+  farm.lands[Int(Paddock.far_ley)].dry_from = 100
+  many_cows = after_all(example_plan, [:heifers(0), :cows(26), :weeks(6)])
+  expect refit_for(farm, many_cows)?.changes is some([:weeks(4), :rest(21)])
+  many_weeks = after_all(example_plan, [:heifers(0), :cows(6), :weeks(24)])
+  expect refit_for(farm, many_weeks)?.changes is some([:cows(5), :rest(21)])
 }
