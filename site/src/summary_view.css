@@ -1,6 +1,6 @@
 .summary {
   display: grid;
-  grid-template-columns: calc(clamp(660px, 47.4%, 760px) + 33px) minmax(0, 1fr);
+  grid-template-columns: max(380px, 33%) minmax(0, 1fr);
   gap: 10px 18px;
   align-items: center;
 }
@@ -25,11 +25,13 @@
 .verdict.preview { border: 1.5px dashed }
 .verdict.broken { background: var(--trouble-wash); color: var(--trouble) }
 
-dl { display: grid; grid-template-columns: repeat(4, minmax(0, 1fr)); gap: 6px; margin: 0 }
+dl { display: grid; grid-template-columns: 7fr 7fr 7fr 7fr 8.5fr 4.5fr; gap: 6px; margin: 0 }
+dl > div { min-width: 0 }
 dt { color: var(--muted-foreground); font-size: 12px; font-weight: 400 }
 dd { height: 26px; margin: 0; line-height: 26px }
 dd b { font-size: 19px; font-variant-numeric: tabular-nums }
 dd small { margin-left: 5px; color: var(--muted-foreground); font-size: 11px }
 
-@media (max-width: 1150px) { .summary { grid-template-columns: minmax(0, 1fr) } }
-@media (max-width: 560px) { dl { grid-template-columns: 1fr 1fr; padding: 0 14px } }
+@media (max-width: 1230px) { .summary { grid-template-columns: minmax(0, 1fr) } }
+@media (max-width: 860px) { dl { grid-template-columns: 1fr 1fr 1fr; padding: 0 14px } }
+@media (max-width: 560px) { dl { grid-template-columns: 1fr 1fr } }

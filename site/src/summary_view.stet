@@ -1,5 +1,6 @@
 // Says which season is on show, and sums it up.
 import icons { Icon }
+import ./barn
 import ./planner
 import ./preview
 import ./totals
@@ -9,6 +10,7 @@ pub view Summary() {
   live shown = preview.shown
   live current = planner.current
   live works = @shown.fault is none
+  live for_winter = barn.bales_for_winter(@shown.farm, @shown.plan)
 
   <section class="summary" aria-label="The season">
     <div class="verdict" class.broken={not @works} class.preview={@shown != @current}>
@@ -16,6 +18,7 @@ pub view Summary() {
       <strong>{preview.title}</strong>
       <span>
         match @shown.fault {
+          none if @shown.barn.fed() > 0 => "Water and rest on all 153 days, with hay fed"
           none => "Water and enough rested grass on all 153 days"
           some(fault) => "{words.fault_headline(fault)}"
         }
@@ -39,6 +42,20 @@ pub view Summary() {
         text={bales => words.bales_text(bales)}
         shown={@shown.barn.made()}
         current={@current.barn.made()}
+      />
+      <Total
+        label="Hay fed"
+        text={bales => words.bales_text(bales)}
+        shown={@shown.barn.fed()}
+        current={@current.barn.fed()}
+      />
+      <Total
+        label={
+          if @for_winter > 0 { "Left for winter (needs {@for_winter})" } else { "Left for winter" }
+        }
+        text={bales => words.bales_text(bales)}
+        shown={@shown.barn.left()}
+        current={@current.barn.left()}
       />
       <Total
         label="Herd moves"

@@ -1,4 +1,5 @@
-import test_tabs { css, open_tab }
+import test_tabs { BrowserTab, css, open_tab, wait }
+import ./helpers { type_a_dry_summer }
 
 with test_tabs
 
@@ -6,7 +7,7 @@ test "the totals follow the plan" {
   tab = open_tab("/")
 
   // The rounds have 13, 13, 15, 14 and 13 stays, and there's a move between each two.
-  expect tab.texts(css(".summary b")) is ["26 days", _, "55 bales", "67"]
+  expect tab.texts(css(".summary b")) is ["26 days", _, "55 bales", "0 bales", "55 bales", "67"]
 
   // With ten cows, the tightest stay is the first, which offers 1,999 kg for 738.
   tab.click("10 cows")
@@ -37,4 +38,51 @@ test "a total of one is singular" {
   tab.click("Farm figures")
   tab.type("Hectares of Long Meadow", "0.1")
   expect tab.texts(css(".summary b"))[2] == "1 bale"
+}
+
+// The bales made, fed and left.
+fn hay(tab: BrowserTab) -> Text { tab.texts(css(".summary b"))[2..5].join(", ") }
+
+test "when hay is fed, the spare grass is below zero, and isn't called enough" {
+  tab = open_tab("/")
+  tab.click("25% hay")
+  expect tab.texts(css(".verdict span")) == ["Water and enough rested grass on all 153 days"]
+  tab.click("27 cows")
+  expect tab.texts(css(".verdict strong, .verdict span"))
+    == ["Your plan works", "Water and rest on all 153 days, with hay fed"]
+  expect tab.texts(css(".summary b"))[1] == "-3%" and hay(tab) == "55 bales, 1 bale, 54 bales"
+}
+
+test "the hay that's fed and left is previewed beside her own" {
+  tab = open_tab("/")
+  tab.click("100% hay")
+  expect hay(tab) == "55 bales, 0 bales, 55 bales"
+  tab.hover("35 cows")
+  wait(200ms)
+  expect tab.texts(css(".summary dt"))[3..5] == ["Hay fed", "Left for winter"]
+  expect tab.texts(css(".summary dd"))[3..5] == ["43 balesfrom 0", "12 balesfrom 55"]
+}
+
+test "what winter needs follows the herd and the weeks on show" {
+  tab = open_tab("/")
+  tab.click("4 weeks of winter hay")
+  expect tab.is_visible("Left for winter (needs 48)")
+  tab.click("6 weeks of winter hay")
+  expect tab.is_visible("Left for winter (needs 72)")
+  tab.click("26 cows")
+  expect tab.is_visible("Left for winter (needs 55)") and hay(tab) == "55 bales, 0 bales, 55 bales"
+  for step in ["Undo", "July hay from Top Moor"] { tab.click(step) }
+  expect hay(tab) == "97 bales, 0 bales, 97 bales"
+}
+
+test "the hay adds up in a dry summer, and with bales carried over" {
+  tab = open_tab("/")
+  for step in ["100% hay", "Farm figures"] { tab.click(step) }
+  type_a_dry_summer(tab)
+  expect hay(tab) == "55 bales, 29 bales, 26 bales"
+  for step in ["Cancel", "Farm figures"] { tab.click(step) }
+  tab.type("Bales carried over", "5")
+  expect hay(tab) == "55 bales, 0 bales, 60 bales"
+  tab.type("On 1 May", "600")
+  expect hay(tab) == "49 bales, 5 bales, 49 bales"
 }
