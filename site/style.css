@@ -22,6 +22,7 @@
   --water-text: light-dark(#1f6699, #8cc6ee);
   --alarm: #e5391b;
   --fault-hatch: repeating-linear-gradient(135deg, var(--alarm) 0 4px, #ffd9cf 4px 5px);
+  --bale: radial-gradient(closest-side, #ffe9a3 62%, #48291a 70% 92%, transparent);
   --dry-hatch: repeating-linear-gradient(135deg, color-mix(in srgb, var(--soil) 62%, transparent) 0 4px, var(--parched) 4px 5px);
 }
 

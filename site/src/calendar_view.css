@@ -24,6 +24,7 @@
 }
 
 .key-herd { --key: var(--herd) }
+.key-fed { --key: var(--bale) }
 .key-resting { --key: var(--grass-resting) }
 .key-ready { --key: var(--grass-ready) }
 .key-hay { --key: var(--hay) }

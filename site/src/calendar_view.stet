@@ -44,6 +44,7 @@ pub view Months() {
 pub view Legend() {
   <ul class="legend" aria-label="Key to the calendar">
     <li class="key-herd">"Herd"</li>
+    <li class="key-fed">"Herd fed hay"</li>
     <li class="key-resting">"Resting grass"</li>
     <li class="key-ready">"Rested"</li>
     <li class="key-hay">"Hay"</li>

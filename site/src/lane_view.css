@@ -17,6 +17,9 @@ line { stroke: var(--foreground); stroke-opacity: 0.14; vector-effect: non-scali
 .stay { position: absolute; border-radius: 2px; background: var(--herd) }
 .stay.faulty { background: var(--fault-hatch) }
 
+/* A round bale keeps its size, so that it shows even on a stay of one day. */
+.stay.hay-fed::after { content: ""; position: absolute; inset: calc(50% - 5px); background: var(--bale) }
+
 .dry {
   position: absolute;
   inset: 0;

@@ -54,7 +54,12 @@ pub view Lane(season: Season, paddock: Paddock) {
     }
     for at, visit in season.visits key at {
       if visit.stay.paddock != paddock { continue }
-      <StayBlock visit={visit} usage={@usage} is_bad={season.is_bad_stay(at)}/>
+      <StayBlock
+        visit={visit}
+        usage={@usage}
+        bales={season.barn.rations[at]}
+        is_bad={season.is_bad_stay(at)}
+      />
     }
     <span class="playhead" style.left="{percent_of_season(2 * playhead.day + 1) / 2.0}%"></span>
   </div>
@@ -81,14 +86,15 @@ view Regrowth(season: Season, paddock: Paddock) {
   </svg>
 }
 
-view StayBlock(visit: Visit, usage: Usage, is_bad: Bool) {
+view StayBlock(visit: Visit, usage: Usage, bales: Int, is_bad: Bool) {
   <div
     class="stay"
     class.faulty={is_bad}
+    class.hay-fed={bales > 0 and not is_bad}
     style.left="{percent_of_season(visit.stay.from)}%"
     style.width="{percent_of_season(visit.stay.days())}%"
     style.top="{percent_above(usage, visit.stay.strip)}%"
     style.bottom="{100 - percent_above(usage, visit.stay.strip + 1)}%"
-    data-tip={words.visit_summary(visit, usage.strips)}
+    data-tip={words.visit_summary(visit, usage.strips, bales)}
   ></div>
 }

@@ -1,4 +1,5 @@
 import test_tabs { css, open_tab, role }
+import ./helpers { type_a_dry_summer }
 
 with test_tabs
 
@@ -60,4 +61,17 @@ test "just the unrested stays are marked" {
   // A round of 29 days is too short only for the strips that are grazed for three of them.
   expect tab.count(css("[data-paddock=far_ley] .faulty")) == 2
   expect tab.count(css("{home_field} .faulty")) == 1 and tab.count(css(".faulty")) == 3
+}
+
+test "just the stays that get hay have a bale, and those that can't get it are bad" {
+  tab = open_tab("/")
+  for step in ["100% hay", "Farm figures"] { tab.click(step) }
+  expect tab.count(css(".hay-fed")) == 0 and tab.texts(css(".key-fed")) == ["Herd fed hay"]
+  type_a_dry_summer(tab)
+  expect tab.count(css(".hay-fed")) == 16 and tab.count(css(".faulty")) == 0
+
+  // The barn runs out at the very last stay.
+  for step in ["Cancel", "36 cows"] { tab.click(step) }
+  expect tab.count(css(".faulty")) == 1 and tab.count(css(".faulty.hay-fed")) == 0
+  expect (tab.attribute(css(".faulty"), "data-tip") else "").contains("29 Sep")
 }

@@ -51,9 +51,11 @@ pub view FarmMap() {
 // The calendar's tip for the slider's day, which is how a keyboard reaches it.
 view DayTip(season: Season) {
   <p class="day-tip">
-    if season.visits.first_where(it => it.stay.covers(playhead.day)) is some(visit) {
+    if season.visits.find_where(it => it.stay.covers(playhead.day)) is some(at) {
+      visit = season.visits[at]
+      strips = season.plan.usage(visit.stay.paddock).strips
       if season != planner.current { <strong>"In the preview: "</strong> }
-      <span>{words.visit_summary(visit, season.plan.usage(visit.stay.paddock).strips)}</span>
+      <span>{words.visit_summary(visit, strips, season.barn.rations[at])}</span>
     }
   </p>
 }

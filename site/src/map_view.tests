@@ -68,3 +68,11 @@ test "the slider's keys reach every stay's tip, in her plan or a blocked one" {
   expect tips.size == tab.count(css(".stay"))
   for tip in tips { expect tab.count(css(".stay[data-tip='{tip}']")) == 1 }
 }
+
+test "the caption gives the bales of a stay that's fed hay" {
+  tab = open_tab("/")
+  for pick in ["25% hay", "27 cows"] { tab.click(pick) }
+  expect not tab.has_text(css(".day-tip"), "bale")
+  tab.type("Day", "152")
+  expect tab.has_text(css(".day-tip"), "the herd needs 1,002 kg. It's fed 1 bale of hay.")
+}

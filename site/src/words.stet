@@ -113,10 +113,11 @@ pub fn stay_dates(stay: Stay) -> Text {
   "{date_text(stay.from)} to {date_text(stay.to - 1)}"
 }
 
-pub fn visit_summary(visit: Visit, strips: Int) -> Text {
+pub fn visit_summary(visit: Visit, strips: Int, bales: Int) -> Text {
   rest = visit.days_rested().map(days => "Rested {days_text(days)}") else "First bite of the year"
   "{place_name(visit.stay, strips)}, {stay_dates(visit.stay)}. {rest}. "
     + "Offers {kilograms(visit.offered)}, and the herd needs {kilograms(visit.needed)}."
+    + if bales > 0 { " It's fed {bales_text(bales)} of hay." } else { "" }
 }
 
 pub fn arrivals(paddock: Paddock, visits: [Visit]) -> Text {
