@@ -9,15 +9,23 @@ import ./words
 pub data Job { day: Int, what: Text, rested: Int? = none, spare: Int? = none }
 pub Job is fields.Fields
 
+// The sort is stable, so on each day hay is stacked before the move, and fed after it.
 pub fn jobs(season: Season) -> List<Job> {
-  moves = season.visits.map(visit => Job {
-    day: visit.stay.from,
-    what: "Herd to {words.place_name(visit.stay, season.plan.usage(visit.stay.paddock).strips)}",
-    rested: visit.days_rested(),
-    spare: totals.percent_spare(visit),
-  })
+  var found = season.barn.cuts.flat_map(hay_jobs)
+  for at, visit in season.visits {
+    (day, bales) = (visit.stay.from, season.barn.rations[at])
+    place = words.place_name(visit.stay, season.plan.usage(visit.stay.paddock).strips)
+    found.push(Job {
+      day,
+      what: "Herd to {place}",
+      rested: visit.days_rested(),
+      spare: totals.percent_spare(visit),
+    })
 
-  (season.barn.cuts.flat_map(hay_jobs) + moves).sorted_by(job => job.day)
+    if bales > 0 { found.push(Job { day, what: "Feed {words.bales_text(bales)} in {place}" }) }
+  }
+
+  found.sorted_by(job => job.day)
 }
 
 fn hay_jobs(cut: Cut) -> List<Job> {

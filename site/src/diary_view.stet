@@ -1,4 +1,4 @@
-// Her plan's moves and hay cuts, as a table.
+// Her plan's moves, hay cuts and feedings, as a table.
 import browser
 import csv
 import icons { Icon }
@@ -8,9 +8,9 @@ import ./diary { Job }
 import ./planner
 
 pub view Diary() {
-  // One page holds the busiest season, which has a move every day and three jobs for each of
-  // sixteen crops.
-  var query = data_table.Query { page_size: season_days + 3 * 16 }
+  // One page holds the busiest season, which has a move and a feeding every day, and three jobs for
+  // each of sixteen crops.
+  var query = data_table.Query { page_size: 2 * season_days + 3 * 16 }
 
   live jobs = diary.jobs(planner.current)
   live columns = [

@@ -1,4 +1,9 @@
-import test_tabs { css, open_tab }
+import json
+import test_tabs { BrowserTab, css, open_tab }
+import ./farm { Farm, Land, Paddock, example_farm }
+import ./helpers { type_a_dry_summer }
+import ./plan { example_plan }
+import ./setup { Setup }
 
 with test_tabs
 
@@ -49,4 +54,68 @@ test "at any width, each heading has its cells, and together they fill the diary
     expect (room - cells.sum(cell => cell.width)).abs() < 1.0
     expect (width, tab.overflows_horizontally(css(".jobs"))) == (width, false)
   }
+}
+
+// Her plan with any amount of hay allowed, and with the sheet of figures open.
+fn open_to_feed() -> BrowserTab {
+  tab = open_tab("/")
+  for step in ["100% hay", "Farm figures"] { tab.click(step) }
+  tab
+}
+
+fn entries(tab: BrowserTab) -> List<Text> {
+  (days, jobs) =
+    (tab.texts(css(".diary td:nth-child(1)")), tab.texts(css(".diary td:nth-child(2)")))
+  List.filled_by(days.size, at => "{days[at]}: {jobs[at]}")
+}
+
+test "each feeding comes just after its move" {
+  tab = open_to_feed()
+  tab.type("On 1 May", "600")
+  tab.type("Bales carried over", "5")
+  tab.click("Use these figures")
+  expect entries(tab)[1..7] == [
+    "1 May: Herd to Home Field, strip 1 of 2",
+    "1 May: Feed 2 bales in Home Field, strip 1 of 2",
+    "4 May: Herd to Home Field, strip 2 of 2",
+    "4 May: Feed 1 bale in Home Field, strip 2 of 2",
+    "6 May: Herd to Spring Bank",
+    "6 May: Feed 2 bales in Spring Bank",
+  ]
+  expect entries(tab).count(it => it.contains("Feed")) == 3
+}
+
+test "a cut is stacked before that day's move, and can be fed after it" {
+  tab = open_to_feed()
+  tab.type("Growth in Oak Piece", "10")
+  tab.click("Use these figures")
+  expect entries(tab).filter(it => it.starts_with("15 Jun")) == [
+    "15 Jun: Stack 55 bales from Long Meadow",
+    "15 Jun: Herd to Oak Piece, strip 1 of 2",
+    "15 Jun: Feed 1 bale in Oak Piece, strip 1 of 2",
+  ]
+}
+
+test "the download has a dry summer's feedings" {
+  tab = open_to_feed()
+  type_a_dry_summer(tab)
+  for step in ["Use these figures", "Download"] { tab.click(step) }
+  text = tab.downloads()[0].text()
+  feedings = text.lines().filter(line => line.contains("Feed"))
+  expect feedings.size == 16
+    and feedings[0] == `11 Aug,"Feed 2 bales in Long Meadow, strip 1 of 3",,`
+}
+
+test "a season with a move and a feeding every day is all on one page" {
+  lands = [Land { area: 30 }; 8]
+  bare = Farm { ..example_farm, lands, growth: [0; 5], opening_grass: 0, carried_over: 999 }
+  var plan = example_plan.after(:share(100))
+  for paddock in Paddock.all {
+    plan = plan.after(:days(paddock, 4)).after(:strips(paddock, 4))
+  }
+
+  tab = open_tab("/")
+  tab.store(:local, "setup", json.encode(Setup.checked(bare, plan) else panic("hay is enough")))
+  tab.reload()
+  expect tab.count(css(".diary tbody tr")) == 2 * 153 + 3
 }
