@@ -1,6 +1,6 @@
 .guide {
   display: grid;
-  grid-template-columns: repeat(auto-fit, minmax(260px, 1fr));
+  grid-template-columns: repeat(auto-fit, minmax(min(100%, 340px), 1fr));
   gap: 10px 28px;
   padding: 6px 16px;
   color: var(--muted-foreground);

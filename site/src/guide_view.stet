@@ -28,5 +28,18 @@ pub view Guide() {
       "June hay grows from 1 May to 10 June, and July hay from then to 20 July. The gate stays shut "
       "until the stubble has had its days of rest. A bale is {kilograms(kilograms_in_a_bale)}."
     </p>
+    <p>
+      <strong>"Feeding. "</strong>
+      "The herd eats the grass first. If a stay falls short, it's grazed bare and hay makes up the "
+      "rest, up to your share of that stay's need. That's rounded up to whole bales, which all leave "
+      "the barn on its first day, and what's left of a bale is lost. Hay changes no dates, and never "
+      "excuses unrested grass or a lack of water."
+    </p>
+    <p>
+      <strong>"The barn. "</strong>
+      "It starts with the bales carried over. A cut reaches it five days after mowing, on 15 June or "
+      "25 July, and can be fed that day. After 30 September it must hold the herd's daily appetite "
+      "for your weeks of winter, rounded up once to whole bales."
+    </p>
   </section>
 }
