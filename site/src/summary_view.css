@@ -32,6 +32,13 @@ dd { height: 26px; margin: 0; line-height: 26px }
 dd b { font-size: 19px; font-variant-numeric: tabular-nums }
 dd small { margin-left: 5px; color: var(--muted-foreground); font-size: 11px }
 
+/* The totals preview her figures, so they close up to stay clear of the sheet. */
+@media (min-width: 1231px) {
+  .beside-sheet { grid-template-columns: 630px minmax(0, 1fr) }
+  .beside-sheet dl { grid-template-columns: repeat(6, auto) }
+  .beside-sheet dd b { font-size: 16px }
+}
+
 @media (max-width: 1230px) { .summary { grid-template-columns: minmax(0, 1fr) } }
 @media (max-width: 860px) { dl { grid-template-columns: 1fr 1fr 1fr; padding: 0 14px } }
 @media (max-width: 560px) { dl { grid-template-columns: 1fr 1fr } }

@@ -86,3 +86,10 @@ test "the hay adds up in a dry summer, and with bales carried over" {
   tab.type("On 1 May", "600")
   expect hay(tab) == "49 bales, 5 bales, 49 bales"
 }
+
+test "on a laptop, the sheet of figures covers none of the totals" {
+  tab = open_tab("/")
+  tab.resize(1366, 768)
+  tab.click("Farm figures")
+  expect tab.bounding_box(css(".summary dl")).x >= tab.bounding_box(css("dialog")).width
+}
