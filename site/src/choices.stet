@@ -77,10 +77,21 @@ pub fn all_choices() -> List<Choice> {
 
   var choices = List<Choice>()
   for cows in 1..41 { choices.push(:cows(cows)) }
-  for fortnights in 0..13 { choices.push(:weeks(2 * fortnights)) }
+  for weeks in [0, 2, 4, 6, 8, 10, 12, 14, 16, 18, 20, 22, 24] { choices.push(:weeks(weeks)) }
+  prove every weeks: Weeks { choices.has(:weeks(weeks)) }
   for heifers in 0..40 { choices.push(:heifers(heifers)) }
   for days in 16..36 { choices.push(:rest(days)) }
-  for quarters in 0..5 { choices.push(:share(25 * quarters)) }
+  for share in [0, 25, 50, 75, 100] { choices.push(:share(share)) }
+  prove every share: Share { choices.has(:share(share)) }
+  choices + paddock_choices()
+}
+
+fn paddock_choices() -> List<Choice> {
+  claim every choice: Choice {
+    if choice is :place(_, _) | :strips(_, _) | :days(_, _) | :hay(_, _) { result.has(choice) }
+  }
+
+  var choices = List<Choice>()
   for paddock in Paddock.all {
     for place in 0..paddock_count { choices.push(:place(paddock, place)) }
     for strips in 1..5 { choices.push(:strips(paddock, strips)) }

@@ -22,7 +22,9 @@ pub fn jobs(season: Season) -> List<Job> {
       spare: totals.percent_spare(visit),
     })
 
-    if bales > 0 { found.push(Job { day, what: "Feed {words.bales_text(bales)} in {place}" }) }
+    if bales > 0 {
+      found.push(Job { day, what: "Feed {words.bales_text(bales)} in {place}" })
+    }
   }
 
   found.sorted_by(job => job.day)

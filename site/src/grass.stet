@@ -14,7 +14,7 @@ pub data Sward { since: Day, grass: Grass, cleared_by: Clearing }
 
 // A stay, with its grass. `found` and `left` are for a hectare. `offered` is all that the herd can
 // get from the strip, and `needed` is its appetite for the whole stay.
-pub data Visit { stay: Stay, sward: Sward, found: Grass, offered: Int, needed: Int, left: Grass }
+pub data Visit { stay: Stay, sward: Sward, found: Grass, offered: Size, needed: Size, left: Grass }
 
 // The percentage of the standing grass that gets eaten. The rest is trampled and fouled.
 pub table percent_eaten(strips: Strips) -> Int {
@@ -30,7 +30,9 @@ pub fn daily_appetite(farm: Farm, plan: Plan) -> Int {
 
 // The kilograms on a whole strip, when it has `grass` on each hectare.
 pub fn on_strip(farm: Farm, plan: Plan, paddock: Paddock, strip: Strip, grass: Grass) -> Int {
+  proved require strip < plan.usage(paddock).strips
   claim result == ledger.weight(farm, plan, paddock, strip, grass)
+  claim 0 <= result <= 300_000  // No paddock has 100 hectares.
 
   usage = plan.usage(paddock)
   days = days_on_first(usage, strip + 1) - days_on_first(usage, strip)
@@ -91,21 +93,27 @@ pub spec fn keeps_rest(plan: Plan, stays: [Stay], index: Int) -> Bool {
   }
 }
 
-// Whether the strip has as much grass standing on it as the herd eats there.
-pub spec fn has_enough_standing(farm: Farm, plan: Plan, visit: Visit) -> Bool {
-  ledger.weight(farm, plan, visit.stay.paddock, visit.stay.strip, visit.found)
+// Whether the strip has as much grass standing on it as the herd eats there, beside its `bales`.
+pub spec fn has_enough_standing(farm: Farm, plan: Plan, visit: Visit, bales: Int) -> Bool {
+  ledger.weight(farm, plan, visit.stay.paddock, visit.stay.strip, visit.found) + 250 * bales
     >= (plan.cows * farm.cow_appetite + plan.heifers * farm.heifer_appetite)
       * (visit.stay.to - visit.stay.from)
 }
 
 pub fn budget(farm: Farm, plan: Plan, stays: [Stay]) -> List<Visit> {
-  proved require round.are_in_order(stays)
-    and every stay in stays { round.is_open(farm, plan, stay) }
+  proved require round.are_in_order(stays) and every stay in stays {
+    round.is_open(farm, plan, stay) and stay.strip < plan.usage(stay.paddock).strips
+  }
+
   claim result.size == stays.size
   claim every at in 0..stays.size { result[at].stay == stays[at] }
   claim every at in 0..stays.size { result[at].is_rested(plan) == keeps_rest(plan, stays, at) }
   claim every visit in result {
-    if visit.has_enough_grass() { has_enough_standing(farm, plan, visit) }
+    every bales: Int {
+      if visit.offered + 250 * bales >= visit.needed {
+        has_enough_standing(farm, plan, visit, bales)
+      }
+    }
   }
 
   claim ledger.balances(farm, plan, result)
@@ -132,7 +140,13 @@ proof fn the_last_stay_decides(plan: Plan, stays: [Stay], earlier: [Visit]) {
 }
 
 fn visit_for(farm: Farm, plan: Plan, earlier: [Visit], stay: Stay) -> Visit {
-  claim if result.has_enough_grass() { has_enough_standing(farm, plan, result) }
+  proved require stay.strip < plan.usage(stay.paddock).strips
+  claim every bales: Int {
+    if result.offered + 250 * bales >= result.needed {
+      has_enough_standing(farm, plan, result, bales)
+    }
+  }
+
   claim result.stay == stay
   claim if round.is_open(farm, plan, stay) {
     result.is_rested(plan)

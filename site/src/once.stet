@@ -7,18 +7,19 @@ import ./round { Stay }
 import ./turns { days_before }
 
 // By the end of any stay, the herd has eaten no more from that strip all season than stood there on
-// 1 May, and grew there before it came. This relies on none of the figures that the budget reports.
-pub spec fn eat_only_what_grew(farm: Farm, plan: Plan, stays: [Stay]) -> Bool {
-  every at in 0..stays.size {
-    (paddock, strip) = (stays[at].paddock, stays[at].strip)
-    eaten_from(farm, plan, stays[..at + 1], paddock, strip)
-      <= ledger.weight(farm, plan, paddock, strip, ever_grown(farm, paddock, stays[at].from))
+// 1 May, and grew there before it came.
+pub spec fn eat_only_what_grew(farm: Farm, plan: Plan, visits: [Visit]) -> Bool {
+  every at in 0..visits.size {
+    (paddock, strip) = (visits[at].stay.paddock, visits[at].stay.strip)
+    eaten_from(farm, plan, visits[..at + 1], paddock, strip)
+      <= ledger.weight(farm, plan, paddock, strip, ever_grown(farm, paddock, visits[at].stay.from))
   }
 }
 
-spec fn eaten_from(farm: Farm, plan: Plan, stays: [Stay], paddock: Paddock, strip: Int) -> Int {
-  stays.sum(stay => if stay.paddock == paddock and stay.strip == strip {
-    appetite_for(farm, plan, stay)
+// The herd grazes its whole appetite, apart from any shortfall that the budget reports.
+spec fn eaten_from(farm: Farm, plan: Plan, visits: [Visit], paddock: Paddock, strip: Int) -> Int {
+  visits.sum(visit => if visit.stay.paddock == paddock and visit.stay.strip == strip {
+    min(appetite_for(farm, plan, visit.stay), visit.offered)
   } else {
     0
   })
@@ -29,11 +30,11 @@ spec fn ever_grown(farm: Farm, paddock: Paddock, day: Int) -> Int {
 }
 
 pub proof fn nothing_is_eaten_twice(farm: Farm, plan: Plan, stays: [Stay], visits: [Visit]) {
-  require are_all_fed(farm, plan, stays, visits)
-  claim eat_only_what_grew(farm, plan, stays)
+  require are_budgeted(farm, plan, stays, visits)
+  claim eat_only_what_grew(farm, plan, visits)
 
   prove every at in 0..stays.size {
-    eaten_from(farm, plan, stays[..at + 1], stays[at].paddock, stays[at].strip) <= ledger.weight(
+    eaten_from(farm, plan, visits[..at + 1], stays[at].paddock, stays[at].strip) <= ledger.weight(
       farm,
       plan,
       stays[at].paddock,
@@ -46,13 +47,11 @@ pub proof fn nothing_is_eaten_twice(farm: Farm, plan: Plan, stays: [Stay], visit
   }
 }
 
-pub spec fn are_all_fed(farm: Farm, plan: Plan, stays: [Stay], visits: [Visit]) -> Bool {
+pub spec fn are_budgeted(farm: Farm, plan: Plan, stays: [Stay], visits: [Visit]) -> Bool {
   visits.size == stays.size
     and round.are_in_order(stays)
     and ledger.balances(farm, plan, visits)
-    and every at in 0..stays.size {
-      visits[at].stay == stays[at] and visits[at].offered >= visits[at].needed
-    }
+    and every at in 0..stays.size { visits[at].stay == stays[at] }
 }
 
 // Whether `kilograms` can be had from a strip that has `grass` on each hectare, with no rounding.
@@ -88,7 +87,7 @@ spec fn is_accounted_for(
 ) -> Bool {
   require 0 <= count <= stays.size and count <= visits.size
 
-  eaten = eaten_from(farm, plan, stays[..count], paddock, strip)
+  eaten = eaten_from(farm, plan, visits[..count], paddock, strip)
   last = visits[..count].last_where(
     visit => visit.stay.paddock == paddock and visit.stay.strip == strip
   ) else return eaten == 0
@@ -105,7 +104,7 @@ proof fn holds_for_the_first(
   paddock: Paddock,
   strip: Int,
 ) {
-  require are_all_fed(farm, plan, stays, visits) and 0 <= count <= stays.size
+  require are_budgeted(farm, plan, stays, visits) and 0 <= count <= stays.size
   claim is_accounted_for(farm, plan, stays, visits, count, paddock, strip)
 
   if count > 0 {
@@ -117,7 +116,7 @@ proof fn holds_for_the_first(
 }
 
 proof fn holds_for_one_more(farm: Farm, plan: Plan, stays: [Stay], visits: [Visit], at: Int) {
-  require are_all_fed(farm, plan, stays, visits) and 0 <= at < stays.size
+  require are_budgeted(farm, plan, stays, visits) and 0 <= at < stays.size
 
   spec paddock = stays[at].paddock
   spec strip = stays[at].strip
@@ -125,11 +124,11 @@ proof fn holds_for_one_more(farm: Farm, plan: Plan, stays: [Stay], visits: [Visi
   require is_accounted_for(farm, plan, stays, visits, at, paddock, strip)
 
   claim is_accounted_for(farm, plan, stays, visits, at + 1, paddock, strip)
-  claim eaten_from(farm, plan, stays[..at + 1], paddock, strip)
+  claim eaten_from(farm, plan, visits[..at + 1], paddock, strip)
     <= ledger.weight(farm, plan, paddock, strip, ever_grown(farm, paddock, stays[at].from))
 
   visit = visits[at]
-  eaten = eaten_from(farm, plan, stays[..at], paddock, strip)
+  eaten = eaten_from(farm, plan, visits[..at], paddock, strip)
   supply = ever_grown(farm, paddock, visit.stay.from)
   (size, whole) = (extent(farm, plan, paddock, strip), 10 * plan.usage(paddock).days)
   prove ledger.finds_what_grew_back(farm, plan, visits[..at], visit)
@@ -147,9 +146,10 @@ proof fn holds_for_one_more(farm: Farm, plan: Plan, stays: [Stay], visits: [Visi
   prove ledger.weight(farm, plan, paddock, strip, visit.found) == visit.found * size / whole
   prove visit.found * size / whole >= 0
   prove visit.offered <= visit.found * size / whole
-  a_meal_comes_off_the_sward(visit.found, visit.offered, visit.needed, visit.left, size, whole)
-  meals_add_up(eaten, gone, visit.needed, visit.found, visit.left, supply, size, whole)
-  prove eaten_from(farm, plan, stays[..at + 1], paddock, strip) == eaten + visit.needed
+  meal = min(visit.needed, visit.offered)
+  a_meal_comes_off_the_sward(visit.found, visit.offered, meal, visit.left, size, whole)
+  meals_add_up(eaten, gone, meal, visit.found, visit.left, supply, size, whole)
+  prove eaten_from(farm, plan, visits[..at + 1], paddock, strip) == eaten + meal
 }
 
 proof fn growth_is_counted_once(farm: Farm, paddock: Paddock, until: Int, from: Int, to: Int) {

@@ -43,7 +43,7 @@ spec fn are_about_feed(changes: [Choice]) -> Bool {
 }
 
 pub spec fn least_demanding(plan: Plan) -> Plan {
-  plan.after(:heifers(0)).after(:share(100)).after(:cows(1)).after(:weeks(0))
+  plan.after(:share(100)).after(:heifers(0)).after(:cows(1)).after(:weeks(0))
 }
 
 pub fn refit_for(farm: Farm, plan: Plan) -> Refit? {
@@ -96,27 +96,33 @@ fn needed_changes(farm: Farm, plan: Plan) -> List<Choice>? {
   }
 
   claim if result is some(changes) and changes.size > 1 {
-    every change in changes { not is_needless(farm, plan, changes, change) }
+    every change in changes {
+      not works(farm, after_all(plan, changes).after(plan.chosen(change.setting())))
+    }
   }
 
   claim if result is some(changes) { works(farm, after_all(plan, changes)) }
   claim if works(farm, least_demanding(plan)) { result is not none }
+  claim if works(farm, plan.after(:heifers(0)).after(:cows(1))) { result is not none }
 
   if gentlest_first(plan).first_where(change => works(farm, plan.after(change))) is some(change) {
     return [change]
   }
 
-  lists = orders_of_giving_way().filter_map(first => several_changes(farm, plan, first))
+  orders = orders_of_giving_way()
+  prove identical(after_all(plan, orders[0]), plan.after(:heifers(0)).after(:cows(1)))
+  proof changes_make_one_plan(plan, orders[2], least_demanding(plan))
+  lists = orders.filter_map(first => several_changes(farm, plan, first))
   lists.min_by(changes => changes.sum(change => upheaval(plan, change)))
 }
 
 // The earlier a change comes, the more that setting gives way. No one order is always the gentlest:
-// hay comes between the second heifer and the third, and weeks may cost more than cattle or less.
+// two heifers go sooner than more hay is fed, and weeks may cost more than cattle or less.
 fn orders_of_giving_way() -> List<List<Choice>> {
   [
-    [:heifers(0), :share(100), :cows(1), :weeks(0)],
+    [:heifers(0), :cows(1)],
+    [:heifers(0), :weeks(0), :cows(1)],
     [:share(100), :heifers(0), :cows(1), :weeks(0)],
-    [:heifers(0), :share(100), :weeks(0), :cows(1)],
     [:share(100), :weeks(0), :heifers(0), :cows(1)],
   ]
 }
@@ -125,7 +131,8 @@ fn several_changes(farm: Farm, plan: Plan, first: List<Choice>) -> List<Choice>?
   proved require are_about_feed(first)
   claim if result is some(changes) {
     are_separate(changes) and works(farm, after_all(plan, changes)) and every change in changes {
-      not plan.has(change) and not is_needless(farm, plan, changes, change)
+      not plan.has(change)
+        and not works(farm, after_all(plan, changes).after(plan.chosen(change.setting())))
     }
   }
 
@@ -220,7 +227,7 @@ fn softened(farm: Farm, plan: Plan, take changes: List<Choice>) -> List<Choice> 
 
 fn after_all(plan: Plan, changes: [Choice]) -> Plan {
   claim if changes is [only] { identical(result, plan.after(only)) }
-  claim if changes is [a, b, c, d] { identical(result, plan.after(a).after(b).after(c).after(d)) }
+  claim if changes is [first, second] { identical(result, plan.after(first).after(second)) }
   claim if changes.size == 1 or are_separate(changes) {
     differs_only_by(plan, result, changes) and every change in changes { result.has(change) }
   }

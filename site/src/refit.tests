@@ -71,7 +71,7 @@ test "Far Ley keeps its days when longer turns in Home Field are enough" {
 test "a farm with one tiny paddock has a plan" {
   var farm = example_farm
   farm.lands[Int(Paddock.mill_close)].area = 1
-  expect changes_for(farm) is some([:heifers(0), :share(100), :cows(3)])
+  expect changes_for(farm) is some([:share(100), :heifers(0), :cows(3)])
 
   // Its turn is cut short only once the herd can give no more, and the barn can't help in May.
   farm.cow_appetite = 30
@@ -133,7 +133,7 @@ test "with no grass on 1 May, she's offered the herd that her carried bales can 
   var farm = Farm { ..example_farm, opening_grass: 0, carried_over: 1 }
   plan = example_plan.after(:weeks(4))
   found = refit_for(farm, plan) else panic("one cow can live on hay")
-  expect found.changes == [:heifers(0), :share(100), :cows(5)]
+  expect found.changes == [:share(100), :heifers(0), :cows(5)]
 
   // With no cuts, nothing is left for winter either.
   uncut = plan.after(:hay(:long_meadow, :no_cut))

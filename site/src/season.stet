@@ -8,6 +8,7 @@ import ./ledger
 import ./once
 import ./plan { Plan }
 import ./round { Round }
+import ./stock
 import ./turns
 
 pub type Fault =
@@ -42,13 +43,20 @@ pub fn Season.is_bad_stay(self, at: Int) -> Bool {
 
 // What it means for a season to work, in the brief's terms.
 pub spec fn keeps_the_rules(farm: Farm, plan: Plan, season: Season) -> Bool {
-  stays = season.round.stays
+  has_a_sound_round(farm, plan, season.round.stays)
+    and (every at in 0..season.visits.size { eats_its_fill(season.visits, season.barn, at) })
+    and stock.lasts_the_winter(farm, plan, season.barn)
+}
+
+pub spec fn has_a_sound_round(farm: Farm, plan: Plan, stays: [round.Stay]) -> Bool {
   (every day in 0..season_days { stays.count(it => it.covers(day)) == 1 })
     and (every stay in stays { round.is_open(farm, plan, stay) })
     and (every paddock in Paddock.all { plan.usage(paddock).strips <= plan.usage(paddock).days })
     and (every at in 0..stays.size { grass.keeps_rest(plan, stays, at) })
-    and (every at in 0..season.visits.size { is_fed(season.visits, season.barn, at) })
-    and season.barn.left() >= barn.bales_for_winter(farm, plan)
+}
+
+spec fn eats_its_fill(visits: [Visit], stored: Barn, at: Int) -> Bool {
+  visits[at].offered + 250 * stored.rations[at] >= visits[at].needed
 }
 
 // Whether the fault is one that the season really has, with no bad stay before it.
@@ -66,20 +74,29 @@ pub spec fn is_its_first_fault(
       are_good(plan, visits, stored, visits.size) and day == end and end < season_days
     :short_for_winter => are_good(plan, visits, stored, visits.size)
       and end == season_days
-      and stored.left() < barn.bales_for_winter(farm, plan)
+      and not stock.lasts_the_winter(farm, plan, stored)
     else => any at in 0..visits.size {
-      are_good(plan, visits, stored, at) and is_fault_of_stay(plan, visits, stored, at, fault)
+      are_good(plan, visits, stored, at) and is_fault_of_stay(farm, plan, visits, stored, at, fault)
     }
   }
 }
 
 // Whether the first `count` stays are all rested and fed.
 spec fn are_good(plan: Plan, visits: [Visit], stored: Barn, count: Int) -> Bool {
-  every at in 0..count { visits[at].is_rested(plan) and is_fed(visits, stored, at) }
+  every at in 0..count {
+    visits[at].is_rested(plan) and eats_its_fill(visits, stored, at)
+  }
 }
 
 // Within a stay, the order is rest, her share, and then the barn.
-spec fn is_fault_of_stay(plan: Plan, visits: [Visit], stored: Barn, at: Int, fault: Fault) -> Bool {
+spec fn is_fault_of_stay(
+  farm: Farm,
+  plan: Plan,
+  visits: [Visit],
+  stored: Barn,
+  at: Int,
+  fault: Fault,
+) -> Bool {
   visit = visits[at]
   is_allowed = 100 * (visit.needed - visit.offered) <= plan.share * visit.needed
   match fault {
@@ -88,7 +105,7 @@ spec fn is_fault_of_stay(plan: Plan, visits: [Visit], stored: Barn, at: Int, fau
     :out_of_hay(named, in_barn) => named == visit
       and visit.is_rested(plan)
       and is_allowed
-      and in_barn == stored.holds(visit.stay.from, at)
+      and in_barn == stock.on_hand(farm, visits, stored, at)
       and visit.offered + 250 * in_barn < visit.needed
     else => false
   }
@@ -128,23 +145,45 @@ pub fn forecast(farm: Farm, plan: Plan) -> Season {
   // No stay escapes the budget, and a working plan never counts on grass that isn't there.
   claim result.visits.map(visit => visit.stay) == result.round.stays
   claim if result.fault is none {
-    every visit in result.visits { grass.has_enough_standing(farm, plan, visit) }
+    every at in 0..result.visits.size {
+      grass.has_enough_standing(farm, plan, result.visits[at], result.barn.rations[at])
+    }
   }
 
   // Each stay finds what was last left on its strip, and what has grown there since.
   claim ledger.balances(farm, plan, result.visits)
 
-  // So a working plan never has the same grass eaten twice.
-  claim if result.fault is none { once.eat_only_what_grew(farm, plan, result.round.stays) }
+  // So the same grass is never eaten twice.
+  claim once.eat_only_what_grew(farm, plan, result.visits)
+
+  // The barn gets each of her cuts, and each stay gets the hay that the rule gives it.
+  claim stock.are_her_cuts(plan, result.barn.cuts)
+    and result.barn.rations.size == result.visits.size
+  claim stock.follows_the_rule(farm, plan, result.visits, result.barn)
+
+  // No bale is fed twice or too soon, and none goes missing, even in a plan that's only being
+  // tried.
+  claim stock.is_never_overdrawn(farm, result.visits, result.barn)
+  claim result.barn.carried_over == farm.carried_over
+  claim stock.left_over(farm, result.barn) == stock.balance(result.barn)
+
+  // In a working plan, grass is never less of a stay's diet than she has asked for.
+  claim if result.fault is none {
+    every visit in result.visits { 100 * visit.offered >= (100 - plan.share) * visit.needed }
+  }
+
+  // With no hay to feed or to keep, a plan is judged by its grass alone.
+  claim if plan.share == 0 and plan.weeks == 0 {
+    (result.fault is none)
+      == (has_a_sound_round(farm, plan, result.round.stays)
+        and every visit in result.visits { visit.offered >= visit.needed })
+  }
 
   walked = round.walk(farm, plan)
   visits = grass.budget(farm, plan, walked.stays)
   stored = barn.budget(farm, plan, visits)
   fault = first_fault(farm, plan, visits, stored, walked.end)
-  prove if fault is none { once.eat_only_what_grew(farm, plan, walked.stays) } by {
-    once.nothing_is_eaten_twice(farm, plan, walked.stays, visits)
-  }
-
+  proof once.nothing_is_eaten_twice(farm, plan, walked.stays, visits)
   Season { farm, plan, round: walked, visits, barn: stored, fault }
 }
 
@@ -159,12 +198,17 @@ pub fn works(farm: Farm, plan: Plan) -> Bool {
 }
 
 fn first_fault(farm: Farm, plan: Plan, visits: [Visit], stored: Barn, end: Day) -> Fault? {
+  proved require stored.carried_over == farm.carried_over
+    and stored.rations.size == visits.size
+    and stock.follows_the_rule(farm, plan, visits, stored)
+    and stock.is_never_overdrawn(farm, visits, stored)
+    and stock.balance(stored) == stock.left_over(farm, stored)
   claim if result is some(fault) { is_its_first_fault(farm, plan, visits, stored, end, fault) }
   claim (result is none)
     == (end == season_days
       and (every paddock in Paddock.all { plan.usage(paddock).strips <= plan.usage(paddock).days })
       and are_good(plan, visits, stored, visits.size)
-      and stored.left() >= barn.bales_for_winter(farm, plan))
+      and stock.lasts_the_winter(farm, plan, stored))
 
   for paddock in Paddock.all {
     if plan.usage(paddock).strips > plan.usage(paddock).days { return :too_many_strips(paddock) }
