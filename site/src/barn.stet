@@ -9,7 +9,7 @@ import ./plan { Plan }
 import ./stock
 
 pub const kilograms_in_a_bale = 250
-pub const days_to_dry = 5
+const days_to_dry = 5
 
 // That's more than four strips would give, if each were the largest paddock with the tallest grass.
 const largest_cut = 4800
@@ -68,6 +68,7 @@ pub fn budget(farm: Farm, plan: Plan, visits: [Visit]) -> Barn {
   claim stock.balance(result) == stock.left_over(farm, result) and stock.balance(result) >= 0
 
   var barn = Barn { carried_over: farm.carried_over, cuts: harvest(farm, plan, visits) }
+  barn.rations.reserve(visits.size)
   for at, visit in visits {
     invariant at == 0
       or barn.rations.sum() <= stock.brought_in(farm, barn.cuts, visits[at - 1].stay.from)
@@ -115,7 +116,7 @@ fn harvest(farm: Farm, plan: Plan, visits: [Visit]) -> List<Cut> {
 
 // A crop is what each strip had as the gate was shut, and all that it has grown since.
 fn bales_from(farm: Farm, plan: Plan, visits: [Visit], paddock: Paddock, crop: Crop) -> Yield {
-  earlier = visits.filter(visit => visit.stay.paddock == paddock and visit.stay.to <= crop.shut)
+  earlier = visits[..visits.count(visit => visit.stay.to <= crop.shut)]
   var weight = 0
   for strip in 0..plan.usage(paddock).strips {
     invariant 0 <= weight <= 300_000 * strip

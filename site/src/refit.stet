@@ -109,22 +109,26 @@ fn needed_changes(farm: Farm, plan: Plan) -> List<Choice>? {
     return [change]
   }
 
-  orders = orders_of_giving_way()
+  orders = orders_of_giving_way(plan)
   prove identical(after_all(plan, orders[0]), plan.after(:heifers(0)).after(:cows(1)))
-  proof changes_make_one_plan(plan, orders[2], least_demanding(plan))
+  proof changes_make_one_plan(plan, orders[1], least_demanding(plan))
   lists = orders.filter_map(first => several_changes(farm, plan, first))
   lists.min_by(changes => changes.sum(change => upheaval(plan, change)))
 }
 
 // The earlier a change comes, the more that setting gives way. No one order is always the gentlest:
 // two heifers go sooner than more hay is fed, and weeks may cost more than cattle or less.
-fn orders_of_giving_way() -> List<List<Choice>> {
-  [
+fn orders_of_giving_way(plan: Plan) -> List<List<Choice>> {
+  var orders: List<List<Choice>> = [
     [:heifers(0), :cows(1)],
-    [:heifers(0), :weeks(0), :cows(1)],
     [:share(100), :heifers(0), :cows(1), :weeks(0)],
-    [:share(100), :weeks(0), :heifers(0), :cows(1)],
   ]
+  if plan.weeks > 0 {
+    orders.push([:heifers(0), :weeks(0), :cows(1)])
+    orders.push([:share(100), :weeks(0), :heifers(0), :cows(1)])
+  }
+
+  orders
 }
 
 fn several_changes(farm: Farm, plan: Plan, first: List<Choice>) -> List<Choice>? {
