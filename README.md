@@ -10,11 +10,11 @@ It's written in Stet, whose pages are experimental. It has no server, and has on
 
 ## Using it
 
-- **Choose** the herd and its rest period, and each paddock's place, strips, days and hay. The herd is any number of cows from 1 to 40, and of heifers from 0 to 39. Rows can also be dragged.
-- **Point at an option,** or reach it with the arrow keys, to preview it on the calendar. There, taller green is more grass, and it darkens once it has rested.
+- **Choose** the herd, its rest period, the hay in its diet and its weeks of winter hay, and each paddock's place, strips, days and hay. The herd is any number of cows from 1 to 40, and of heifers from 0 to 39. Rows can also be dragged.
+- **Point at an option,** or reach it with the arrow keys, to preview it on the calendar. There, taller green is more grass, and it darkens once it has rested. A round bale marks a stay that gets hay.
 - **Select a struck option** to see what would go wrong, which of your choices are in its way, and one change that would free it. Point at the offer's button, or Tab to it, to preview both.
-- **Farm figures** has the growth, appetites, areas and water dates, to replace with your own. Grass is counted above the stubble. Appetites are in whole kilograms, and the sheet says to round them up. While a figure is blank or mistyped, the sheet says what it needs and gives no verdict, and the calendar shows your earlier figures.
-- **The map** plays the season through, and gives each day's rest and grass under its slider. **The diary** lists every move, to download. A phone shows just its dates and jobs, and the download has the rest and spare grass too.
+- **Farm figures** has the growth, appetites, areas, water dates and bales carried over, to replace with your own. Grass is counted above the stubble. Appetites are in whole kilograms, and the sheet says to round them up. While a figure is blank or mistyped, the sheet says what it needs and gives no verdict, and the calendar shows your earlier figures.
+- **The map** plays the season through, and gives each day's rest, grass and bales under its slider. **The diary** lists every move, cut, stacking and feeding, to download. A phone shows just its dates and jobs, and the download has the rest and spare grass too.
 
 The plan is kept in the browser alone, and the diary's download is your copy. Clearing the browser's data loses the plan, and a crash can lose the last minute's changes. Each change, even "Start over", can be undone until you reload, or until another tab changes the plan. A tab that has missed such a change catches up and says so, in place of saving. An open sheet takes up another tab's figures, apart from those that you've changed in it, and the browser asks before a reload would lose those.
 
@@ -33,16 +33,19 @@ The plan is kept in the browser alone, and the diary's download is your copy. Cl
 
 - **An option is judged with her other choices as they stand.** One that would work only after some other change is struck, and that change is what's offered.
 - **New figures may break her plan.** They then stay a draft until she accepts the listed changes with them.
-- **She gets one list of changes.** It's a single change if one will do, and otherwise the herd gives way first. So it may carry fewer cattle than the farm could: with 250 kg on 1 May she's offered 1 cow beside her 12 heifers, though 7 cows and 1 heifer work too. Whenever it lowers her cows or heifers, and only then, the sheet says that other turns, strips or hay may carry more.
-- **Figures for which no working plan is found can be previewed, but not kept.** The search tries every single change, and goes down to one cow and no heifers before it gives up. It tries only some combinations, so it can miss a plan: 15 kg on 1 May is turned away, though one cow with 2 days in Home Field would work.
+- **She gets one list of changes.** It's a single change if one will do, and otherwise the gentlest of a few lists in which her share of hay, her herd and her winter weeks give way first. So it may carry fewer cattle than the farm could: with 250 kg on 1 May she's offered 1 cow beside her 12 heifers, though 7 cows and 1 heifer work too. Whenever it lowers her cows or heifers, and only then, the sheet says that other turns, strips or hay may carry more.
+- **Figures for which no working plan is found can be previewed, but not kept.** The search tries every single change, and goes down to one cow, no heifers, 100% hay and no winter weeks before it gives up. It tries only some combinations, so it can miss a plan: 15 kg on 1 May is turned away, though one cow with 2 days in Home Field would work.
 - **A paddock that would be dry or shut up on any day of its turn is passed by.** Only the end of the season cuts a turn short. A small change can therefore add or drop a whole turn, so that with July hay from Oak Piece, 18 days of rest is struck though 22 works.
 - **Rest is counted for each strip,** from the day that the herd leaves it or it's mown. Its share of the paddock is its share of the days.
 - **A strip needs at least a whole day.** More strips than days is struck, even in a paddock that's never grazed.
 - **A hay paddock stays shut until its stubble has rested.** So even a shorter rest, or giving up a cut, can be struck, if it shifts the herd's turns onto worse dates.
 - **A paddock's place is just its order among the rest.** Moving one renumbers those that it passes, but they keep their order. So Top Moor 1st and then Far Ley 2nd leaves Far Ley 2nd, and the reverse leaves it 3rd.
 - **An explanation is about the first thing that goes wrong.** The calendar marks every bad stay, and an offer mends them all.
+- **In the preview of a plan that fails,** a stay that her share or the barn can't cover gets no hay at all, so those bales are still there for later stays and for the totals.
+- **When offers tie,** two cows fewer comes just before two weeks less of winter hay, and both come before six heifers fewer.
+- **The note about water** follows a sentence about rest or grass, and not one about the barn.
 
-The grass model is a simple one, and the foot of the page spells it out. It hasn't been checked against a real farm. Its trampling losses and hay dates are fixed.
+The grass model is a simple one, and the foot of the page spells it out. It hasn't been checked against a real farm. Its trampling losses and hay dates are fixed. A bale's 250 kg count as dry matter, and none is lost in mowing or storage.
 
 ## The rules, and how they're checked
 
@@ -50,11 +53,12 @@ The grass model is a simple one, and the foot of the page spells it out. It hasn
 |-|-|-|
 | The herd has exactly one watered place each day | Any plan that she has accepted has just one stay on each of the 153 days, in a paddock that has water that day (`setup`, `season`, `round`) | |
 | The round is the one that she planned | The stays follow her order, days and strips. A paddock is passed by exactly when it would be dry or shut on some day of its turn. The herd is stranded only when a turn is over and all eight are (`round`, `turns`) | |
-| An option is available exactly when the season works with it | The blocked options, and those that are refused, are exactly those with which the season fails, for odd herds as for even. That depends only on the present figures and plan (`setup`). Choices for two different settings give the same plan in either order, unless both move a paddock (`plan`) | That the grid strikes those options |
-| Cattle never go onto unrested or insufficient grass | A season works exactly when every day has its place, no paddock has more strips than days, no strip is grazed again within the rest period, and each stay offers what the herd needs (`season`, `grass`). In any plan, cattle are never in a standing crop or on unrested stubble (`hay`) | |
-| Grass is counted once | Each stay finds just what the herd, the mower or the winter last left on its strip, plus what has grown since, up to the limit. It's offered what isn't trampled, and leaves the share that it doesn't need (`ledger`). In a working plan, all that has been eaten from a strip is never more than stood there on 1 May and has grown since (`once`) | |
-| A struck option says what blocks it | The fault that's explained is a real one, and a bad stay or a stranding has no bad stay before it (`season`). The choices named include the one that the fix would change, and never the one that she's changing (`explain`) | Which other choices are named, that the reason beside each is true, and a bad stay's own sentence. Tests work these out again from the herd's stays, on generated farms and plans. A stranded herd's date is tested for each day on which the water could give out, and its reasons by examples |
-| A single change is offered if there is one | Every fix that's found makes the season work with the wanted option, and one is found for every other setting that has one (`fixes`). New figures call for just one change whenever one would do. If they call for several, the season fails with any one of them taken back. They're never turned away if her plan would work with one cow and no heifers (`refit`) | Which fix comes first, how it's worded, whether any other plan that needs several changes is found, and when she's told that the farm may carry more |
+| An option is available exactly when the season works with it | The blocked options, and those that are refused, are exactly those with which the season fails, for odd herds as for even, and winter's hay included. That depends only on the present figures and plan (`setup`). Choices for two different settings give the same plan in either order, unless both move a paddock (`plan`) | That the grid strikes those options |
+| Cattle never go onto unrested or insufficient grass | A season works exactly when every day has its place, no paddock has more strips than days, no strip is grazed again within the rest period, each stay's grass and hay meet the herd's need, and what's left lasts her weeks of winter. With 0% and 0 weeks, it works exactly when it would on grass alone (`season`, `grass`). In any plan, cattle are never in a standing crop or on unrested stubble (`hay`) | |
+| Grass is counted once | Each stay finds just what the herd, the mower or the winter last left on its strip, plus what has grown since, up to the limit. It's offered what isn't trampled, and leaves the share that it doesn't need (`ledger`). All that has been grazed from a strip, which is the herd's appetite less any shortfall, is never more than stood there on 1 May and has grown since (`once`) | |
+| No bale is fed twice, or before it's in the barn | In any plan, the barn gets each of her cuts once, five days after mowing. A stay gets the fewest bales that make up its shortfall if her share and the barn allow, and otherwise none. All that's been fed by any stay had come in by its first day. What's left after 30 September is the bales carried over and made, less those fed (`stock`, `barn`, `season`) | How many bales a cut gives, which is compared with the calendar and the day-by-day model. |
+| A struck option says what blocks it | The fault that's explained is a real one, and a bad stay or a stranding has no bad stay before it. Within a stay it's rest, her share and then the barn, and winter is blamed only if nothing else is wrong (`season`). The choices named include the one that the fix would change, and never the one that she's changing (`explain`) | Which other choices are named, that the reason beside each is true, and a bad stay's own sentence. Tests work these out again from the herd's stays, on generated farms and plans. A stranded herd's date is tested for each day on which the water could give out, and its reasons and winter's sentence by examples |
+| A single change is offered if there is one | Every fix that's found makes the season work with the wanted option, and one is found for every other setting that has one (`fixes`). New figures call for just one change whenever one would do. If they call for several, the season fails with any one of them taken back. They're never turned away if her plan would work with one cow and no heifers, either with 100% hay and no winter weeks or with those as she has set them (`refit`) | Which fix comes first, how it's worded, whether any other plan that needs several changes is found, and when she's told that the farm may carry more |
 | Nothing changes without her accepting it | A choice changes only its own setting, a refused one changes nothing, and an accepted offer makes just its two changes (`plan`, `setup`). New figures leave a plan alone if it still works. Otherwise they make every listed change and no other, and if a paddock moves, the rest keep their order (`refit`) | That the page makes changes only when she asks, shows the whole list above its button, and doesn't save over another tab's change. That it reads the figures as she typed them, and names any that it can't |
 
 It's also proved that working out a season, the blocked options, the fixes or the changes for new figures always ends, and never panics. The other proofs are about calls that return. All that the page draws, its totals, saving and undo are only tested. A saved plan is checked each time that it's loaded.
@@ -65,8 +69,8 @@ The proofs show that the page keeps to its grass model, and not that real grass 
 
 It's in site/src.
 
-- **Rules,** with no vars or views: `dates`, `farm`, `choices`, `plan`, `round`, `grass`, `season`, `setup`, `fixes` and `refit`, each of which builds on those before it.
-- **What the claims judge those by:** `hay`, `turns`, `ledger` and `once`, which never run. They give the hay dates, the months and the trampling losses again on purpose, so a change to the model has to be made there too.
+- **Rules,** with no vars or views: `dates`, `farm`, `choices`, `plan`, `round`, `grass`, `barn`, `season`, `setup`, `fixes` and `refit`, each of which builds on those before it.
+- **What the claims judge those by:** `hay`, `turns`, `ledger`, `once` and `stock`, which never run. They give the hay dates, a bale's weight, the months and the trampling losses again on purpose, so a change to the model has to be made there too.
 - **What's said and drawn about them,** also as plain functions: `explain`, `words`, `entries`, `timeline`, `totals`, `diary` and `sketch`.
 - **State:** `planner`, `preview` and `playhead`.
 - **Views:** `app`, and the files that end in `_view`.
