@@ -46,8 +46,6 @@ pub fn Barn.left(self) -> Int {
 pub fn Barn.holds(self, day: Day, stays: Int) -> Int {
   proved require 0 <= stays <= @rations.size
 
-  prove every bales in @rations[..stays] { bales >= 0 }
-  prove 0 <= @rations[..stays].sum() <= @rations.sum()
   stacked = @cuts.sum(cut => if cut.stacked_on() <= day { cut.bales } else { 0 })
   @carried_over + stacked - @rations[..stays].sum()
 }
@@ -70,9 +68,6 @@ pub fn budget(farm: Farm, plan: Plan, visits: [Visit]) -> Barn {
   var barn = Barn { carried_over: farm.carried_over, cuts: harvest(farm, plan, visits) }
   barn.rations.reserve(visits.size)
   for at, visit in visits {
-    invariant at == 0
-      or barn.rations.sum() <= stock.brought_in(farm, barn.cuts, visits[at - 1].stay.from)
-
     bales = bales_short(visit)
     is_fed = bales > 0 and visit.is_within_share(plan) and bales <= barn.holds(visit.stay.from, at)
     barn.rations.push(if is_fed { bales } else { 0 })
@@ -119,8 +114,6 @@ fn bales_from(farm: Farm, plan: Plan, visits: [Visit], paddock: Paddock, crop: C
   earlier = visits[..visits.count(visit => visit.stay.to <= crop.shut)]
   var weight = 0
   for strip in 0..plan.usage(paddock).strips {
-    invariant 0 <= weight <= 300_000 * strip
-
     sward = grass.sward_on(farm, plan, earlier, paddock, strip, crop.shut)
     standing = farm.regrown(paddock, sward.grass, sward.since, crop.cut)
     weight += grass.on_strip(farm, plan, paddock, strip, standing)

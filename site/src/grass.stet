@@ -120,6 +120,7 @@ pub fn budget(farm: Farm, plan: Plan, stays: [Stay]) -> List<Visit> {
 
   var visits = List<Visit>()
   for stay in stays {
+    // Only the last stay on the strip is looked at, which is enough for the rest period.
     proof the_last_stay_decides(plan, stays, visits)
     visits.push(visit_for(farm, plan, visits, stay))
   }
