@@ -14,6 +14,8 @@ It's written in Stet, whose pages are experimental. It has no server, and has on
 - **Point at an option,** or reach it with the arrow keys, to preview it on the calendar. There, taller green is more grass, and it darkens once it has rested. A round bale marks a stay that gets hay.
 - **Select a struck option** to see what would go wrong, which of your choices are in its way, and one change that would free it. Point at the offer's button, or Tab to it, to preview both.
 - **Farm figures** has the growth, appetites, areas, water dates and bales carried over, to replace with your own. Grass is counted above the stubble. Appetites are in whole kilograms, and the sheet says to round them up. While a figure is blank or mistyped, the sheet says what it needs and gives no verdict, and the calendar shows your earlier figures.
+- **"Fill in the made-up figures",** in that sheet, fills every field as if you had typed them, blank or mistyped ones too. They're a draft like any other, until you use them.
+- **"Start over"** asks first, then puts back the example's plan and keeps your farm figures. The plan is everything in the grid, and the figures are everything in Farm figures, bales carried over included. It never changes a figure, and one Undo brings back exactly the plan that you had.
 - **The map** plays the season through, and gives each day's rest, grass and bales under its slider. **The diary** lists every move, cut, stacking and feeding, to download. A phone shows just its dates and jobs, and the download has the rest and spare grass too.
 
 The plan is kept in the browser alone, and the diary's download is your copy. Clearing the browser's data loses the plan, and a crash can lose the last minute's changes. Each change, even "Start over", can be undone until you reload, or until another tab changes the plan. A tab that has missed such a change catches up and says so, in place of saving. An open sheet takes up another tab's figures, apart from those that you've changed in it, and the browser asks before a reload would lose those.
@@ -35,6 +37,8 @@ The plan is kept in the browser alone, and the diary's download is your copy. Cl
 - **New figures may break her plan.** They then stay a draft until she accepts the listed changes with them.
 - **She gets one list of changes.** It's a single change if one will do, and otherwise the gentlest of a few lists in which her share of hay, her herd and her winter weeks give way first. So it may carry fewer cattle than the farm could: with 250 kg on 1 May she's offered 1 cow beside her 12 heifers, though 7 cows and 1 heifer work too. Whenever it lowers her cows or heifers, and only then, the sheet says that other turns, strips or hay may carry more.
 - **Figures for which no working plan is found can be previewed, but not kept.** The search tries every single change, and goes down to one cow, no heifers, 100% hay and no winter weeks before it gives up. It tries only some combinations, so it can miss a plan: 15 kg on 1 May is turned away, though one cow with 2 days in Home Field would work.
+- **The example's plan may not work with her figures.** "Start over?" then says why, and lists the changes that the example's plan would come with, which are found as they are for new figures. "Use the example plan" accepts them too. If none are found, it says so, that button is disabled, and she keeps her plan.
+- **Starting over is always one step to undo,** even if she had the example's plan already. Otherwise Undo would take back the change before it, which could be her figures.
 - **A paddock that would be dry or shut up on any day of its turn is passed by.** Only the end of the season cuts a turn short. A small change can therefore add or drop a whole turn, so that with July hay from Oak Piece, 18 days of rest is struck though 22 works.
 - **Rest is counted for each strip,** from the day that the herd leaves it or it's mown. Its share of the paddock is its share of the days.
 - **A strip needs at least a whole day.** More strips than days is struck, even in a paddock that's never grazed.
