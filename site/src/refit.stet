@@ -3,7 +3,7 @@
 import ./choices { Choice, Days, Setting }
 import ./farm { Farm, Land, Paddock }
 import ./fixes { gentlest_first, upheaval }
-import ./plan { Plan, same_choices_make_the_same_plan }
+import ./plan { Plan, example_plan, same_choices_make_the_same_plan }
 import ./season { works }
 import ./setup { Setup }
 
@@ -82,6 +82,37 @@ pub fn refit_for(farm: Farm, plan: Plan) -> Refit? {
   if Setup.checked(farm, plan) is some(setup) { return Refit { setup, changes: [] } }
   changes = try needed_changes(farm, plan)
   Refit { setup: try Setup.checked(farm, after_all(plan, changes)), changes }
+}
+
+// What starting over gives her: the example's plan, with any changes that her figures call for.
+pub fn fresh_start(setup: Setup) -> Refit? {
+  claim never panics
+  claim terminates
+
+  // Starting over never changes a farm figure.
+  claim if result is some(fresh) { fresh.setup.farm == setup.farm }
+
+  // She gets just the example's plan whenever that works.
+  claim if works(setup.farm, example_plan) {
+    result is some(fresh) and fresh.setup.plan == example_plan and fresh.changes.is_empty()
+  }
+
+  // Otherwise it differs by just what's listed, so none of her tangle is left in it unseen.
+  claim if result is some(fresh) {
+    differs_only_by(example_plan, fresh.setup.plan, fresh.changes)
+      and every change in fresh.changes {
+        fresh.setup.plan.has(change) and not example_plan.has(change)
+      }
+  }
+
+  // She isn't turned away if one change would do, or if the smallest herd would.
+  claim every change: Choice {
+    if works(setup.farm, example_plan.after(change)) { result is not none }
+  }
+
+  claim if works(setup.farm, least_demanding(example_plan)) { result is not none }
+
+  refit_for(setup.farm, example_plan)
 }
 
 fn needed_changes(farm: Farm, plan: Plan) -> List<Choice>? {

@@ -161,3 +161,20 @@ test "in a list of several, either weeks or cows give way, whichever are fewer" 
   many_weeks = after_all(example_plan, [:heifers(0), :cows(6), :weeks(24)])
   expect refit_for(farm, many_weeks)?.changes is some([:cows(5), :rest(21)])
 }
+
+test "a fresh start keeps her figures, and owes nothing to her plan" (
+  farm: Farm,
+  picks: List<Choice>,
+) {
+  var setup = refit_for(each(farm, example_farm), example_plan)?.setup else return
+  untangled = setup
+  for pick in picks { _ = setup.choose(pick) }
+  fresh = fresh_start(setup) else panic("a plan was found for these figures")
+  expect fresh.setup == untangled and lists_what_differs(example_plan, fresh)
+}
+
+test "a farm on which her own plan works may have no fresh start" {
+  plan = after_all(example_plan, [:heifers(0), :cows(1), :days(:home_field, 2)])
+  setup = Setup.checked(Farm { ..example_farm, opening_grass: 15 }, plan) else panic("it works")
+  expect fresh_start(setup) is none
+}
