@@ -10,7 +10,7 @@ import ./figures_view { Figures }
 import ./guide_view { Guide }
 import ./map_view { FarmMap }
 import ./planner
-import ./setup { Setup }
+import ./start_over_view { StartOver }
 import ./summary_view { Summary }
 
 type Step = back | forward
@@ -22,6 +22,7 @@ const commands = [
 
 view Page() {
   var listener = shortcuts.Listener()
+  var is_starting_over = false
 
   fn run_shortcut(key: KeyEvent) {
     step = @listener.press(key, commands) else return
@@ -32,7 +33,7 @@ view Page() {
   }
 
   <main on.keydown={run_shortcut(event)}>
-    <Masthead/>
+    <Masthead on.start_over={@is_starting_over = true}/>
     if planner.is_save_unreadable {
       <p class="alert warning">"Your saved plan couldn't be used, so this is the example."</p>
     }
@@ -45,13 +46,14 @@ view Page() {
     </div>
     <Guide/>
     if figures_view.is_open { <Figures/> }
+    if @is_starting_over { <StartOver on.close={@is_starting_over = false}/> }
     <toasts.ToastList/>
     <tooltips.Tooltips/>
     <dialog.ConfirmDialog/>
   </main>
 }
 
-view Masthead() {
+view Masthead(on.start_over) {
   <header class="masthead">
     <hgroup>
       <h1>"Grazing Round Setup"</h1>
@@ -76,19 +78,10 @@ view Masthead() {
       >
         <Icon name={icons.redo_2}/>
       </button>
-      <button class="ghost" on.click={start_over()}>"Start over"</button>
+      <button class="ghost" on.click={on.start_over()}>"Start over"</button>
       <button on.click={figures_view.open()}>
         <Icon name={icons.sliders_horizontal}/>"Farm figures"
       </button>
     </div>
   </header>
-}
-
-action start_over() {
-  skip if running
-
-  detail = "This replaces your plan and your figures with the example's."
-  if await dialog.confirm("Start over?", detail: detail, accept: "Use the example") {
-    planner.adopt(Setup.example())
-  }
 }

@@ -137,7 +137,7 @@ test "starting over asks first, and can be undone" {
   tab.click("Cancel")
   expect is_chosen(tab, "6 cows")
   tab.click("Start over")
-  tab.click("Use the example")
+  tab.click("Use the example plan")
   expect is_chosen(tab, "22 cows")
   tab.click("Undo")
   expect is_chosen(tab, "6 cows")
@@ -196,7 +196,7 @@ test "whatever she does in a tab that has missed a change, it catches up and sav
     ("Undo", "Redo"),
     ("28 cows", "Make both changes"),
     ("Farm figures", "Use these figures"),
-    ("Start over", "Use the example"),
+    ("Start over", "Use the example plan"),
   )
   tab.click(first)
   newer = miss_a_change(tab)

@@ -222,11 +222,7 @@ view NeededChanges() {
         <li>{words.change_text(planner.accepted.plan, found.setup.plan, change.setting())}</li>
       }
     </ul>
-    if found.lowers_the_herd(planner.accepted.plan) {
-      <p>
-        "Other turns, strips or hay may carry more cattle. You can try them in the grid afterward."
-      </p>
-    }
+    if found.lowers_the_herd(planner.accepted.plan) { <p>{words.may_carry_more}</p> }
   } else {
     <p>
       "No working plan was found for these figures, even with one cow. Not every order and length "

@@ -17,3 +17,10 @@ pub fn grid(tab: BrowserTab) -> List<Text> {
 pub fn type_a_dry_summer(tab: BrowserTab) {
   for at, growth in [55, 30, 10, 5, 5] { tab.type(Month.all[at].label, "{growth}") }
 }
+
+// Opens the sheet, types each field's figure, and keeps them. Her plan has to work with them.
+pub fn use_figures(tab: BrowserTab, figures: [(Str, Str)]) {
+  tab.click("Farm figures")
+  for (field, figure) in figures { tab.type(field, figure) }
+  tab.click("Use these figures")
+}

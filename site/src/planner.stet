@@ -5,6 +5,7 @@ import widgets/toasts
 import ./choices { Choice }
 import ./explain
 import ./fixes { fixes_for }
+import ./refit { fresh_start }
 import ./season { forecast }
 import ./setup { Setup }
 
@@ -58,6 +59,16 @@ pub fn adopt(setup: Setup) -> ignorable Bool {
   if setup != before { @history.record(before) }
   dismiss()
   true
+}
+
+// This is a step to undo even if it changes nothing, or Undo would take back the change before it.
+pub fn start_over() {
+  claim before save(setup) { setup.farm == @accepted.farm }
+
+  before = @accepted
+  fresh = fresh_start(before) else return
+  if save(fresh.setup) { @history.record(before) }
+  dismiss()
 }
 
 pub fn step_back() {

@@ -7,6 +7,10 @@ import ./plan { Plan }
 import ./round { Stay }
 import ./season { Fault }
 
+// This follows any list of changes that lowers the herd.
+pub const may_carry_more =
+  "Other turns, strips or hay may carry more cattle. You can try them in the grid afterward."
+
 pub fn setting_name(setting: Setting) -> Text {
   match setting {
     :cows => "Cows with calves"

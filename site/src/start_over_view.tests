@@ -1,0 +1,171 @@
+import test_tabs { BrowserTab, css, open_tab }
+import ./farm { Paddock }
+import ./helpers { grid, is_chosen, is_struck, use_figures }
+
+with test_tabs
+
+fn start_over(tab: BrowserTab) {
+  tab.click("Start over")
+  tab.click("Use the example plan")
+}
+
+fn least_to_spare(tab: BrowserTab) -> Text { tab.texts(css(".summary b"))[1] }
+
+fn with_thirty_light_cows() -> BrowserTab {
+  tab = open_tab("/")
+  use_figures(tab, [("Cow and calf", "10"), ("Hectares of Long Meadow", "5.5")])
+  for option in ["30 cows", "20 days of rest"] { tab.click(option) }
+  tab
+}
+
+test "she's asked first, and Cancel, Escape or a stray Enter changes nothing" {
+  tab = open_tab("/")
+  tab.click("6 cows")
+  tab.click("Start over")
+  expect tab.texts(css("dialog h2, dialog p, dialog button")) == [
+    "Start over?",
+    "This replaces your plan with the example's, and keeps your farm figures.",
+    "Cancel",
+    "Use the example plan",
+  ]
+  key = each("", "escape", "enter")
+  if key == "" { tab.click("Cancel") } else { tab.press(key) }
+  expect tab.count(css("dialog")) == 0 and is_chosen(tab, "6 cows") and tab.is_focused("Start over")
+}
+
+test "starting over keeps her appetites and areas, and is saved" {
+  tab = with_thirty_light_cows()
+  expect least_to_spare(tab) == "68%"
+  start_over(tab)
+  if each(false, true) { tab.reload() }
+  expect grid(tab)[..3] == ["22", "12", "22"] and tab.is_visible("Herd eats 316 kg")
+  expect tab.texts(css(".summary b"))[1..3] == ["110%", "66 bales"]
+  expect tab.is_visible("40 cows") and not is_struck(tab, "40 cows")
+}
+
+test "one Undo brings back her plan, and Redo starts over again" {
+  tab = with_thirty_light_cows()
+  before = tab.stored(:local, "setup")
+  start_over(tab)
+  tab.click("Undo")
+  expect grid(tab)[..3] == ["30", "12", "20"] and least_to_spare(tab) == "68%"
+  expect tab.texts(css(".name small"))[1] == "5.5 ha" and tab.stored(:local, "setup") == before
+  tab.click("Redo")
+  expect grid(tab)[0] == "22" and least_to_spare(tab) == "110%"
+}
+
+test "the bales carried over are a figure, and the hay that's fed or kept is her plan" {
+  tab = open_tab("/")
+  use_figures(tab, [("Bales carried over", "120")])
+  for option in ["50% hay", "29 cows", "10 weeks of winter hay"] { tab.click(option) }
+  expect tab.texts(css(".summary b"))[3..5] == ["3 bales", "172 bales"]
+  start_over(tab)
+  expect grid(tab)[..5] == ["22", "12", "22", "0%", "0"]
+  expect tab.texts(css(".summary b"))[3..5] == ["0 bales", "175 bales"]
+  for weeks in 0..=24 by 2 {
+    expect (weeks, is_struck(tab, "{weeks} weeks of winter hay")) == (weeks, weeks >= 16)
+  }
+}
+
+test "starting over puts back the order, and keeps her water dates" {
+  tab = open_tab("/")
+  use_figures(tab, [("Water in Top Moor", "153")])
+  tab.click("Mill Close 1st in the round")
+  before = (grid(tab), tab.stored(:local, "setup"))
+  for step in ["Start over", "Cancel"] { tab.click(step) }
+  expect (grid(tab), tab.stored(:local, "setup")) == before and least_to_spare(tab) == "26%"
+  start_over(tab)
+  expect is_chosen(tab, "Mill Close 8th in the round")
+  expect tab.texts(css(".summary b")) is ["28 days", "56%", _, _, _, "65"]
+  tab.click("Farm figures")
+  expect tab.attribute("Water in Top Moor", "aria-valuetext") == "All season"
+}
+
+test "Undo brings back her plan even if it was the example's already" {
+  tab = open_tab("/")
+  if each(true, false) {
+    use_figures(tab, [("Cow and calf", "10")])
+  } else {
+    for option in ["6 cows", "22 cows"] { tab.click(option) }
+  }
+
+  before = tab.stored(:local, "setup")
+  start_over(tab)
+  tab.click("Undo")
+  expect tab.stored(:local, "setup") == before
+}
+
+test "starting over withdraws an offer" {
+  tab = open_tab("/")
+  tab.click("28 cows")
+  expect tab.count(css(".explanation")) == 1
+  start_over(tab)
+  expect tab.count(css("dialog, .explanation")) == 0
+}
+
+test "if the example's plan doesn't suit her figures, she gets it with just the listed changes" {
+  tab = open_tab("/")
+  example = grid(tab)
+  for option in ["2 cows", "1 heifer", "20 days of rest"] { tab.click(option) }
+  use_figures(tab, [("On 1 May", "200")])
+  before = tab.stored(:local, "setup")
+  tab.click("Start over")
+  expect tab.texts(css(".trouble p, .trouble li")) == [
+    "The example's plan wouldn't work with your figures. On 1 May the herd would reach strip 1 of Home Field and find 285 kg to eat, when it needs 1,278 kg.",
+    "If you use it, it's changed to make it work:",
+    "Carry 0 heifers instead of 12",
+    "Carry 6 cows instead of 22",
+    "Other turns, strips or hay may carry more cattle. You can try them in the grid afterward.",
+  ]
+  expect tab.stored(:local, "setup") == before
+  tab.click("Use the example plan")
+  expect grid(tab)[..2] == ["6", "0"] and grid(tab)[2..] == example[2..]
+  tab.click("Farm figures")
+  expect tab.value("On 1 May") == "200"
+  for step in ["Cancel", "Undo"] { tab.click(step) }
+  expect tab.stored(:local, "setup") == before
+}
+
+test "if no way is found to make the example's plan work, she's told, and keeps her own" {
+  tab = open_tab("/")
+  for option in ["1 cow", "0 heifers", "2 days in Home Field"] { tab.click(option) }
+  use_figures(tab, [("On 1 May", "15")])
+  before = tab.stored(:local, "setup")
+  tab.click("Start over")
+  expect tab.is_visible(
+    "No changes were found that would make it work, so your plan stays as it is."
+  )
+  expect tab.is_disabled("Use the example plan")
+  tab.click("Cancel")
+  expect tab.stored(:local, "setup") == before
+}
+
+test "figures that another tab saves while she's being asked are kept, and their changes listed" {
+  (tab, other) = (open_tab("/"), open_tab("/"))
+  for step in ["20 days of rest", "Start over"] { tab.click(step) }
+  expect tab.count(css(".trouble")) == 0
+  use_figures(other, [("Water in Far Ley", "100")])
+  expect tab.texts(css(".trouble li")) == ["Rest the grass for 21 days instead of 22"]
+  expect not tab.is_visible(words.may_carry_more)
+  tab.click("Use the example plan")
+  other.click("Farm figures")
+  expect is_chosen(other, "21 days of rest") and other.value("Water in Far Ley") == "100"
+}
+
+test "in a small window, she passes the whole list on her way to the button" {
+  set_time_limit(120s)
+  tab = open_tab("/")
+  tab.click("Farm figures")
+  tab.type("On 1 May", "200")
+  for paddock in Paddock.all[..5] { tab.type("Water in {paddock.label}", "0") }
+  tab.click("Use them and change my plan")
+  for (width, height) in [(320, 480), (740, 340)] {
+    tab.resize(width, height)
+    tab.click("Start over")
+    last = tab.bounding_box(css(".trouble li:last-child"))
+    expect tab.bounding_box(css("dialog h2")).y >= 0.0
+    expect last.y + last.height <= tab.bounding_box("Use the example plan").y
+    expect not tab.overflows_horizontally(css("dialog"))
+    tab.click("Cancel")
+  }
+}
