@@ -8,7 +8,7 @@ import ./barn { kilograms_in_a_bale }
 import ./dates { Month }
 import ./entries { Entries }
 import ./explain
-import ./farm { Paddock }
+import ./farm { Paddock, example_farm }
 import ./planner
 import ./refit { refit_for }
 import ./season { forecast }
@@ -201,6 +201,9 @@ view Outcome() {
         </button>
       }
       <button type="button" on.click={@is_open = false}>"Cancel"</button>
+      <button type="button" class="end" on.click={@draft = Entries.of(example_farm)}>
+        "Fill in the made-up figures"
+      </button>
     </div>
   </div>
 }

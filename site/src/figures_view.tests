@@ -1,5 +1,5 @@
 import test_tabs { BrowserTab, css, open_tab }
-import ./helpers { grid, is_struck, type_a_dry_summer }
+import ./helpers { grid, is_struck, type_a_dry_summer, use_figures }
 
 with test_tabs
 
@@ -387,4 +387,71 @@ test "hay that's mown but not yet in the barn can't be fed" {
     == "Your plan wouldn't work. On 11 Jun the herd would reach Top Moor and need 1 bale, when the barn has 0."
   tab.type("Bales carried over", "1")
   expect tab.is_visible("Your plan works with these figures.")
+}
+
+const fill_in = "Fill in the made-up figures"
+
+test "the made-up figures are a draft until she uses them, and leave her plan alone" {
+  tab = open_tab("/")
+  use_figures(tab, [("Cow and calf", "10"), ("Hectares of Long Meadow", "5.5")])
+  for step in ["24 cows", "Farm figures"] { tab.click(step) }
+  tab.type("May", "")
+  tab.click(fill_in)
+  expect ["Cow and calf", "Hectares of Long Meadow", "May"].map(field => tab.value(field))
+    == ["15", "4.6", "55"]
+  expect tab.is_visible("Your plan works with these figures.")
+  tab.click("Cancel")
+  expect tab.texts(css(".summary b"))[2] == "66 bales"
+  for step in ["Farm figures", fill_in, "Use these figures"] { tab.click(step) }
+  expect grid(tab)[0] == "24" and tab.texts(css(".summary b"))[1..3] == ["36%", "55 bales"]
+}
+
+test "the made-up figures fill all 33 fields, whatever was in them" {
+  set_time_limit(120s)
+  tab = open_figures()
+  var labels: List<Text> = ["Cow and calf", "Heifer", "On 1 May", "Bales carried over"]
+  for month in Month.all { labels.push(month.label) }
+  for paddock in Paddock.all {
+    labels += ["Hectares of {paddock.label}", "Growth in {paddock.label}"]
+  }
+
+  sliders = Paddock.all.map(paddock => "Water in {paddock.label}")
+  made_up = (labels + sliders).map(field => tab.value(field))
+  typed = each("", "lots", "12")
+  for field in labels { tab.type(field, typed) }
+  for field in sliders { tab.type(field, "12") }
+  tab.click(fill_in)
+  expect made_up.size == 33 and (labels + sliders).map(field => tab.value(field)) == made_up
+  tab.click("Use these figures")
+  expect tab.count(css("dialog")) == 0
+}
+
+test "the made-up figures are guarded like her typing, and list any changes that her plan needs" {
+  tab = open_tab("/")
+  use_figures(tab, [("Cow and calf", "10")])
+  for step in ["28 cows", "Farm figures", fill_in] { tab.click(step) }
+  before = tab.stored(:local, "setup")
+  expect tab.texts(css(".outcome li")) == ["Allow 25% hay instead of 0%"]
+  tab.press_in("Heifer", "enter")
+  tab.press("escape")
+  tab.click("Keep editing")
+  expect tab.stored(:local, "setup") == before
+  tab.click("Use them and change my plan")
+  expect grid(tab)[..4] == ["28", "12", "22", "25%"] and tab.is_visible("Herd eats 516 kg")
+}
+
+test "at 390 wide, nothing in the sheet scrolls sideways, whatever it says" {
+  set_time_limit(120s)
+  tab = open_figures()
+  tab.resize(390, 800)
+  for grass in ["1500", "200", "0", "lots"] {
+    tab.type("On 1 May", grass)
+    for part in ["html", "dialog", "dialog form", ".entries", ".lands", ".outcome"] {
+      expect (grass, part, tab.overflows_horizontally(css(part))) == (grass, part, false)
+    }
+  }
+
+  // A real browser also refuses to submit a field that's still marked as mistyped.
+  for step in [fill_in, "Use these figures"] { tab.click(step) }
+  expect tab.count(css("dialog")) == 0
 }
