@@ -63,8 +63,6 @@ pub fn adopt(setup: Setup) -> ignorable Bool {
 
 // This is a step to undo even if it changes nothing, or Undo would take back the change before it.
 pub fn start_over() {
-  claim before save(setup) { setup.farm == @accepted.farm }
-
   before = @accepted
   fresh = fresh_start(before) else return
   if save(fresh.setup) { @history.record(before) }

@@ -1,6 +1,9 @@
+import json
 import test_tabs { BrowserTab, css, open_tab }
-import ./farm { Paddock }
+import ./choices { Choice }
+import ./farm { Farm, Land, Paddock }
 import ./helpers { grid, is_chosen, is_struck, use_figures }
+import ./setup { Setup }
 
 with test_tabs
 
@@ -79,6 +82,33 @@ test "starting over puts back the order, and keeps her water dates" {
   expect tab.texts(css(".summary b")) is ["28 days", "56%", _, _, _, "65"]
   tab.click("Farm figures")
   expect tab.attribute("Water in Top Moor", "aria-valuetext") == "All season"
+}
+
+test "all 33 figures are kept, the whole grid is put back, and one Undo restores it" {
+  var farm = Farm {
+    lands: [Land { area: 999, vigor: 200, dry_from: 152 }; 8],
+    growth: [150; 5],
+    opening_grass: 3000,
+    cow_appetite: 40,
+    heifer_appetite: 40,
+    carried_over: 999,
+  }
+
+  for paddock in [Paddock.spring_bank, :top_moor] { farm.lands[Int(paddock)].dry_from = 153 }
+  fresh = Setup.checked(farm, example_plan) else panic("the example's plan works")
+  var tangled = copy fresh
+  picks: List<Choice> = [
+    :cows(40), :heifers(39), :rest(16), :share(100), :weeks(4), :place(:mill_close, 0),
+    :strips(:top_moor, 4), :days(:far_ley, 8), :hay(:oak_piece, :june),
+  ]
+  for choice in picks { expect tangled.choose(choice) }
+  tab = open_tab("/")
+  tab.store(:local, "setup", json.encode(tangled))
+  tab.reload()
+  start_over(tab)
+  expect tab.stored(:local, "setup") == json.encode(fresh)
+  tab.click("Undo")
+  expect tab.stored(:local, "setup") == json.encode(tangled)
 }
 
 test "Undo brings back her plan even if it was the example's already" {
