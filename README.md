@@ -37,7 +37,7 @@ The plan is kept in the browser alone, and the diary's download is your copy. Cl
 - **New figures may break her plan.** They then stay a draft until she accepts the listed changes with them.
 - **She gets one list of changes.** It's a single change if one will do, and otherwise the gentlest of a few lists in which her share of hay, her herd and her winter weeks give way first. So it may carry fewer cattle than the farm could: with 250 kg on 1 May she's offered 1 cow beside her 12 heifers, though 7 cows and 1 heifer work too. Whenever it lowers her cows or heifers, and only then, the sheet says that other turns, strips or hay may carry more.
 - **Figures for which no working plan is found can be previewed, but not kept.** The search tries every single change, and goes down to one cow, no heifers, 100% hay and no winter weeks before it gives up. It tries only some combinations, so it can miss a plan: 15 kg on 1 May is turned away, though one cow with 2 days in Home Field would work.
-- **The example's plan may not work with her figures.** "Start over?" then says why, and lists the changes that the example's plan would come with, which are found as they are for new figures. "Use the example plan" accepts them too. If none are found, it says so, that button is disabled, and she keeps her plan.
+- **The example's plan may not work with her figures.** "Start over?" then says why, and lists the changes that the example's plan would come with, which are found as they are for new figures. "Use the example plan" accepts them too. If none are found, it says so, that button is disabled, and she keeps her plan. That can happen though her own plan works, as with the 15 kg above.
 - **Starting over is always one step to undo,** even if she had the example's plan already. Otherwise Undo would take back the change before it, which could be her figures.
 - **A paddock that would be dry or shut up on any day of its turn is passed by.** Only the end of the season cuts a turn short. A small change can therefore add or drop a whole turn, so that with July hay from Oak Piece, 18 days of rest is struck though 22 works.
 - **Rest is counted for each strip,** from the day that the herd leaves it or it's mown. Its share of the paddock is its share of the days.
@@ -64,8 +64,10 @@ The grass model is a simple one, and the foot of the page spells it out. It hasn
 | A struck option says what blocks it | The fault that's explained is a real one, and a bad stay or a stranding has no bad stay before it. Within a stay it's rest, her share and then the barn, and winter is blamed only if nothing else is wrong (`season`). The choices named include the one that the fix would change, and never the one that she's changing (`explain`) | Which other choices are named, that the reason beside each is true, and a bad stay's own sentence. Tests work these out again from the herd's stays, on generated farms and plans. A stranded herd's date is tested for each day on which the water could give out, and its reasons and winter's sentence by examples |
 | A single change is offered if there is one | Every fix that's found makes the season work with the wanted option, and one is found for every other setting that has one (`fixes`). New figures call for just one change whenever one would do. If they call for several, the season fails with any one of them taken back. They're never turned away if her plan would work with one cow and no heifers, either with 100% hay and no winter weeks or with those as she has set them (`refit`) | Which fix comes first, how it's worded, whether any other plan that needs several changes is found, and when she's told that the farm may carry more |
 | Nothing changes without her accepting it | A choice changes only its own setting, a refused one changes nothing, and an accepted offer makes just its two changes (`plan`, `setup`). New figures leave a plan alone if it still works. Otherwise they make every listed change and no other, and if a paddock moves, the rest keep their order (`refit`) | That the page makes changes only when she asks, shows the whole list above its button, and doesn't save over another tab's change. That it reads the figures as she typed them, and names any that it can't |
+| Starting over never changes a farm figure | The fresh start that's worked out has exactly her figures. Its plan is the example's whenever that works with them, and otherwise differs from it by just the listed changes. One is found if a single change would do, or one cow and no heifers with 100% hay (`refit`) | That the page shows that list, and saves that fresh start once she agrees |
+| One Undo after starting over brings back her plan | | All of it, including when she had the example's plan already |
 
-It's also proved that working out a season, the blocked options, the fixes or the changes for new figures always ends, and never panics. The other proofs are about calls that return. All that the page draws, its totals, saving and undo are only tested. A saved plan is checked each time that it's loaded.
+It's also proved that working out a season, the blocked options, the fixes, a fresh start or the changes for new figures always ends, and never panics. The other proofs are about calls that return. All that the page draws, its totals, saving and undo are only tested. A saved plan is checked each time that it's loaded.
 
 The proofs show that the page keeps to its grass model, and not that real grass does. Tests also compare that model with figures worked by hand, and with a separate one that goes day by day.
 
