@@ -53,23 +53,31 @@ The grass model is a simple one, and the foot of the page spells it out. It hasn
 
 ## The rules, and how they're checked
 
-| Rule | Proved | Only tested |
+Two things are only tested, and the rules below rest on them:
+
+- **How many bales a cut gives.** The proofs take that number as it comes. If it were wrong, a plan that feeds hay or keeps it for winter could be wrongly passed or struck.
+- **The page itself.** The proofs are about what's worked out. They don't cover reading the figures that she types, striking options in the grid, the wording, the totals, the calendar, the map, the diary, saving or Undo.
+
+| Rule | Proved | Also only tested |
 |-|-|-|
-| The herd has exactly one watered place each day | Any plan that she has accepted has just one stay on each of the 153 days, in a paddock that has water that day (`setup`, `season`, `round`) | |
-| The round is the one that she planned | The stays follow her order, days and strips. A paddock is passed by exactly when it would be dry or shut on some day of its turn. The herd is stranded only when a turn is over and all eight are (`round`, `turns`) | |
-| An option is available exactly when the season works with it | The blocked options, and those that are refused, are exactly those with which the season fails, for odd herds as for even, and winter's hay included. That depends only on the present figures and plan (`setup`). Choices for two different settings give the same plan in either order, unless both move a paddock (`plan`) | That the grid strikes those options |
-| Cattle never go onto unrested or insufficient grass | A season works exactly when every day has its place, no paddock has more strips than days, no strip is grazed again within the rest period, each stay's grass and hay meet the herd's need, and what's left lasts her weeks of winter. With 0% and 0 weeks, it works exactly when it would on grass alone (`season`, `grass`). In any plan, cattle are never in a standing crop or on unrested stubble (`hay`) | |
-| Grass is counted once | Each stay finds just what the herd, the mower or the winter last left on its strip, plus what has grown since, up to the limit. It's offered what isn't trampled, and leaves the share that it doesn't need (`ledger`). All that has been grazed from a strip, which is the herd's appetite less any shortfall, is never more than stood there on 1 May and has grown since (`once`) | |
-| No bale is fed twice, or before it's in the barn | In any plan, the barn gets each of her cuts once, five days after mowing. A stay gets the fewest bales that make up its shortfall if her share and the barn allow, and otherwise none. All that's been fed by any stay had come in by its first day. What's left after 30 September is the bales carried over and made, less those fed (`stock`, `barn`, `season`) | How many bales a cut gives, which is compared with the calendar and the day-by-day model. |
-| A struck option says what blocks it | The fault that's explained is a real one, and a bad stay or a stranding has no bad stay before it. Within a stay it's rest, her share and then the barn, and winter is blamed only if nothing else is wrong (`season`). The choices named include the one that the fix would change, and never the one that she's changing (`explain`) | Which other choices are named, that the reason beside each is true, and a bad stay's own sentence. Tests work these out again from the herd's stays, on generated farms and plans. A stranded herd's date is tested for each day on which the water could give out, and its reasons and winter's sentence by examples |
-| A single change is offered if there is one | Every fix that's found makes the season work with the wanted option, and one is found for every other setting that has one (`fixes`). New figures call for just one change whenever one would do. If they call for several, the season fails with any one of them taken back. They're never turned away if her plan would work with one cow and no heifers, either with 100% hay and no winter weeks or with those as she has set them (`refit`) | Which fix comes first, how it's worded, whether any other plan that needs several changes is found, and when she's told that the farm may carry more |
-| Nothing changes without her accepting it | A choice changes only its own setting, a refused one changes nothing, and an accepted offer makes just its two changes (`plan`, `setup`). New figures leave a plan alone if it still works. Otherwise they make every listed change and no other, and if a paddock moves, the rest keep their order (`refit`) | That the page makes changes only when she asks, shows the whole list above its button, and doesn't save over another tab's change. That it reads the figures as she typed them, and names any that it can't |
-| Starting over never changes a farm figure | The fresh start that's worked out has exactly her figures. Its plan is the example's whenever that works with them, and otherwise differs from it by just the listed changes. One is found if a single change would do, or one cow and no heifers with 100% hay (`refit`) | That the page shows that list, and saves that fresh start once she agrees |
+| The herd has exactly one watered place each day | In any plan that she has accepted, the herd is on just one strip on each of the 153 days, and that paddock has water that day (`setup`, `season`, `round`) | |
+| The round is the one that she planned | The herd follows her order, days and strips. It passes a paddock by exactly when that would be dry or shut on some day of its turn. It has nowhere to go only when a turn is over and all eight paddocks would be passed by (`round`, `turns`) | |
+| An option is available exactly when the season works with it | An option is blocked exactly when the season fails with it. That depends only on her present figures and plan (`setup`). If two choices for different settings are both accepted, their order doesn't matter, unless both move a paddock (`plan`) | |
+| Cattle never go onto unrested or insufficient grass | A season works exactly when the herd has a place every day, no paddock has more strips than days, every strip gets its rest, every stay has enough to eat with no more than her share of hay, and the hay that's left lasts her weeks of winter. With 0% hay and 0 weeks, the barn plays no part (`season`, `grass`). Even in a preview, cattle are never in a standing crop or on unrested stubble (`hay`) | |
+| Grass is counted once | The herd finds just what was last left on a strip and what has grown since, up to the limit. It leaves the share that it doesn't need (`ledger`). Over the season, it never grazes more from a strip than stood there on 1 May and has grown since (`once`) | That grass which was grazed isn't counted again as hay |
+| No bale is fed twice, or before it's in the barn | Each cut reaches the barn once, five days after mowing. A stay gets the fewest bales that make up its shortfall, or none if her share or the barn won't allow that. Only bales that are in the barn on its first day are fed. What's left after 30 September is the bales carried over and made, less those fed (`stock`, `barn`, `season`) | |
+| A struck option says what blocks it | The fault that's explained is real. More strips than days comes first, and otherwise no stay goes wrong before that fault. Within a stay the order is rest, her share and then the barn, and winter comes last (`season`). The choices in the way include the one that the offer would change, and never the one that she's changing (`explain`) | Which other choices are named, and that the reason beside each is true |
+| A single change is offered if there is one | Every offer makes the season work with the option that she wanted. There's an offer for every other setting that could free it (`fixes`) | Which offer comes first, and that it goes no further than it must |
+| New figures come with the changes that her plan needs | She's asked for just one change whenever one would do. If she's asked for several, none can be left out. Changes are always found if her plan would work with one cow and no heifers, either with her own hay settings or with 100% hay and no winter weeks (`refit`) | How far each change goes, such as how many cows she keeps, and when she's told that the farm may carry more |
+| Nothing changes without her accepting it | A choice changes only its own setting, a refused one changes nothing, and an accepted offer makes just its two changes (`plan`, `setup`). New figures leave her plan alone if it still works, and otherwise make just the listed changes (`refit`). When a paddock moves, the rest keep their order | That the page acts only when she asks, shows the whole list above its button, and doesn't save over another tab's change |
+| Starting over never changes a farm figure | The fresh start has exactly her figures. Its plan is the example's if that works with them, and otherwise differs from it by just the listed changes. One is always found if the example's plan would work after a single change, or with one cow, no heifers and 100% hay (`refit`) | That this fresh start is what the page lists and saves |
 | One Undo after starting over brings back her plan | | All of it, including when she had the example's plan already |
 
-It's also proved that working out a season, the blocked options, the fixes, a fresh start or the changes for new figures always ends, and never panics. The other proofs are about calls that return. All that the page draws, its totals, saving and undo are only tested. A saved plan is checked each time that it's loaded.
+Beyond the cases in the table, the search for changes can miss a plan that works, even one that carries her whole herd. Her new figures are then turned away, or she can't start over. REVIEWS.md has an example.
 
-The proofs show that the page keeps to its grass model, and not that real grass does. Tests also compare that model with figures worked by hand, and with a separate one that goes day by day.
+It's also proved that working out a season, the blocked options, the offers, a fresh start or the changes for new figures always finishes, and never crashes. A saved plan is checked each time that it's loaded.
+
+The proofs show that the page keeps to its grass model, and not that real grass does. Tests also compare that model, and its bales, with figures worked by hand, and with a separate one that goes day by day.
 
 ## The code
 
