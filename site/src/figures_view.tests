@@ -1,5 +1,5 @@
 import test_tabs { BrowserTab, css, open_tab }
-import ./helpers { grid, is_struck, type_a_dry_summer, use_figures }
+import ./helpers { grid, is_struck, open_on_a_phone, swipe, type_a_dry_summer, use_figures }
 
 with test_tabs
 
@@ -454,4 +454,19 @@ test "at 390 wide, nothing in the sheet scrolls sideways, whatever it says" {
   // A real browser also refuses to submit a field that's still marked as mistyped.
   for step in [fill_in, "Use these figures"] { tab.click(step) }
   expect tab.count(css("dialog")) == 0
+}
+
+fn visits_to_top_moor(tab: BrowserTab) -> Text { tab.name_of(css(".lane[data-paddock=top_moor]")) }
+
+test "a swipe that starts on a paddock's water scrolls the sheet, and leaves the date alone" {
+  set_time_limit(120s)
+  tab = open_on_a_phone()
+  tab.tap("Farm figures")
+  tab.type("Cow and calf", "14")
+  expect swipe(tab, "Water in Top Moor", -400.0) and swipe(tab, "Water in Home Field", 400.0)
+  tab.tap("Use these figures")
+  expect tab.texts(css(".name small"))[..4]
+    == ["3.4 ha", "4.6 ha", "2.8 ha · dry 1 Aug", "3.5 ha · dry 11 Jul"]
+  expect visits_to_top_moor(tab) == "Top Moor is grazed from 10 May and 11 Jun"
+  expect tab.texts(css(".summary b")) is [_, "64%", _, _, _, "67"]
 }
