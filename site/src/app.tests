@@ -1,5 +1,5 @@
 import test_tabs { BrowserTab, css, open_tab }
-import ./helpers { grid, is_chosen, is_struck }
+import ./helpers { grid, is_chosen, is_struck, open_on_a_phone, scroll_from_each }
 
 with test_tabs
 
@@ -216,4 +216,18 @@ test "a save that fails is reported, and isn't taken for another tab's change" {
   for step in ["4 heifers", "20 days of rest", "6 heifers", "Undo"] { tab.click(step) }
   expect grid(tab)[..3] == ["20", "4", "20"]
   expect tab.has_text(css("[role=alert]"), "couldn't be saved")
+}
+
+// A row's handle is left out, since a finger on it drags the row and doesn't scroll.
+test "scrolling the page changes nothing, whichever kind of control it starts on" {
+  set_time_limit(240s)
+  tab = open_on_a_phone()
+  before = grid(tab)
+  controls = css(
+    ":is(.herd, .barn, .paddocks > li:nth-child(4)) :is(.option:first-child, .lane), "
+      + ".panels :is(input, button)"
+  )
+  scroll_from_each(tab, css("main"), controls, () => {
+    grid(tab) == before and tab.stored(:local, "setup") is none
+  })
 }

@@ -1,5 +1,7 @@
 import test_tabs { BrowserTab, css, open_tab }
-import ./helpers { grid, is_struck, open_on_a_phone, swipe, type_a_dry_summer, use_figures }
+import ./helpers {
+  grid, is_struck, open_on_a_phone, scroll_from_each, swipe, type_a_dry_summer, use_figures,
+}
 
 with test_tabs
 
@@ -469,4 +471,14 @@ test "a swipe that starts on a paddock's water scrolls the sheet, and leaves the
     == ["3.4 ha", "4.6 ha", "2.8 ha · dry 1 Aug", "3.5 ha · dry 11 Jul"]
   expect visits_to_top_moor(tab) == "Top Moor is grazed from 10 May and 11 Jun"
   expect tab.texts(css(".summary b")) is [_, "64%", _, _, _, "67"]
+}
+
+test "scrolling the sheet changes no figure, whichever control it starts on" {
+  set_time_limit(240s)
+  tab = open_on_a_phone()
+  tab.tap("Farm figures")
+  before = tab.screen()
+  controls = css(".entries :is(input, select, button, [tabindex]):not(.lands)")
+  expect tab.count(controls) == 33
+  scroll_from_each(tab, css(".entries"), controls, () => tab.screen() == before)
 }

@@ -44,3 +44,26 @@ pub fn swipe(tab: BrowserTab, target: Str, down: F64) -> Bool {
   tab.finger_up()
   (tab.bounding_box(target).y - top) * down > 0.0
 }
+
+// Turns the wheel until each target is mid-screen, and swipes from it, up and down by turns. After
+// each, `is_unchanged` has to hold.
+pub fn scroll_from_each(tab: BrowserTab, area: Str, targets: Str, is_unchanged: fn() -> Bool) {
+  count = tab.bounding_boxes(targets).size
+  var scrolls = 0
+  for at in 0..count {
+    tab.scroll_by(area, 0.0, tab.bounding_boxes(targets)[at].y - 300.0)
+    (box, origin) = (tab.bounding_boxes(targets)[at], tab.bounding_box(area))
+    (x, y) = (box.x + 0.75 * box.width - origin.x, box.y + box.height / 2.0 - origin.y)
+    tab.finger_down(area, x, y)
+    tab.finger_move(area, x, y + if at % 2 == 0 { -120.0 } else { 120.0 })
+    tab.finger_up()
+    if not is_unchanged() {
+      panic("scrolling from target {at + 1} of {count} changed something")
+    }
+
+    if tab.bounding_boxes(targets)[at].y != box.y { scrolls += 1 }
+  }
+
+  // Those at the very ends may have nowhere to go.
+  expect scrolls > count / 2
+}
