@@ -1,6 +1,7 @@
 import test_tabs { BrowserTab, css, open_tab }
 import ./helpers {
   grid, is_struck, open_on_a_phone, scroll_from_each, swipe, type_a_dry_summer, use_figures,
+  water_in,
 }
 
 with test_tabs
@@ -481,4 +482,26 @@ test "scrolling the sheet changes no figure, whichever control it starts on" {
   controls = css(".entries :is(input, select, button, [tabindex]):not(.lands)")
   expect tab.count(controls) == 33
   scroll_from_each(tab, css(".entries"), controls, () => tab.screen() == before)
+}
+
+// A test can't reach into the browser's own list, so `type` stands for a click or a tap in it.
+test "Top Moor can be given water until exactly 31 Jul, by mouse, by touch or by keys" {
+  set_time_limit(120s)
+  means = each("mouse", "touch", "keys")
+  tab = if means == "touch" { open_on_a_phone() } else { open_tab("/") }
+  if means != "touch" { tab.resize(1366, 768) }
+  tab.click("Farm figures")
+  expect not tab.overflows_horizontally(css("dialog, .entries, .lands"))
+  if means == "keys" {
+    for _ in 0..21 { tab.press_in("Water in Top Moor", "down") }
+  } else {
+    tab.type("Water in Top Moor", "Until 31 Jul")
+  }
+
+  tab.press_in("Use these figures", "enter")
+  expect visits_to_top_moor(tab) == "Top Moor is grazed from 10 May, 11 Jun and 18 Jul"
+  expect tab.texts(css(".summary b"))[5] == "66"
+  tab.reload()
+  tab.click("Farm figures")
+  expect water_in(tab, "Top Moor") == "Until 31 Jul"
 }

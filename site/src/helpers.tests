@@ -25,6 +25,11 @@ pub fn use_figures(tab: BrowserTab, figures: [(Str, Str)]) {
   tab.click("Use these figures")
 }
 
+// What the sheet shows for a paddock's water.
+pub fn water_in(tab: BrowserTab, paddock: Str) -> Text {
+  tab.texts(css("[aria-label='Water in {paddock}'] option:checked")).join("")
+}
+
 pub fn open_on_a_phone() -> BrowserTab {
   tab = open_blank_tab()
   tab.add_touch_screen()
