@@ -505,3 +505,41 @@ test "Top Moor can be given water until exactly 31 Jul, by mouse, by touch or by
   tab.click("Farm figures")
   expect water_in(tab, "Top Moor") == "Until 31 Jul"
 }
+
+// Each answer's position is the number of days with water, which is what's saved.
+fn water_answers() -> List<Text> {
+  var answers: List<Text> = ["Never"]
+  for (month, days) in [("May", 31), ("Jun", 30), ("Jul", 31), ("Aug", 31), ("Sep", 29)] {
+    for day in 1..=days { answers.push("Until {day} {month}") }
+  }
+
+  answers + ["All season"]
+}
+
+test "each paddock's water has an option of its own for every date" {
+  tab = open_figures()
+  for paddock in Paddock.all {
+    expect tab.texts(css("[aria-label='Water in {paddock.label}'] option")) == water_answers()
+  }
+}
+
+test "each date that she picks is the one that's tried" {
+  set_time_limit(240s)
+  tab = open_figures()
+  for days, answer in water_answers() {
+    tab.type("Water in Top Moor", answer)
+    expect (tab.value("Water in Top Moor"), water_in(tab, "Top Moor")) == ("{days}", answer)
+  }
+}
+
+test "the first and last answers for water are saved as they always were" {
+  set_time_limit(120s)
+  days = each(0, 1, 152, 153)
+  tab = open_figures()
+  tab.type("Water in Top Moor", water_answers()[days])
+  tab.click(css(".outcome .primary"))
+  expect (tab.stored(:local, "setup") else "").contains(`"vigor":75,"dry_from":` + "{days}}")
+  tab.reload()
+  tab.click("Farm figures")
+  expect water_in(tab, "Top Moor") == water_answers()[days]
+}
