@@ -1,7 +1,7 @@
 import test_tabs { BrowserTab, css, open_tab }
 import ./dates { Month }
 import ./farm { Paddock }
-import ./helpers { grid, is_chosen, is_struck }
+import ./helpers { grid, is_chosen, is_struck, water_in }
 
 with test_tabs
 
@@ -93,7 +93,7 @@ test "the explanation and the banner both give the day on which the herd would b
   tab.click("Farm figures")
   for month in Month.all { tab.type(month.label, "100") }
   for paddock in Paddock.all[..4] { tab.type("Water in {paddock.label}", "96") }
-  expect tab.texts(css(".water span"))[3..5] == ["Until 4 Aug", "All season"]
+  expect (water_in(tab, "Top Moor"), water_in(tab, "Oak Piece")) == ("Until 4 Aug", "All season")
   tab.click("Use these figures")
   for paddock in Paddock.all[4..] {
     tab.click("July hay from {paddock.label}")

@@ -17,7 +17,7 @@ input:invalid { border-color: var(--trouble); background: var(--trouble-wash) }
 
 .lands :global(td) { height: auto; padding-block: 3px }
 .short { width: 70px; min-height: 30px; height: 30px }
-.water { display: grid; grid-template-columns: minmax(90px, 1fr) 90px; gap: 10px; align-items: center }
+.water { width: 140px; min-height: 30px; height: 30px; padding-block: 0 }
 
 /* The buttons scroll with the list, so that she can't reach them without passing every change. */
 .outcome { display: grid; gap: 10px; max-height: 50dvh; overflow: auto; padding: 14px 20px; background: var(--option) }

@@ -161,20 +161,18 @@ view LandTable() {
   </data_table.Table>
 }
 
+// This isn't a slider, which would jump to a finger that's only scrolling, and has fewer pixels
+// than there are dates.
 view WaterField(row: LandRow) {
-  live lasts = words.water_lasts(@draft.lands[row.index].dry_from)
-
-  <div class="water">
-    <input
-      type="range"
-      min="0"
-      max={dates.season_days}
-      aria-label="Water in {row.name}"
-      aria-valuetext={@lasts}
-      value={edit @draft.lands[row.index].dry_from}
-    />
-    <span>{@lasts}</span>
-  </div>
+  <select
+    class="water"
+    aria-label="Water in {row.name}"
+    value={edit @draft.lands[row.index].dry_from}
+  >
+    for dry_from in 0..=dates.season_days {
+      <option value={dry_from}>{words.water_lasts(dry_from)}</option>
+    }
+  </select>
 }
 
 view Outcome() {

@@ -17,7 +17,7 @@ test "figures that suit the plan are kept, and change what's struck" {
   tab.type("Cow and calf", "10")
   tab.type("Hectares of Long Meadow", "5.5")
   tab.type("Water in Top Moor", "72")
-  expect tab.is_visible("Until 11 Jul")
+  expect water_in(tab, "Top Moor") == "Until 11 Jul"
   tab.click("Use these figures")
   tab.reload()
   expect tab.is_visible("Herd eats 316 kg") and not is_struck(tab, "28 cows")
@@ -418,13 +418,13 @@ test "the made-up figures fill all 33 fields, whatever was in them" {
     labels += ["Hectares of {paddock.label}", "Growth in {paddock.label}"]
   }
 
-  sliders = Paddock.all.map(paddock => "Water in {paddock.label}")
-  made_up = (labels + sliders).map(field => tab.value(field))
+  waters = Paddock.all.map(paddock => "Water in {paddock.label}")
+  made_up = (labels + waters).map(field => tab.value(field))
   typed = each("", "lots", "12")
   for field in labels { tab.type(field, typed) }
-  for field in sliders { tab.type(field, "12") }
+  for field in waters { tab.type(field, "12") }
   tab.click(fill_in)
-  expect made_up.size == 33 and (labels + sliders).map(field => tab.value(field)) == made_up
+  expect made_up.size == 33 and (labels + waters).map(field => tab.value(field)) == made_up
   tab.click("Use these figures")
   expect tab.count(css("dialog")) == 0
 }

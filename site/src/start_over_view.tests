@@ -2,7 +2,7 @@ import json
 import test_tabs { BrowserTab, css, open_tab }
 import ./choices { Choice }
 import ./farm { Farm, Land, Paddock }
-import ./helpers { grid, is_chosen, is_struck, use_figures }
+import ./helpers { grid, is_chosen, is_struck, use_figures, water_in }
 import ./setup { Setup }
 
 with test_tabs
@@ -81,7 +81,7 @@ test "starting over puts back the order, and keeps her water dates" {
   expect is_chosen(tab, "Mill Close 8th in the round")
   expect tab.texts(css(".summary b")) is ["28 days", "56%", _, _, _, "65"]
   tab.click("Farm figures")
-  expect tab.attribute("Water in Top Moor", "aria-valuetext") == "All season"
+  expect water_in(tab, "Top Moor") == "All season"
 }
 
 test "all 33 figures are kept, the whole grid is put back, and one Undo restores it" {
