@@ -1,4 +1,4 @@
-import test_tabs { BrowserTab, css, open_tab }
+import test_tabs { BrowserTab, css, open_tab, wait }
 import ./dates { Month }
 import ./farm { Paddock }
 import ./helpers { grid, is_chosen, is_struck, water_in }
@@ -192,4 +192,52 @@ test "her weeks of winter hold on to a cut, and limit the herd" {
   expect tab.texts(css(".fix")) == ["Carry 25 cows instead of 26"]
   tab.reload()
   expect grid(tab)[..5] == ["26", "12", "22", "0%", "4"]
+}
+
+// Clicks wherever the pointer is, and slowly enough not to be taken for a double click.
+fn click_in_place(tab: BrowserTab) {
+  tab.pointer_down()
+  tab.pointer_up()
+  wait(600ms)
+}
+
+fn point_at_another_for_28_cows(width: Int, height: Int) -> BrowserTab {
+  tab = open_tab("/")
+  tab.resize(width, height)
+  _ = tab.bounding_box(css("main"))  // This needs a browser with a real layout.
+  tab.click("28 cows")
+  wait(600ms)
+  tab.hover("Suggest another")
+  tab
+}
+
+test "six clicks in one place go round the offers for 28 cows, and change nothing" {
+  set_time_limit(120s)
+  (width, height) = each((1366, 768), (1280, 720), (1024, 768), (820, 1180))
+  tab = point_at_another_for_28_cows(width, height)
+  var seen = tab.texts(css(".fix"))
+  for _ in 0..6 {
+    click_in_place(tab)
+    seen += tab.texts(css(".fix"))
+  }
+
+  expect seen == [
+    "Allow 25% hay instead of 0%",
+    "Carry 9 heifers instead of 12",
+    "Graze Top Moor for 5 days instead of 4",
+    "Graze Mill Close in 3 strips instead of 2",
+    "Give up the hay from Long Meadow",
+    "Move Top Moor to the start of the round",
+    "Allow 25% hay instead of 0%",
+  ]
+  expect is_chosen(tab, "22 cows") and tab.is_disabled("Undo")
+}
+
+test "after four clicks in one place, it's the fifth offer that she accepts" {
+  set_time_limit(120s)
+  tab = point_at_another_for_28_cows(1366, 768)
+  for _ in 0..4 { click_in_place(tab) }
+  tab.click("Make both changes")
+  expect is_chosen(tab, "28 cows") and is_chosen(tab, "No hay from Long Meadow")
+  expect tab.texts(css(".summary b")) is [_, "29%", _, _, _, "68"]
 }
