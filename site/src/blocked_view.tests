@@ -241,3 +241,27 @@ test "after four clicks in one place, it's the fifth offer that she accepts" {
   expect is_chosen(tab, "28 cows") and is_chosen(tab, "No hay from Long Meadow")
   expect tab.texts(css(".summary b")) is [_, "29%", _, _, _, "68"]
 }
+
+// The explanation scrolls in the small windows, sticks to the foot of a laptop's, and sits under
+// the grid in the largest.
+test "in any window, no button of an explanation moves from one offer to the next" {
+  set_time_limit(240s)
+  tab = open_tab("/")
+  (width, height) = each((320, 480), (390, 844), (740, 340), (1024, 768), (1366, 768), (1920, 1080))
+  tab.resize(width, height)
+  buttons = css(".explanation button")
+  for option in ["28 cows", "6 weeks of winter hay", "27 days of rest"] {
+    tab.click(option)
+    tab.hover("Suggest another")
+    (first, places) = (tab.texts(css(".fix")), tab.bounding_boxes(buttons))
+    loop {
+      click_in_place(tab)
+      expect (option, tab.bounding_boxes(buttons)) == (option, places)
+      if tab.texts(css(".fix")) == first { break }
+    }
+
+    expect tab.stored(:local, "setup") is none
+    tab.click("Keep my plan")
+    wait(600ms)
+  }
+}
