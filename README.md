@@ -12,7 +12,7 @@ It's written in Stet, whose pages are experimental. It has no server, and has on
 
 - **Choose** the herd, its rest period, the hay in its diet and its weeks of winter hay, and each paddock's place, strips, days and hay. The herd is any number of cows from 1 to 40, and of heifers from 0 to 39. Rows can also be dragged.
 - **Point at an option,** or reach it with the arrow keys, to preview it on the calendar. There, taller green is more grass, and it darkens once it has rested. A round bale marks a stay that gets hay.
-- **Select a struck option** to see what would go wrong, which of your choices are in its way, and one change that would free it. Point at the offer's button, or Tab to it, to preview both.
+- **Select a struck option** to see what would go wrong, which of your choices are in its way, and one change that would free it. "Suggest another" stays where it is from one offer to the next. Point at the offer's button, or Tab to it, to preview both.
 - **Farm figures** has the growth, appetites, areas, water dates and bales carried over, to replace with your own. Grass is counted above the stubble. Appetites are in whole kilograms, and the sheet says to round them up. A paddock's water is picked from a list of "Never", every last day of water, and "All season". While a figure is blank or mistyped, the sheet says what it needs and gives no verdict, and the calendar shows your earlier figures.
 - **"Fill in the made-up figures",** in that sheet, fills every field as if you had typed them, blank or mistyped ones too. They're a draft like any other, until you use them.
 - **"Start over"** asks first, then puts back the example's plan and keeps your farm figures. The plan is everything in the grid, and the figures are everything in Farm figures, bales carried over included. It never changes a figure, and one Undo brings back exactly the plan that you had.

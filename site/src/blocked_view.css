@@ -19,13 +19,17 @@ h2, h3, p { margin: 0 }
 h2 { margin-bottom: 4px; color: var(--trouble); font-size: 20px }
 h3 { margin-bottom: 4px; color: var(--muted-foreground); font: 600 12px/1.5 var(--font-sans) }
 
-.blockers { margin: 0; padding-left: 16px; font-size: 13px }
-.blockers li { margin: 2px 0 }
-.blockers li::marker { color: var(--trouble) }
+.room { display: grid }
+.room > * { grid-area: 1 / 1 }
+.unseen { visibility: hidden }
+
+ul { margin: 0; padding-left: 16px; font-size: 13px; line-height: 1.3 }
+li { margin: 2px 0 }
+li::marker { color: var(--trouble) }
 
 .offer { display: grid; gap: 6px; align-content: start; padding: 10px 14px; border-radius: 8px; background: var(--option) }
 .offer h3 { margin: 0 }
-.fix { font-size: 15px; font-weight: 700; line-height: 1.3 }
+.offer .room p { font-size: 15px; font-weight: 700; line-height: 1.3 }
 .another, .another button { font-size: 12px }
 
 @media (max-width: 900px) {

@@ -23,17 +23,39 @@ pub view Blocked(wanted: Choice) {
     </div>
     <div>
       <h3>"Your choices in the way"</h3>
-      <ul class="blockers">
-        for at, blocker in planner.blockers key at {
-          <li><strong>"{choice_names(blocker)}."</strong>" {blocker.why}"</li>
+      <RoomForEveryOffer>
+        view shown() {
+          <BlockerList class="blockers" blockers={planner.blockers}/>
         }
-      </ul>
+        view unseen(fix) { <BlockerList blockers={planner.blockers_beside(fix)}/> }
+      </RoomForEveryOffer>
     </div>
     <Offer wanted={wanted}/>
   </section>
 }
 
+// Takes the room of the longest offer's words, whichever is shown. Otherwise the buttons would move
+// from one offer to the next, and a click meant for "Suggest another" could accept one.
+view RoomForEveryOffer(shown: view(), unseen: view(Choice)) {
+  <div class="room">
+    shown()
+    for at, fix in planner.fixes key at {
+      <div class="unseen">unseen(fix)</div>
+    }
+  </div>
+}
+
+view BlockerList(blockers: [Blocker], ...ul) {
+  <ul ...>
+    for at, blocker in blockers key at {
+      <li><strong>"{choice_names(blocker)}."</strong>" {blocker.why}"</li>
+    }
+  </ul>
+}
+
 view Offer(wanted: Choice) {
+  fn text_of(fix: Choice) -> Text { words.fix_text(planner.accepted.plan, wanted, fix) }
+
   fn accept(fix: Choice) {
     focus_option(wanted)
     planner.accept_fix(wanted, fix)
@@ -42,7 +64,10 @@ view Offer(wanted: Choice) {
   <div class="offer">
     if planner.offered_fix is some(fix) {
       <h3>"One change would free it"</h3>
-      <p class="fix" aria-live="polite">{words.fix_text(planner.accepted.plan, wanted, fix)}</p>
+      <RoomForEveryOffer>
+        view shown() { <p class="fix" aria-live="polite">{text_of(fix)}</p> }
+        view unseen(other) { <p>{text_of(other)}</p> }
+      </RoomForEveryOffer>
     } else {
       <h3>"No single change would free it"</h3>
       <p>

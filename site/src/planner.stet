@@ -3,7 +3,7 @@ import storage
 import extra/undo
 import widgets/toasts
 import ./choices { Choice }
-import ./explain
+import ./explain { Blocker }
 import ./fixes { fixes_for }
 import ./refit { fresh_start }
 import ./season { forecast }
@@ -34,10 +34,13 @@ pub live tried = forecast(
   if @wanted is some(choice) { @accepted.plan.after(choice) } else { @accepted.plan },
 )
 
-pub live blockers = if @wanted is some(choice) and @tried.fault is some(fault) {
-  explain.blockers(@tried, fault, choice.setting(), @offered_fix?.setting())
-} else {
-  []
+pub live blockers = blockers_beside(@offered_fix)
+
+// The choices in the way of the wanted option, as they're given while `fix` is on offer.
+pub fn blockers_beside(fix: Choice?) -> List<Blocker> {
+  choice = @wanted else return []
+  fault = @tried.fault else return []
+  explain.blockers(@tried, fault, choice.setting(), fix?.setting())
 }
 
 // Makes a choice if it's available, and otherwise asks why it isn't.
