@@ -1,7 +1,7 @@
 import json
 import test_tabs { BrowserTab, css, open_tab }
 import ./farm { Farm, Land, Paddock, example_farm }
-import ./helpers { type_a_dry_summer }
+import ./helpers { all_fit_in, type_a_dry_summer }
 import ./plan { example_plan }
 import ./setup { Setup }
 
@@ -118,4 +118,23 @@ test "a season with a move and a feeding every day is all on one page" {
   tab.store(:local, "setup", json.encode(Setup.checked(bare, plan) else panic("hay is enough")))
   tab.reload()
   expect tab.count(css(".diary tbody tr")) == 2 * 153 + 3
+}
+
+test "on upright A4, the diary has all 71 jobs in four columns, however it was scrolled" {
+  set_time_limit(120s)
+  tab = open_tab("/")
+  tab.scroll_by(css(".jobs"), 0.0, each(0.0, 900.0))
+  tab.resize(718, 1047)
+  tab.set_printing(true)
+  expect all_fit_in(tab, ".jobs tr", ".jobs")
+  expect tab.texts(css(".diary th")) == ["Date", "Job", "Days rested", "Spare grass, %"]
+  rows = tab.texts(css(".diary tbody tr"))
+  expect rows.size == 71 and rows[0] == "1 May Shut Long Meadow up for hay"
+  expect rows[70] == "29 Sep Herd to Mill Close, strip 1 of 2 27 66"
+  expect rows.has("10 Jun Cut Long Meadow, for 55 bales")
+  expect rows.has("15 Jun Stack 55 bales from Long Meadow")
+
+  // On screen, it still scrolls in its own box.
+  tab.set_printing(false)
+  expect tab.bounding_box(css(".jobs")).height == 360.0
 }

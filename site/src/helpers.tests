@@ -38,6 +38,15 @@ pub fn open_on_a_phone() -> BrowserTab {
   tab
 }
 
+// Whether every match is inside the box, from top to bottom and from side to side.
+pub fn all_fit_in(tab: BrowserTab, parts: Str, whole: Str) -> Bool {
+  room = tab.bounding_box(css(whole))
+  tab.bounding_boxes(css(parts)).all(box => {
+    room.y <= box.y and box.y + box.height <= room.y + room.height + 1.0
+      and room.x <= box.x and box.x + box.width <= room.x + room.width + 1.0
+  })
+}
+
 // Slides a finger `down` the screen, from three quarters of the way across the target. Returns
 // whether that scrolled.
 pub fn swipe(tab: BrowserTab, target: Str, down: F64) -> Bool {
