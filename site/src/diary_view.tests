@@ -106,7 +106,8 @@ test "the download has a dry summer's feedings" {
     and feedings[0] == `11 Aug,"Feed 2 bales in Long Meadow, strip 1 of 3",,`
 }
 
-test "a season with a move and a feeding every day is all on one page" {
+// It has a move and a feeding every day.
+fn open_a_busy_season() -> BrowserTab {
   lands = [Land { area: 30 }; 8]
   bare = Farm { ..example_farm, lands, growth: [0; 5], opening_grass: 0, carried_over: 999 }
   var plan = example_plan.after(:share(100))
@@ -117,7 +118,11 @@ test "a season with a move and a feeding every day is all on one page" {
   tab = open_tab("/")
   tab.store(:local, "setup", json.encode(Setup.checked(bare, plan) else panic("hay is enough")))
   tab.reload()
-  expect tab.count(css(".diary tbody tr")) == 2 * 153 + 3
+  tab
+}
+
+test "a season with a move and a feeding every day is all on one page" {
+  expect open_a_busy_season().count(css(".diary tbody tr")) == 2 * 153 + 3
 }
 
 test "on upright A4, the diary has all 71 jobs in four columns, however it was scrolled" {
@@ -137,4 +142,22 @@ test "on upright A4, the diary has all 71 jobs in four columns, however it was s
   // On screen, it still scrolls in its own box.
   tab.set_printing(false)
   expect tab.bounding_box(css(".jobs")).height == 360.0
+}
+
+test "on any paper, nothing is cut off by the box that it's in, even in a busy season" {
+  set_time_limit(120s)
+  tab = open_a_busy_season()
+  tab.set_printing(true)
+  expect tab.bounding_boxes(css(".jobs td")).size == 4 * (2 * 153 + 3)
+
+  // These are A5, A4 and A3, upright and on their sides, less the margins.
+  for (width, height) in [
+    (484, 718), (718, 484), (718, 1047), (1047, 718), (1047, 1512), (1512, 1047),
+  ] {
+    tab.resize(width, height)
+    for box in [".jobs", ".diary", ".map", ".board", ".summary", ".guide", "main"] {
+      expect (width, box, all_fit_in(tab, "{box} :is(td, p, dd, .option, .lane)", box))
+        == (width, box, true)
+    }
+  }
 }
