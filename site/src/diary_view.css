@@ -1,5 +1,8 @@
-/* The table takes the height of the map beside it, and scrolls. */
-.jobs { flex: 1 1 360px; min-height: 0; overflow: auto; contain: size }
+/* On screen, the table takes the height of the map beside it, and scrolls. On paper it runs on. */
+@media screen {
+  .jobs { flex: 1 1 360px; min-height: 0; overflow: auto; contain: size }
+}
+
 .jobs :global(:is(td, th)) { background: var(--card) }
 .jobs :global(td) { height: auto; padding-block: 5px }
 
