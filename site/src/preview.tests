@@ -88,3 +88,11 @@ test "an offer is previewed while its button has the focus" {
   wait(200ms)
   expect tab.texts(css(".verdict strong")) == ["Preview: 28 cows"]
 }
+
+test "printing while a struck option is explained gives her own herd's totals" {
+  tab = open_tab("/")
+  tab.click("28 cows")
+  tab.set_printing(true)
+  expect tab.texts(css(".verdict strong")) == ["Your plan works"]
+  expect tab.texts(css(".summary b"))[1] == "56%" and tab.is_visible("Herd eats 426 kg")
+}
