@@ -42,8 +42,10 @@ pub fn open_on_a_phone() -> BrowserTab {
 pub fn all_fit_in(tab: BrowserTab, parts: Str, whole: Str) -> Bool {
   room = tab.bounding_box(css(whole))
   tab.bounding_boxes(css(parts)).all(box => {
-    room.y <= box.y and box.y + box.height <= room.y + room.height + 1.0
-      and room.x <= box.x and box.x + box.width <= room.x + room.width + 1.0
+    room.y <= box.y
+      and box.y + box.height <= room.y + room.height + 1.0
+      and room.x <= box.x
+      and box.x + box.width <= room.x + room.width + 1.0
   })
 }
 

@@ -1,4 +1,5 @@
 import test_tabs { BrowserTab, css, open_tab, wait }
+import ./farm { Paddock }
 import ./helpers { grid }
 
 with test_tabs
@@ -95,4 +96,45 @@ test "printing while a struck option is explained gives her own herd's totals" {
   tab.set_printing(true)
   expect tab.texts(css(".verdict strong")) == ["Your plan works"]
   expect tab.texts(css(".summary b"))[1] == "56%" and tab.is_visible("Herd eats 426 kg")
+}
+
+// The page's words, and the dates that the calendar draws.
+fn page_and_calendar(tab: BrowserTab) -> List<Text> {
+  tab.texts(css("main")) + Paddock.all.map(it => tab.name_of(css(".lane[data-paddock={it.name}]")))
+}
+
+fn printed(tab: BrowserTab) -> List<Text> {
+  tab.set_printing(true)
+  copied = page_and_calendar(tab)
+  tab.set_printing(false)
+  copied
+}
+
+test "whatever she's looking at, it's her own plan that's printed, and she can then go on" {
+  set_time_limit(120s)
+  tab = open_tab("/")
+  tab.click("20 days of rest")
+  her_plan = printed(tab)
+  match each("option", "explanation", "offer", "figures", "mistyped", "start over") {
+    "option" => tab.hover("No hay from Long Meadow")
+    "explanation" => tab.click("June hay from Far Ley")
+    "offer" => {
+      tab.click("30 cows")
+      tab.hover("Make both changes")
+    }
+    "figures" => {
+      tab.click("Farm figures")
+      tab.type("Water in Far Ley", "Never")
+    }
+    "mistyped" => {
+      tab.click("Farm figures")
+      tab.type("Heifer", "lots")
+    }
+    else => tab.click("Start over")
+  }
+
+  wait(200ms)
+  looking_at = page_and_calendar(tab)
+  expect printed(tab) == her_plan
+  expect page_and_calendar(tab) == looking_at
 }
