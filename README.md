@@ -17,6 +17,7 @@ It's written in Stet, whose pages are experimental. It has no server, and has on
 - **"Fill in the made-up figures",** in that sheet, fills every field as if you had typed them, blank or mistyped ones too. They're a draft like any other, until you use them.
 - **"Start over"** asks first, then puts back the example's plan and keeps your farm figures. The plan is everything in the grid, and the figures are everything in Farm figures, bales carried over included. It never changes a figure, and one Undo brings back exactly the plan that you had.
 - **The map** plays the season through, and gives each day's rest, grass and bales under its slider. **The diary** lists every move, cut, stacking and feeding, to download. A phone shows just its dates and jobs, and the download has the rest and spare grass too.
+- **Printing** gives the plan that you have, with the whole diary in four columns, on as many pages as it takes. It leaves out any preview, explanation or dialog, Farm figures included.
 
 The plan is kept in the browser alone, and the diary's download is your copy. Clearing the browser's data loses the plan, and a crash can lose the last minute's changes. Each change, even "Start over", can be undone until you reload, or until another tab changes the plan. A tab that has missed such a change catches up and says so, in place of saving. An open sheet takes up another tab's figures, apart from those that you've changed in it, and the browser asks before a reload would lose those.
 

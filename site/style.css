@@ -57,3 +57,8 @@ main {
 
 .panel > header { display: flex; flex-wrap: wrap; gap: 2px 16px; align-items: center; justify-content: space-between }
 .panel h2 { margin: 0; font-size: 19px }
+
+/* A printout is of the plan that she has, so it leaves out whatever she's only weighing up. */
+@media print {
+  dialog, .explanation { display: none !important }
+}

@@ -10,6 +10,7 @@ import ./figures_view { Figures }
 import ./guide_view { Guide }
 import ./map_view { FarmMap }
 import ./planner
+import ./preview
 import ./start_over_view { StartOver }
 import ./summary_view { Summary }
 
@@ -32,7 +33,7 @@ view Page() {
     }
   }
 
-  <main on.keydown={run_shortcut(event)}>
+  <main on.mount={preview.follow_printing()} on.keydown={run_shortcut(event)}>
     <Masthead on.start_over={@is_starting_over = true}/>
     if planner.is_save_unreadable {
       <p class="alert warning">"Your saved plan couldn't be used, so this is the example."</p>

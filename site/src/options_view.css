@@ -23,13 +23,13 @@
   cursor: pointer;
 }
 
-.option:hover { box-shadow: inset 0 0 0 1.5px var(--primary) }
 .option:focus-visible { position: relative; outline-offset: 0 }
 
 .option[aria-pressed="true"] {
   background: var(--primary);
   color: var(--primary-foreground);
   font-weight: 700;
+  print-color-adjust: exact;
 }
 
 /* A level line is easy to miss on one digit, so the stroke goes across the whole button. */
@@ -40,10 +40,13 @@
   print-color-adjust: exact;
 }
 
-.option.blocked:hover { box-shadow: inset 0 0 0 1.5px var(--trouble) }
-
-.option.wanted { background-color: var(--trouble-wash); box-shadow: inset 0 0 0 2px var(--trouble) }
-.option.in-the-way { z-index: 1; box-shadow: 0 0 0 1px var(--card), 0 0 0 3px var(--alarm) }
+/* On paper, a ring could be taken for one of her choices. */
+@media screen {
+  .option:hover { box-shadow: inset 0 0 0 1.5px var(--primary) }
+  .option.blocked:hover { box-shadow: inset 0 0 0 1.5px var(--trouble) }
+  .option.wanted { background-color: var(--trouble-wash); box-shadow: inset 0 0 0 2px var(--trouble) }
+  .option.in-the-way { z-index: 1; box-shadow: 0 0 0 1px var(--card), 0 0 0 3px var(--alarm) }
+}
 
 @media (forced-colors: active) {
   .option.blocked { text-decoration: line-through }

@@ -1,4 +1,6 @@
-// Decides which season the calendar draws. That's her own, unless she's looking at a change.
+// Decides which season the calendar draws. That's her own, unless she's looking at a change on
+// screen.
+import browser
 import ./choices { Choice }
 import ./figures_view
 import ./planner
@@ -9,6 +11,7 @@ pub type Target = option(Choice) | offer
 
 var pointed: Target? = none
 var settled: Target? = none
+var is_printing = false
 
 // The wait keeps the calendar still while the pointer is only crossing the grid.
 task settle {
@@ -25,6 +28,14 @@ task forget_offer {
   stop()
 }
 
+// A browser can lay the page out for paper with either sign, or with both.
+pub fn follow_printing() {
+  window.on_beforeprint(_ => @is_printing = true)
+  window.on_afterprint(_ => @is_printing = false)
+  window.match_media("print").on_change(media => @is_printing = media.matches)
+}
+
+live her_own: (Text, Season) = ("Your plan works", planner.current)
 live on_show = titled_season()
 pub live title = @on_show.0
 pub live shown = @on_show.1
@@ -41,6 +52,7 @@ pub fn stop() {
 }
 
 fn titled_season() -> (Text, Season) {
+  if @is_printing { return @her_own }
   if figures_view.is_open {
     tried = figures_view.tried else return ("With your earlier figures", planner.current)
     return ("Preview: these figures", tried)
@@ -59,5 +71,5 @@ fn titled_season() -> (Text, Season) {
     return ("Preview: {choice_name(option)}", forecast(farm, plan.after(option)))
   }
 
-  ("Your plan works", planner.current)
+  @her_own
 }
