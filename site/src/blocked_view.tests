@@ -265,3 +265,12 @@ test "in any window, no button of an explanation moves from one offer to the nex
     wait(600ms)
   }
 }
+
+test "Escape closes an explanation that she has asked for twice" {
+  tab = open_tab("/")
+  tab.click("28 cows")
+  wait(600ms)
+  tab.click("28 cows")
+  tab.press("escape")
+  expect tab.count(css(".explanation")) == 0
+}

@@ -1,4 +1,4 @@
-import test_tabs { BrowserTab, css, open_tab }
+import test_tabs { BrowserTab, css, open_tab, role }
 import ./helpers { grid, is_chosen, is_struck }
 
 with test_tabs
@@ -117,4 +117,40 @@ test "every share of hay is open, and winter is struck from six weeks" {
   expect herd_row(tab, "Hay in the diet").0 == ["0%", "25%", "50%", "75%", "100%"]
   (open, struck) = herd_row(tab, "Winter hay")
   expect open.join(" ") == "0 2 4" and struck.join(" ") == "6 8 10 12 14 16 18 20 22 24"
+}
+
+// All that a screen reader is told as it changes.
+fn announced(tab: BrowserTab) -> Text { tab.texts(css("[aria-live], [role=status]")).join(" ") }
+
+fn order(tab: BrowserTab) -> List<Text> { tab.texts(css(".name strong")) }
+
+// Spring Bank is 3rd, and with these cows it may go 4th but not 7th.
+fn open_with_26_cows() -> BrowserTab {
+  tab = open_tab("/")
+  tab.click("26 cows")
+  tab
+}
+
+fn move_down_by_keys(tab: BrowserTab, places: Int) {
+  tab.press_in("Move Spring Bank", "space")
+  for _ in 0..places { tab.press("down") }
+  tab.press("space")
+}
+
+test "a move by keys that's refused is announced as blocked, and explained" {
+  tab = open_with_26_cows()
+  move_down_by_keys(tab, 4)
+  expect order(tab)[2] == "Spring Bank"
+  expect not announced(tab).contains("7 of 8")
+  expect announced(tab).contains("Moving Spring Bank to 7th is blocked. It stays 3rd of 8.")
+  expect tab.is_focused(role(:region, "Blocked: Spring Bank 7th in the round"))
+  tab.press("escape")
+  expect tab.count(css(".explanation")) == 0 and not announced(tab).contains("blocked")
+}
+
+test "a move by keys that's made is announced as made, and keeps the focus on its handle" {
+  tab = open_with_26_cows()
+  move_down_by_keys(tab, 1)
+  expect order(tab)[3] == "Spring Bank" and announced(tab).contains("Dropped Spring Bank, 4 of 8")
+  expect tab.is_focused("Move Spring Bank")
 }
