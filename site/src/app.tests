@@ -1,5 +1,5 @@
-import test_tabs { BrowserTab, css, open_tab }
-import ./helpers { grid, is_chosen, is_struck, open_on_a_phone, scroll_from_each }
+import test_tabs { css, open_tab }
+import ./helpers { grid, is_chosen, is_struck, miss_a_change, open_on_a_phone, scroll_from_each }
 
 with test_tabs
 
@@ -168,14 +168,6 @@ test "on a laptop, the herd, all eight paddocks and an explanation are in view t
 test "clicking and typing at random breaks nothing" {
   set_time_limit(120s)
   open_tab("/").run_random_steps(80)
-}
-
-// A tab that's frozen, or in the back/forward cache, isn't told what other tabs save.
-fn miss_a_change(tab: BrowserTab) -> Text {
-  saved = tab.stored(:local, "setup") else panic("she has made a choice")
-  newer = saved.replace(`"heifers":12`, `"heifers":4`).replace(`"growth":[55`, `"growth":[70`)
-  tab.store(:local, "setup", newer, is_heard: false)
-  newer
 }
 
 test "Undo in a tab that has missed a change doesn't erase it" {

@@ -274,3 +274,26 @@ test "Escape closes an explanation that she has asked for twice" {
   tab.press("escape")
   expect tab.count(css(".explanation")) == 0
 }
+
+test "however she asks for an explanation, it takes the focus, and Escape closes it" {
+  set_time_limit(120s)
+  tab = open_tab("/")
+  _ = tab.bounding_box(css("main"))  // This needs a real browser's ways of moving the focus.
+  for already_open in ["", "28 cows", "30 cows"] {
+    for means in ["click", "double click", "tap", "enter", "space"] {
+      if already_open != "" { tab.click(already_open) }
+      wait(600ms)
+      match means {
+        "click" => tab.click("28 cows")
+        "double click" => tab.double_click("28 cows")
+        "tap" => tab.tap("28 cows")
+        else => tab.press_in("28 cows", means)
+      }
+
+      expect (already_open, means, tab.is_focused(css(".explanation"))) is (_, _, true)
+      tab.press("escape")
+      expect tab.count(css(".explanation")) == 0 and tab.is_focused("28 cows")
+      wait(600ms)
+    }
+  }
+}

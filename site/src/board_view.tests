@@ -1,5 +1,5 @@
-import test_tabs { BrowserTab, css, open_tab, role }
-import ./helpers { grid, is_chosen, is_struck }
+import test_tabs { BrowserTab, css, open_tab, role, wait }
+import ./helpers { grid, is_chosen, is_struck, miss_a_change }
 
 with test_tabs
 
@@ -153,4 +153,77 @@ test "a move by keys that's made is announced as made, and keeps the focus on it
   move_down_by_keys(tab, 1)
   expect order(tab)[3] == "Spring Bank" and announced(tab).contains("Dropped Spring Bank, 4 of 8")
   expect tab.is_focused("Move Spring Bank")
+}
+
+type Means = keys | mouse | finger | taps
+
+// Takes Spring Bank from 3rd to a later place, counting from 1.
+fn move_spring_bank(tab: BrowserTab, means: Means, place: Int) {
+  (handle, other) = ("Move Spring Bank", "Move {order(tab)[place - 1]}")
+  match means {
+    :keys => move_down_by_keys(tab, place - 3)
+    :mouse => tab.drag(handle, other)
+    :finger => {
+      tab.finger_down(handle, 14.0, 17.0)
+      tab.finger_move(css(".paddocks"), 14.0, 39.6 * (F64(place) - 0.4))
+      tab.finger_up()
+    }
+    :taps => {
+      tab.tap(handle)
+      wait(600ms)
+      tab.tap(other)
+    }
+  }
+
+  wait(600ms)
+}
+
+fn announces_a_wrong_place(tab: BrowserTab) -> Bool {
+  is_at = order(tab).find("Spring Bank")
+  List.filled_by(8, at => at).any(at => {
+    at != is_at and announced(tab).contains("Spring Bank, {at + 1} of 8")
+  })
+}
+
+test "however a row is moved, and whatever comes of it, she's told only where it really is" {
+  set_time_limit(120s)
+  means = each(Means.all)
+  tab = open_with_26_cows()
+  tab.resize(1366, 768)
+
+  // The second try finds the explanation already open.
+  for _ in 0..2 {
+    move_spring_bank(tab, means, 7)
+    expect order(tab)[2] == "Spring Bank" and not announces_a_wrong_place(tab)
+    expect announced(tab).contains("blocked") and tab.is_focused(css(".explanation"))
+  }
+
+  tab.press("escape")
+  expect tab.count(css(".explanation")) == 0
+  move_spring_bank(tab, means, 4)
+  expect order(tab)[3] == "Spring Bank" and announced(tab).contains("Spring Bank, 4 of 8")
+  expect not announced(tab).contains("blocked")
+
+  tab.click("Undo")
+  _ = miss_a_change(tab)
+  move_spring_bank(tab, means, 4)
+  expect order(tab)[2] == "Spring Bank" and not announces_a_wrong_place(tab)
+  expect announced(tab).contains("Another tab has changed your plan")
+}
+
+test "whatever changes the order, the new one is announced" {
+  set_time_limit(120s)
+  tab = open_with_26_cows()
+  steps = [
+    "Spring Bank 7th in the round", "Make both changes", "Undo", "Redo", "Start over",
+    "Use the example plan", "Top Moor 1st in the round",
+  ]
+  for step in steps {
+    before = order(tab)
+    tab.click(step)
+    if order(tab) != before { expect announced(tab).contains(words.listed(order(tab))) }
+  }
+
+  open_tab("/").click("Top Moor 2nd in the round")
+  expect announced(tab).contains("The round is Home Field, Top Moor, Long Meadow, Spring Bank,")
 }

@@ -25,6 +25,14 @@ pub fn use_figures(tab: BrowserTab, figures: [(Str, Str)]) {
   tab.click("Use these figures")
 }
 
+// A tab that's frozen, or in the back/forward cache, isn't told what other tabs save.
+pub fn miss_a_change(tab: BrowserTab) -> Text {
+  saved = tab.stored(:local, "setup") else panic("she has made a choice")
+  newer = saved.replace(`"heifers":12`, `"heifers":4`).replace(`"growth":[55`, `"growth":[70`)
+  tab.store(:local, "setup", newer, is_heard: false)
+  newer
+}
+
 // What the sheet shows for a paddock's water.
 pub fn water_in(tab: BrowserTab, paddock: Str) -> Text {
   tab.texts(css("[aria-label='Water in {paddock}'] option:checked")).join("")
