@@ -40,7 +40,7 @@ view Page() {
     }
     <Summary/>
     <Board/>
-    if planner.wanted is some(wanted) { <Blocked key={wanted} wanted={wanted}/> }
+    if planner.wanted is some(wanted) { <Blocked key={planner.times_asked} wanted={wanted}/> }
     <div class="panels">
       <FarmMap/>
       <Diary/>

@@ -37,22 +37,32 @@ pub view Board() {
       </div>
       <Months/>
     </div>
-    <Sortable
-      class="paddocks"
-      items={planner.accepted.plan.order}
-      id={paddock => paddock}
-      name={paddock => paddock.label}
-      label="Paddocks, in grazing order"
-      by_handle_only
-      on.move={planner.select(:place(value.id, value.to.index))}
-    >
-      view row(paddock) { <PaddockRow paddock={paddock}/> }
-    </Sortable>
+    <Paddocks/>
     <div class="band footnotes">
       <p>"Point at an option to preview it. Select a struck one to see what would free it."</p>
       <Legend/>
     </div>
   </section>
+}
+
+// The list takes every drop for granted: it announces it, and takes the focus back to the handle.
+// So after one that her plan didn't follow, it's replaced by a new list, which does neither.
+view Paddocks() {
+  var drops_refused = 0
+
+  <Sortable
+    key={@drops_refused}
+    class="paddocks"
+    items={planner.accepted.plan.order}
+    id={paddock => paddock}
+    name={paddock => paddock.label}
+    label="Paddocks, in grazing order"
+    by_handle_only
+    on.move={if not planner.select(:place(value.id, value.to.index)) { @drops_refused += 1 }}
+  >
+    view row(paddock) { <PaddockRow paddock={paddock}/> }
+  </Sortable>
+  <p class="sr-only" role="status">{words.order_news(planner.accepted.plan, planner.wanted)}</p>
 }
 
 view PaddockRow(paddock: Paddock) {

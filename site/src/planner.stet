@@ -21,6 +21,9 @@ pub live can_redo = @history.can_redo()
 pub var wanted: Choice? = none
 var fixes_skipped = 0
 
+// Each time that she asks, even about the same option, she gets a new explanation.
+pub var times_asked = 0
+
 pub live current = forecast(@accepted.farm, @accepted.plan)
 pub live blocked = @accepted.blocked()
 
@@ -43,11 +46,14 @@ pub fn blockers_beside(fix: Choice?) -> List<Blocker> {
   explain.blockers(@tried, fault, choice.setting(), fix?.setting())
 }
 
-// Makes a choice if it's available, and otherwise asks why it isn't.
-pub fn select(choice: Choice) {
+// Makes a choice if it's available, and otherwise asks why it isn't. Returns whether it was made.
+pub fn select(choice: Choice) -> ignorable Bool {
   dismiss()
   var setup = copy @accepted
-  if setup.choose(choice) { adopt(setup) } else { @wanted = choice }
+  if setup.choose(choice) { return adopt(setup) }
+  @wanted = choice
+  @times_asked += 1
+  false
 }
 
 pub fn accept_fix(choice: Choice, fix: Choice) {

@@ -88,6 +88,16 @@ pub fn fix_text(plan: Plan, wanted: Choice, fix: Choice) -> Text {
   change_text(plan, both, fix.setting())
 }
 
+// Tells a screen reader the order that her plan has, or that the move she `wanted` is blocked.
+pub fn order_news(plan: Plan, wanted: Choice?) -> Text {
+  if wanted is some(:place(paddock, place)) {
+    return "Moving {paddock.label} to {ordinal(place + 1)} is blocked. "
+      + "It stays {ordinal(plan.place(paddock) + 1)} of {plan.order.size}."
+  }
+
+  "The round is {listed(plan.order.map(paddock => "{paddock.label}"))}."
+}
+
 pub fn hectares(area: Area) -> Text { "{area / 10}.{area % 10} ha" }
 
 pub fn water_lasts(dry_from: Day) -> Text {
