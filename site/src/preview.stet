@@ -28,7 +28,7 @@ task forget_offer {
   stop()
 }
 
-// A browser can lay the page out for paper with either sign, or with both.
+// The media query covers a print layout that comes without the events, as an emulated one does.
 pub fn follow_printing() {
   window.on_beforeprint(_ => @is_printing = true)
   window.on_afterprint(_ => @is_printing = false)
