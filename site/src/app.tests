@@ -1,5 +1,7 @@
 import test_tabs { css, open_tab }
-import ./helpers { grid, is_chosen, is_struck, miss_a_change, open_on_a_phone, scroll_from_each }
+import ./helpers {
+  Grid, grid, is_chosen, is_struck, miss_a_change, open_on_a_phone, scroll_from_each, summary,
+}
 
 with test_tabs
 
@@ -30,7 +32,8 @@ test "a plan that was saved by the first version still loads" {
   tab = open_tab("/")
   tab.store(:local, "setup", saved.join(""))
   tab.reload()
-  expect grid(tab)[..6] == ["22", "6", "22", "0%", "0", "Top Moor"]
+  expect grid(tab) is Grid { cows: "22", heifers: "6", rest: "22", share: "0%", weeks: "0", .. }
+  expect grid(tab).paddocks[0] == "Top Moor"
 }
 
 test "a plan that was saved when cattle came in twos opens as it was" {
@@ -52,8 +55,8 @@ test "a plan that was saved when cattle came in twos opens as it was" {
   example = grid(tab)
   tab.store(:local, "setup", saved.join(""))
   tab.reload()
-  expect grid(tab)[0] == "26" and grid(tab)[1..] == example[1..]
-  expect tab.texts(css(".summary b"))[1] == "9%"
+  expect grid(tab) == Grid { ..example, cows: "26" }
+  expect summary(tab).least_spare == "9%"
   expect not is_struck(tab, "13 heifers") and is_struck(tab, "14 heifers")
 
   // Every other choice and figure is saved again just as it was read, beside the newer ones.
@@ -83,7 +86,8 @@ test "a plan that was saved before there was a barn opens with no hay to feed or
   tab = open_tab("/")
   tab.store(:local, "setup", saved.join(""))
   tab.reload()
-  expect grid(tab)[..5] == ["27", "11", "22", "0%", "0"] and tab.texts(css(".summary b"))[1] == "3%"
+  expect grid(tab) is Grid { cows: "27", heifers: "11", rest: "22", share: "0%", weeks: "0", .. }
+  expect summary(tab).least_spare == "3%"
   expect is_struck(tab, "28 cows") and is_struck(tab, "12 heifers")
   tab.click("Farm figures")
   expect tab.value("Bales carried over") == "0"
@@ -107,9 +111,10 @@ test "a fix is one step to undo, and choosing what's chosen is none" {
   tab.click("Make both changes")
   tab.click("28 cows")
   tab.press("ctrl+z")
-  expect grid(tab)[..4] == ["22", "12", "22", "0%"] and tab.is_disabled("Undo")
+  expect grid(tab) is Grid { cows: "22", heifers: "12", rest: "22", share: "0%", .. }
+  expect tab.is_disabled("Undo")
   tab.click("Redo")
-  expect grid(tab)[..4] == ["28", "12", "22", "25%"]
+  expect grid(tab) is Grid { cows: "28", heifers: "12", rest: "22", share: "25%", .. }
 }
 
 test "Undo withdraws an offer" {
@@ -118,7 +123,7 @@ test "Undo withdraws an offer" {
   tab.click("26 cows")
   expect tab.count(css(".explanation")) == 1
   tab.click("Undo")
-  expect tab.count(css(".explanation")) == 0 and grid(tab)[..2] == ["22", "12"]
+  expect tab.count(css(".explanation")) == 0 and grid(tab) is Grid { cows: "22", heifers: "12", .. }
 }
 
 test "a change in another tab withdraws an offer, and can't be undone from here" {
@@ -126,7 +131,8 @@ test "a change in another tab withdraws an offer, and can't be undone from here"
   first.click("20 days of rest")
   first.click("30 cows")
   second.click("14 heifers")
-  expect grid(first)[..3] == ["22", "14", "20"] and grid(second) == grid(first)
+  expect grid(first) is Grid { cows: "22", heifers: "14", rest: "20", .. }
+  expect grid(second) == grid(first)
   expect first.count(css(".explanation")) == 0 and first.is_disabled("Undo")
 }
 
@@ -206,7 +212,7 @@ test "a save that fails is reported, and isn't taken for another tab's change" {
   tab.click("20 cows")
   tab.set_storage_full(true)
   for step in ["4 heifers", "20 days of rest", "6 heifers", "Undo"] { tab.click(step) }
-  expect grid(tab)[..3] == ["20", "4", "20"]
+  expect grid(tab) is Grid { cows: "20", heifers: "4", rest: "20", .. }
   expect tab.has_text(css("[role=alert]"), "couldn't be saved")
 }
 

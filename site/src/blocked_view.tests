@@ -1,7 +1,7 @@
 import test_tabs { BrowserTab, css, open_tab, wait }
 import ./dates { Month }
 import ./farm { Paddock }
-import ./helpers { grid, is_chosen, is_struck, water_in }
+import ./helpers { Grid, Totals, grid, is_chosen, is_struck, summary, water_in }
 
 with test_tabs
 
@@ -35,7 +35,7 @@ test "accepting a fix makes those two changes and no others" {
   tab.click("Suggest another")
   expect tab.texts(css(".fix")) == ["Carry 9 heifers instead of 12"] and grid(tab) == before
   tab.click("Make both changes")
-  expect grid(tab)[..2] == ["28", "9"] and grid(tab)[2..] == before[2..]
+  expect grid(tab) == Grid { ..before, cows: "28", heifers: "9" }
   expect tab.count(css(".explanation, .faulty")) == 0 and tab.is_focused("28 cows")
 }
 
@@ -74,7 +74,7 @@ test "another choice withdraws an offer" {
   tab = open_tab("/")
   tab.click("28 cows")
   tab.click("14 heifers")
-  expect tab.count(css(".explanation")) == 0 and grid(tab)[..2] == ["22", "14"]
+  expect tab.count(css(".explanation")) == 0 and grid(tab) is Grid { cows: "22", heifers: "14", .. }
 }
 
 test "she isn't told to move a paddock to where it already is" {
@@ -114,11 +114,11 @@ test "one cow too many is explained, and freed by one heifer fewer" {
     "On 29 Sep the herd would reach strip 1 of Mill Close and find 973 kg to eat, when it needs 1,002 kg."
   )
   expect tab.texts(css(".fix")) == ["Carry 11 heifers instead of 12"]
-  expect grid(tab)[..2] == ["22", "12"]
+  expect grid(tab) is Grid { cows: "22", heifers: "12", .. }
   tab.click("Make both changes")
-  expect grid(tab)[..2] == ["27", "11"]
+  expect grid(tab) is Grid { cows: "27", heifers: "11", .. }
   tab.click("Undo")
-  expect grid(tab)[..2] == ["22", "12"]
+  expect grid(tab) is Grid { cows: "22", heifers: "12", .. }
 }
 
 test "hay is the second offer for 27 cows, and then her share is what's too small for 29" {
@@ -128,7 +128,8 @@ test "hay is the second offer for 27 cows, and then her share is what's too smal
   tab.click("Suggest another")
   expect tab.texts(css(".fix")) == ["Allow 25% hay instead of 0%"]
   tab.click("Make both changes")
-  expect grid(tab)[..4] == ["27", "12", "22", "25%"] and is_struck(tab, "0% hay")
+  expect grid(tab) is Grid { cows: "27", heifers: "12", rest: "22", share: "25%", .. }
+  expect is_struck(tab, "0% hay")
   expect is_struck(tab, "4 weeks of winter hay") and not is_struck(tab, "2 weeks of winter hay")
   tab.click("29 cows")
   expect tab.texts(css(".fault")) == [
@@ -137,7 +138,7 @@ test "hay is the second offer for 27 cows, and then her share is what's too smal
       + "for want of water in Spring Bank and Top Moor.",
   ]
   tab.click("Undo")
-  expect grid(tab)[..4] == ["22", "12", "22", "0%"]
+  expect grid(tab) is Grid { cows: "22", heifers: "12", rest: "22", share: "0%", .. }
 }
 
 test "with any amount of hay allowed, the barn limits the herd" {
@@ -191,7 +192,7 @@ test "her weeks of winter hold on to a cut, and limit the herd" {
     == ["On 30 Sep the barn would have 55 bales, and 4 weeks of winter need 56."]
   expect tab.texts(css(".fix")) == ["Carry 25 cows instead of 26"]
   tab.reload()
-  expect grid(tab)[..5] == ["26", "12", "22", "0%", "4"]
+  expect grid(tab) is Grid { cows: "26", heifers: "12", rest: "22", share: "0%", weeks: "4", .. }
 }
 
 // Clicks wherever the pointer is, and slowly enough not to be taken for a double click.
@@ -239,7 +240,7 @@ test "after four clicks in one place, it's the fifth offer that she accepts" {
   for _ in 0..4 { click_in_place(tab) }
   tab.click("Make both changes")
   expect is_chosen(tab, "28 cows") and is_chosen(tab, "No hay from Long Meadow")
-  expect tab.texts(css(".summary b")) is [_, "29%", _, _, _, "68"]
+  expect summary(tab) is Totals { least_spare: "29%", moves: "68", .. }
 }
 
 // The explanation scrolls in the small windows, sticks to the foot of a laptop's, and sits under

@@ -1,11 +1,12 @@
 import test_tabs { BrowserTab, css, open_tab, role, wait }
-import ./helpers { grid, is_chosen, is_struck, miss_a_change }
+import ./helpers { Grid, grid, is_chosen, is_struck, miss_a_change, summary }
 
 with test_tabs
 
 test "the grid opens on the example plan" {
   tab = open_tab("/")
-  expect grid(tab)[..15].join(" ") == "22 12 22 0% 0 Home Field 1 2 5 No Long Meadow 2 3 5 Jun"
+  expect grid(tab) is Grid { cows: "22", heifers: "12", rest: "22", share: "0%", weeks: "0", .. }
+  expect grid(tab).paddocks.join(" ").starts_with("Home Field 1 2 5 No Long Meadow 2 3 5 Jun ")
 }
 
 test "fewer heifers make room for more cows, and the reverse" {
@@ -92,18 +93,18 @@ test "every size of herd is an option, and is struck from the first animal too m
 test "an odd herd is fed, judged and saved as it is" {
   tab = open_tab("/")
   tab.click("23 cows")
-  expect tab.is_visible("Herd eats 441 kg") and tab.texts(css(".summary b"))[1] == "51%"
+  expect tab.is_visible("Herd eats 441 kg") and summary(tab).least_spare == "51%"
   expect is_struck(tab, "20 heifers") and is_struck(tab, "27 cows")
   tab.click("11 heifers")
   expect tab.is_visible("Herd eats 433 kg") and not is_struck(tab, "27 cows")
   tab.reload()
-  expect grid(tab)[..2] == ["23", "11"]
+  expect grid(tab) is Grid { cows: "23", heifers: "11", .. }
 }
 
 test "the largest herd of cows leaves no room for one heifer" {
   tab = open_tab("/")
   for pick in ["0 heifers", "33 cows"] { tab.click(pick) }
-  expect grid(tab)[..2] == ["33", "0"] and tab.texts(css(".summary b"))[1] == "1%"
+  expect grid(tab) is Grid { cows: "33", heifers: "0", .. } and summary(tab).least_spare == "1%"
   expect is_struck(tab, "34 cows") and is_struck(tab, "1 heifer")
   tab.click("1 heifer")
   expect tab.is_visible("Blocked: 1 heifer") and tab.is_visible("Preview: 1 heifer")

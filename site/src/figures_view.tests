@@ -1,7 +1,7 @@
 import test_tabs { BrowserTab, css, open_tab }
 import ./helpers {
-  grid, is_struck, open_on_a_phone, scroll_from_each, swipe, type_a_dry_summer, use_figures,
-  water_in,
+  Grid, Totals, grid, is_struck, open_on_a_phone, scroll_from_each, summary, swipe,
+  type_a_dry_summer, use_figures, water_in,
 }
 
 with test_tabs
@@ -21,7 +21,8 @@ test "figures that suit the plan are kept, and change what's struck" {
   tab.click("Use these figures")
   tab.reload()
   expect tab.is_visible("Herd eats 316 kg") and not is_struck(tab, "28 cows")
-  expect tab.texts(css(".crop")) == ["66 bales"] and grid(tab)[..2] == ["22", "12"]
+  expect tab.texts(css(".crop")) == ["66 bales"]
+  expect grid(tab) is Grid { cows: "22", heifers: "12", .. }
   expect tab.texts(css(".name small"))[3] == "3.5 ha · dry 12 Jul"
 }
 
@@ -46,7 +47,7 @@ test "figures that break the plan change it only when she accepts what's listed"
     == ["Carry 0 heifers instead of 12", "Carry 6 cows instead of 22"]
   expect tab.stored(:local, "setup") is none
   tab.click("Use them and change my plan")
-  expect grid(tab)[..2] == ["6", "0"]
+  expect grid(tab) is Grid { cows: "6", heifers: "0", .. }
   tab.click("Undo")
   tab.click("Farm figures")
   expect tab.value("On 1 May") == "1400"
@@ -85,7 +86,7 @@ test "with very little grass on 1 May, she's offered a plan for one cow" {
   expect tab.texts(css(".outcome li")).has("Carry 1 cow instead of 22")
   tab.click("Use them and change my plan")
   tab.reload()
-  expect grid(tab)[..2] == ["1", "0"] and tab.is_visible("Your plan works")
+  expect grid(tab) is Grid { cows: "1", heifers: "0", .. } and tab.is_visible("Your plan works")
   tab.click("Farm figures")
   expect tab.value("On 1 May") == "20"
 }
@@ -177,7 +178,7 @@ test "what's listed follows another tab's change, which accepting doesn't undo" 
   // The first strip offers 95 kg a day, which is enough for four heifers with four cows.
   expect tab.texts(css(".outcome li")) == ["Carry 4 cows instead of 22"]
   tab.click("Use them and change my plan")
-  expect grid(other)[..2] == ["4", "4"] and grid(other)[2..] == before[2..]
+  expect grid(other) == Grid { ..before, cows: "4", heifers: "4" }
 }
 
 test "Shift+Enter in a field doesn't accept changes to her plan" {
@@ -185,7 +186,7 @@ test "Shift+Enter in a field doesn't accept changes to her plan" {
   _ = tab.bounding_box(css("main"))  // This needs a real browser's ways of submitting a form.
   tab.type("On 1 May", "200")
   tab.press("shift+enter")
-  expect grid(tab)[..2] == ["22", "12"]
+  expect grid(tab) is Grid { cows: "22", heifers: "12", .. }
 }
 
 test "Enter in any field, with any key held, keeps figures only if her plan needs no change" {
@@ -367,7 +368,8 @@ test "in a dry summer, she keeps her herd by feeding hay" {
   expect tab.texts(css(".outcome li")) == ["Allow 100% hay instead of 0%"]
   expect not tab.is_visible(more_cattle)
   tab.click("Use them and change my plan")
-  expect grid(tab)[..5] == ["22", "12", "22", "100%", "0"] and is_struck(tab, "27 days of rest")
+  expect grid(tab) is Grid { cows: "22", heifers: "12", rest: "22", share: "100%", weeks: "0", .. }
+  expect is_struck(tab, "27 days of rest")
   tab.click("75% hay")
   fault = tab.texts(css(".fault"))[0]
   expect fault.starts_with("On 9 Sep") and fault.contains("make up 78%, and you allow 75%.")
@@ -404,9 +406,10 @@ test "the made-up figures are a draft until she uses them, and leave her plan al
     == ["15", "4.6", "55"]
   expect tab.is_visible("Your plan works with these figures.")
   tab.click("Cancel")
-  expect tab.texts(css(".summary b"))[2] == "66 bales"
+  expect summary(tab).hay_made == "66 bales"
   for step in ["Farm figures", fill_in, "Use these figures"] { tab.click(step) }
-  expect grid(tab)[0] == "24" and tab.texts(css(".summary b"))[1..3] == ["36%", "55 bales"]
+  expect grid(tab).cows == "24"
+  expect summary(tab) is Totals { least_spare: "36%", hay_made: "55 bales", .. }
 }
 
 test "the made-up figures fill all 33 fields, whatever was in them" {
@@ -440,7 +443,8 @@ test "the made-up figures are guarded like her typing, and list any changes that
   tab.click("Keep editing")
   expect tab.stored(:local, "setup") == before
   tab.click("Use them and change my plan")
-  expect grid(tab)[..4] == ["28", "12", "22", "25%"] and tab.is_visible("Herd eats 516 kg")
+  expect grid(tab) is Grid { cows: "28", heifers: "12", rest: "22", share: "25%", .. }
+  expect tab.is_visible("Herd eats 516 kg")
 }
 
 test "at 390 wide, nothing in the sheet scrolls sideways, whatever it says" {
@@ -471,7 +475,7 @@ test "a swipe that starts on a paddock's water scrolls the sheet, and leaves the
   expect tab.texts(css(".name small"))[..4]
     == ["3.4 ha", "4.6 ha", "2.8 ha · dry 1 Aug", "3.5 ha · dry 11 Jul"]
   expect visits_to_top_moor(tab) == "Top Moor is grazed from 10 May and 11 Jun"
-  expect tab.texts(css(".summary b")) is [_, "64%", _, _, _, "67"]
+  expect summary(tab) is Totals { least_spare: "64%", moves: "67", .. }
 }
 
 test "scrolling the sheet changes no figure, whichever control it starts on" {
@@ -500,7 +504,7 @@ test "Top Moor can be given water until exactly 31 Jul, by mouse, by touch or by
 
   tab.press_in("Use these figures", "enter")
   expect visits_to_top_moor(tab) == "Top Moor is grazed from 10 May, 11 Jun and 18 Jul"
-  expect tab.texts(css(".summary b"))[5] == "66"
+  expect summary(tab).moves == "66"
   tab.reload()
   tab.click("Farm figures")
   expect water_in(tab, "Top Moor") == "Until 31 Jul"

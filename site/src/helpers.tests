@@ -9,9 +9,37 @@ pub fn is_struck(tab: BrowserTab, option: Str) -> Bool {
   tab.count(css(".option.blocked[aria-label='{option}']")) == 1
 }
 
-// Every choice that the grid shows, and the order of its rows.
-pub fn grid(tab: BrowserTab) -> List<Text> {
-  tab.texts(css(".option[aria-pressed=true], .name strong"))
+// Every choice that the grid shows. `paddocks` has each row's name and then its four choices.
+pub data Grid {
+  cows: Text,
+  heifers: Text,
+  rest: Text,
+  share: Text,
+  weeks: Text,
+  paddocks: List<Text>,
+}
+
+pub fn grid(tab: BrowserTab) -> Grid {
+  chosen = tab.texts(css(".option[aria-pressed=true], .name strong"))
+  [cows, heifers, rest, share, weeks, ..] = chosen else panic("the grid is missing")
+  Grid { cows, heifers, rest, share, weeks, paddocks: chosen[5..] }
+}
+
+// The totals of the season that's on show.
+pub data Totals {
+  shortest_rest: Text,
+  least_spare: Text,
+  hay_made: Text,
+  hay_fed: Text,
+  hay_left: Text,
+  moves: Text,
+}
+
+pub fn summary(tab: BrowserTab) -> Totals {
+  shown = tab.texts(css(".summary b"))
+  [shortest_rest, least_spare, hay_made, hay_fed, hay_left, moves] =
+    shown else panic("there should be six totals")
+  Totals { shortest_rest, least_spare, hay_made, hay_fed, hay_left, moves }
 }
 
 pub fn type_a_dry_summer(tab: BrowserTab) {

@@ -1,6 +1,6 @@
 import test_tabs { BrowserTab, css, open_tab, wait }
 import ./farm { Paddock }
-import ./helpers { grid }
+import ./helpers { grid, summary }
 
 with test_tabs
 
@@ -95,7 +95,7 @@ test "printing while a struck option is explained gives her own herd's totals" {
   tab.click("28 cows")
   tab.set_printing(true)
   expect tab.texts(css(".verdict strong")) == ["Your plan works"]
-  expect tab.texts(css(".summary b"))[1] == "56%" and tab.is_visible("Herd eats 426 kg")
+  expect summary(tab).least_spare == "56%" and tab.is_visible("Herd eats 426 kg")
 }
 
 // The page's words, and the dates that the calendar draws.

@@ -2,7 +2,7 @@ import json
 import test_tabs { BrowserTab, css, open_tab }
 import ./choices { Choice }
 import ./farm { Farm, Land, Paddock }
-import ./helpers { grid, is_chosen, is_struck, use_figures, water_in }
+import ./helpers { Grid, Totals, grid, is_chosen, is_struck, summary, use_figures, water_in }
 import ./setup { Setup }
 
 with test_tabs
@@ -11,8 +11,6 @@ fn start_over(tab: BrowserTab) {
   tab.click("Start over")
   tab.click("Use the example plan")
 }
-
-fn least_to_spare(tab: BrowserTab) -> Text { tab.texts(css(".summary b"))[1] }
 
 fn with_thirty_light_cows() -> BrowserTab {
   tab = open_tab("/")
@@ -38,11 +36,12 @@ test "she's asked first, and Cancel, Escape or a stray Enter changes nothing" {
 
 test "starting over keeps her appetites and areas, and is saved" {
   tab = with_thirty_light_cows()
-  expect least_to_spare(tab) == "68%"
+  expect summary(tab).least_spare == "68%"
   start_over(tab)
   if each(false, true) { tab.reload() }
-  expect grid(tab)[..3] == ["22", "12", "22"] and tab.is_visible("Herd eats 316 kg")
-  expect tab.texts(css(".summary b"))[1..3] == ["110%", "66 bales"]
+  expect grid(tab) is Grid { cows: "22", heifers: "12", rest: "22", .. }
+  expect tab.is_visible("Herd eats 316 kg")
+  expect summary(tab) is Totals { least_spare: "110%", hay_made: "66 bales", .. }
   expect tab.is_visible("40 cows") and not is_struck(tab, "40 cows")
 }
 
@@ -51,20 +50,21 @@ test "one Undo brings back her plan, and Redo starts over again" {
   before = tab.stored(:local, "setup")
   start_over(tab)
   tab.click("Undo")
-  expect grid(tab)[..3] == ["30", "12", "20"] and least_to_spare(tab) == "68%"
+  expect grid(tab) is Grid { cows: "30", heifers: "12", rest: "20", .. }
+  expect summary(tab).least_spare == "68%"
   expect tab.texts(css(".name small"))[1] == "5.5 ha" and tab.stored(:local, "setup") == before
   tab.click("Redo")
-  expect grid(tab)[0] == "22" and least_to_spare(tab) == "110%"
+  expect grid(tab).cows == "22" and summary(tab).least_spare == "110%"
 }
 
 test "the bales carried over are a figure, and the hay that's fed or kept is her plan" {
   tab = open_tab("/")
   use_figures(tab, [("Bales carried over", "120")])
   for option in ["50% hay", "29 cows", "10 weeks of winter hay"] { tab.click(option) }
-  expect tab.texts(css(".summary b"))[3..5] == ["3 bales", "172 bales"]
+  expect summary(tab) is Totals { hay_fed: "3 bales", hay_left: "172 bales", .. }
   start_over(tab)
-  expect grid(tab)[..5] == ["22", "12", "22", "0%", "0"]
-  expect tab.texts(css(".summary b"))[3..5] == ["0 bales", "175 bales"]
+  expect grid(tab) is Grid { cows: "22", heifers: "12", rest: "22", share: "0%", weeks: "0", .. }
+  expect summary(tab) is Totals { hay_fed: "0 bales", hay_left: "175 bales", .. }
   for weeks in 0..=24 by 2 {
     expect (weeks, is_struck(tab, "{weeks} weeks of winter hay")) == (weeks, weeks >= 16)
   }
@@ -76,10 +76,10 @@ test "starting over puts back the order, and keeps her water dates" {
   tab.click("Mill Close 1st in the round")
   before = (grid(tab), tab.stored(:local, "setup"))
   for step in ["Start over", "Cancel"] { tab.click(step) }
-  expect (grid(tab), tab.stored(:local, "setup")) == before and least_to_spare(tab) == "26%"
+  expect (grid(tab), tab.stored(:local, "setup")) == before and summary(tab).least_spare == "26%"
   start_over(tab)
   expect is_chosen(tab, "Mill Close 8th in the round")
-  expect tab.texts(css(".summary b")) is ["28 days", "56%", _, _, _, "65"]
+  expect summary(tab) is Totals { shortest_rest: "28 days", least_spare: "56%", moves: "65", .. }
   tab.click("Farm figures")
   expect water_in(tab, "Top Moor") == "All season"
 }
@@ -149,7 +149,7 @@ test "if the example's plan doesn't suit her figures, she gets it with just the 
   ]
   expect tab.stored(:local, "setup") == before
   tab.click("Use the example plan")
-  expect grid(tab)[..2] == ["6", "0"] and grid(tab)[2..] == example[2..]
+  expect grid(tab) == Grid { ..example, cows: "6", heifers: "0" }
   tab.click("Farm figures")
   expect tab.value("On 1 May") == "200"
   for step in ["Cancel", "Undo"] { tab.click(step) }

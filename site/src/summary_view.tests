@@ -1,19 +1,36 @@
 import test_tabs { BrowserTab, css, open_tab, wait }
-import ./helpers { type_a_dry_summer }
+import ./helpers { Totals, summary, type_a_dry_summer }
 
 with test_tabs
+
+fn hay(tab: BrowserTab) -> Text {
+  shown = summary(tab)
+  "{shown.hay_made} made, {shown.hay_fed} fed, {shown.hay_left} left"
+}
+
+test "each total has its label" {
+  expect open_tab("/").texts(css(".summary dt")) == [
+    "Shortest rest",
+    "Least grass to spare",
+    "Hay made",
+    "Hay fed",
+    "Left for winter",
+    "Herd moves",
+  ]
+}
 
 test "the totals follow the plan" {
   tab = open_tab("/")
 
   // The rounds have 13, 13, 15, 14 and 13 stays, and there's a move between each two.
-  expect tab.texts(css(".summary b")) is ["26 days", _, "55 bales", "0 bales", "55 bales", "67"]
+  expect summary(tab) is Totals { shortest_rest: "26 days", moves: "67", .. }
+  expect hay(tab) == "55 bales made, 0 bales fed, 55 bales left"
 
   // With ten cows, the tightest stay is the first, which offers 1,999 kg for 738.
   tab.click("10 cows")
-  expect tab.texts(css(".summary b"))[1] == "170%"
+  expect summary(tab).least_spare == "170%"
   tab.click("No hay from Long Meadow")
-  expect tab.texts(css(".summary b"))[2] == "0 bales"
+  expect summary(tab).hay_made == "0 bales"
 }
 
 test "the chart sets the herd's appetite against the feed that grows" {
@@ -29,7 +46,7 @@ test "a preview's totals stand beside her own" {
   tab.click("2 days in River Flat")
 
   // The round loses four days.
-  expect tab.texts(css(".summary b"))[0] == "22 days"
+  expect summary(tab).shortest_rest == "22 days"
   expect tab.texts(css(".summary small"))[0] == "from 26"
 }
 
@@ -37,11 +54,8 @@ test "a total of one is singular" {
   tab = open_tab("/")
   tab.click("Farm figures")
   tab.type("Hectares of Long Meadow", "0.1")
-  expect tab.texts(css(".summary b"))[2] == "1 bale"
+  expect summary(tab).hay_made == "1 bale"
 }
-
-// The bales made, fed and left.
-fn hay(tab: BrowserTab) -> Text { tab.texts(css(".summary b"))[2..5].join(", ") }
 
 test "when hay is fed, the spare grass is below zero, and isn't called enough" {
   tab = open_tab("/")
@@ -50,17 +64,18 @@ test "when hay is fed, the spare grass is below zero, and isn't called enough" {
   tab.click("27 cows")
   expect tab.texts(css(".verdict strong, .verdict span"))
     == ["Your plan works", "Water and rest on all 153 days, with hay fed"]
-  expect tab.texts(css(".summary b"))[1] == "-3%" and hay(tab) == "55 bales, 1 bale, 54 bales"
+  expect summary(tab).least_spare == "-3%"
+  expect hay(tab) == "55 bales made, 1 bale fed, 54 bales left"
 }
 
 test "the hay that's fed and left is previewed beside her own" {
   tab = open_tab("/")
   tab.click("100% hay")
-  expect hay(tab) == "55 bales, 0 bales, 55 bales"
+  expect hay(tab) == "55 bales made, 0 bales fed, 55 bales left"
   tab.hover("35 cows")
   wait(200ms)
-  expect tab.texts(css(".summary dt"))[3..5] == ["Hay fed", "Left for winter"]
-  expect tab.texts(css(".summary dd"))[3..5] == ["43 balesfrom 0", "12 balesfrom 55"]
+  labeled = tab.texts(css(".summary dl > div"))
+  expect labeled.has("Hay fed 43 balesfrom 0") and labeled.has("Left for winter 12 balesfrom 55")
 }
 
 test "what winter needs follows the herd and the weeks on show" {
@@ -70,21 +85,22 @@ test "what winter needs follows the herd and the weeks on show" {
   tab.click("6 weeks of winter hay")
   expect tab.is_visible("Left for winter (needs 72)")
   tab.click("26 cows")
-  expect tab.is_visible("Left for winter (needs 55)") and hay(tab) == "55 bales, 0 bales, 55 bales"
+  expect tab.is_visible("Left for winter (needs 55)")
+  expect hay(tab) == "55 bales made, 0 bales fed, 55 bales left"
   for step in ["Undo", "July hay from Top Moor"] { tab.click(step) }
-  expect hay(tab) == "97 bales, 0 bales, 97 bales"
+  expect hay(tab) == "97 bales made, 0 bales fed, 97 bales left"
 }
 
 test "the hay adds up in a dry summer, and with bales carried over" {
   tab = open_tab("/")
   for step in ["100% hay", "Farm figures"] { tab.click(step) }
   type_a_dry_summer(tab)
-  expect hay(tab) == "55 bales, 29 bales, 26 bales"
+  expect hay(tab) == "55 bales made, 29 bales fed, 26 bales left"
   for step in ["Cancel", "Farm figures"] { tab.click(step) }
   tab.type("Bales carried over", "5")
-  expect hay(tab) == "55 bales, 0 bales, 60 bales"
+  expect hay(tab) == "55 bales made, 0 bales fed, 60 bales left"
   tab.type("On 1 May", "600")
-  expect hay(tab) == "49 bales, 5 bales, 49 bales"
+  expect hay(tab) == "49 bales made, 5 bales fed, 49 bales left"
 }
 
 test "on a laptop, the sheet of figures covers none of the totals" {
