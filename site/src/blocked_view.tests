@@ -1,7 +1,10 @@
-import test_tabs { BrowserTab, css, open_tab, wait }
+import test_tabs { BrowserTab, css, open_tab }
 import ./dates { Month }
 import ./farm { Paddock }
-import ./helpers { Grid, Totals, grid, is_chosen, is_struck, summary, water_in }
+import ./helpers {
+  Grid, Totals, grid, is_chosen, is_struck, summary, use_a_real_browser, wait_between_clicks,
+  water_in,
+}
 
 with test_tabs
 
@@ -195,19 +198,19 @@ test "her weeks of winter hold on to a cut, and limit the herd" {
   expect grid(tab) is Grid { cows: "26", heifers: "12", rest: "22", share: "0%", weeks: "4", .. }
 }
 
-// Clicks wherever the pointer is, and slowly enough not to be taken for a double click.
+// Clicks wherever the pointer is.
 fn click_in_place(tab: BrowserTab) {
   tab.pointer_down()
   tab.pointer_up()
-  wait(600ms)
+  wait_between_clicks()
 }
 
 fn point_at_another_for_28_cows(width: Int, height: Int) -> BrowserTab {
   tab = open_tab("/")
   tab.resize(width, height)
-  _ = tab.bounding_box(css("main"))  // This needs a browser with a real layout.
+  use_a_real_browser(tab)
   tab.click("28 cows")
-  wait(600ms)
+  wait_between_clicks()
   tab.hover("Suggest another")
   tab
 }
@@ -263,14 +266,14 @@ test "in any window, no button of an explanation moves from one offer to the nex
 
     expect tab.stored(:local, "setup") is none
     tab.click("Keep my plan")
-    wait(600ms)
+    wait_between_clicks()
   }
 }
 
 test "Escape closes an explanation that she has asked for twice" {
   tab = open_tab("/")
   tab.click("28 cows")
-  wait(600ms)
+  wait_between_clicks()
   tab.click("28 cows")
   tab.press("escape")
   expect tab.count(css(".explanation")) == 0
@@ -279,11 +282,11 @@ test "Escape closes an explanation that she has asked for twice" {
 test "however she asks for an explanation, it takes the focus, and Escape closes it" {
   set_time_limit(120s)
   tab = open_tab("/")
-  _ = tab.bounding_box(css("main"))  // This needs a real browser's ways of moving the focus.
+  use_a_real_browser(tab)
   for already_open in ["", "28 cows", "30 cows"] {
     for means in ["click", "double click", "tap", "enter", "space"] {
       if already_open != "" { tab.click(already_open) }
-      wait(600ms)
+      wait_between_clicks()
       match means {
         "click" => tab.click("28 cows")
         "double click" => tab.double_click("28 cows")
@@ -294,7 +297,7 @@ test "however she asks for an explanation, it takes the focus, and Escape closes
       expect (already_open, means, tab.is_focused(css(".explanation"))) is (_, _, true)
       tab.press("escape")
       expect tab.count(css(".explanation")) == 0 and tab.is_focused("28 cows")
-      wait(600ms)
+      wait_between_clicks()
     }
   }
 }

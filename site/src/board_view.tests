@@ -1,5 +1,8 @@
-import test_tabs { BrowserTab, css, open_tab, role, wait }
-import ./helpers { Grid, grid, is_chosen, is_struck, miss_a_change, summary }
+import test_tabs { BrowserTab, css, open_tab, role }
+import ./helpers {
+  Grid, grid, is_chosen, is_struck, little_grass, miss_a_change, summary, use_a_real_browser,
+  use_figures, wait_between_clicks,
+}
 
 with test_tabs
 
@@ -55,12 +58,8 @@ test "dragging a row moves it, unless that's blocked" {
   tab = open_tab("/")
   tab.drag("Move Spring Bank", "Move Home Field")
   expect tab.texts(css(".name strong"))[..2] == ["Spring Bank", "Home Field"]
-
-  // With this little grass, Spring Bank can't feed the herd on 1 May.
   tab.click("Undo")
-  tab.click("Farm figures")
-  tab.type("On 1 May", "1000")
-  tab.click("Use these figures")
+  use_figures(tab, little_grass)
   tab.drag("Move Spring Bank", "Move Home Field")
   expect tab.texts(css(".name strong"))[0] == "Home Field"
   expect tab.is_visible("Blocked: Spring Bank 1st in the round")
@@ -69,7 +68,7 @@ test "dragging a row moves it, unless that's blocked" {
 test "a double click doesn't also choose for the row that slides under it" {
   tab = open_tab("/")
   tab.resize(1400, 900)
-  _ = tab.bounding_box(css("main"))  // This needs a browser with a real layout.
+  use_a_real_browser(tab)
   tab.double_click("Home Field 3rd in the round")
   expect tab.texts(css(".name strong"))[..3] == ["Long Meadow", "Spring Bank", "Home Field"]
 }
@@ -171,12 +170,12 @@ fn move_spring_bank(tab: BrowserTab, means: Means, place: Int) {
     }
     :taps => {
       tab.tap(handle)
-      wait(600ms)
+      wait_between_clicks()
       tab.tap(other)
     }
   }
 
-  wait(600ms)
+  wait_between_clicks()
 }
 
 fn announces_a_wrong_place(tab: BrowserTab) -> Bool {

@@ -1,7 +1,7 @@
 import json
 import test_tabs { BrowserTab, css, open_tab }
 import ./farm { Farm, Land, Paddock, example_farm }
-import ./helpers { all_fit_in, type_a_dry_summer }
+import ./helpers { all_fit_in, dry_summer, use_figures }
 import ./plan { example_plan }
 import ./setup { Setup }
 
@@ -56,13 +56,6 @@ test "at any width, each heading has its cells, and together they fill the diary
   }
 }
 
-// Her plan with any amount of hay allowed, and with the sheet of figures open.
-fn open_to_feed() -> BrowserTab {
-  tab = open_tab("/")
-  for step in ["100% hay", "Farm figures"] { tab.click(step) }
-  tab
-}
-
 fn entries(tab: BrowserTab) -> List<Text> {
   (days, jobs) =
     (tab.texts(css(".diary td:nth-child(1)")), tab.texts(css(".diary td:nth-child(2)")))
@@ -70,10 +63,9 @@ fn entries(tab: BrowserTab) -> List<Text> {
 }
 
 test "each feeding comes just after its move" {
-  tab = open_to_feed()
-  tab.type("On 1 May", "600")
-  tab.type("Bales carried over", "5")
-  tab.click("Use these figures")
+  tab = open_tab("/")
+  tab.click("100% hay")
+  use_figures(tab, [("On 1 May", "600"), ("Bales carried over", "5")])
   expect entries(tab)[1..7] == [
     "1 May: Herd to Home Field, strip 1 of 2",
     "1 May: Feed 2 bales in Home Field, strip 1 of 2",
@@ -86,9 +78,9 @@ test "each feeding comes just after its move" {
 }
 
 test "a cut is stacked before that day's move, and can be fed after it" {
-  tab = open_to_feed()
-  tab.type("Growth in Oak Piece", "10")
-  tab.click("Use these figures")
+  tab = open_tab("/")
+  tab.click("100% hay")
+  use_figures(tab, [("Growth in Oak Piece", "10")])
   expect entries(tab).filter(it => it.starts_with("15 Jun")) == [
     "15 Jun: Stack 55 bales from Long Meadow",
     "15 Jun: Herd to Oak Piece, strip 1 of 2",
@@ -97,9 +89,10 @@ test "a cut is stacked before that day's move, and can be fed after it" {
 }
 
 test "the download has a dry summer's feedings" {
-  tab = open_to_feed()
-  type_a_dry_summer(tab)
-  for step in ["Use these figures", "Download"] { tab.click(step) }
+  tab = open_tab("/")
+  tab.click("100% hay")
+  use_figures(tab, dry_summer)
+  tab.click("Download")
   text = tab.downloads()[0].text()
   feedings = text.lines().filter(line => line.contains("Feed"))
   expect feedings.size == 16

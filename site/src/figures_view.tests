@@ -1,16 +1,10 @@
 import test_tabs { BrowserTab, css, open_tab }
 import ./helpers {
-  Grid, Totals, grid, is_struck, open_on_a_phone, scroll_from_each, summary, swipe,
-  type_a_dry_summer, use_figures, water_in,
+  Grid, Totals, dry_summer, grid, is_struck, open_figures, open_on_a_phone, scroll_from_each,
+  summary, swipe, try_figures, use_a_real_browser, use_figures, water_in,
 }
 
 with test_tabs
-
-fn open_figures() -> BrowserTab {
-  tab = open_tab("/")
-  tab.click("Farm figures")
-  tab
-}
 
 test "figures that suit the plan are kept, and change what's struck" {
   tab = open_figures()
@@ -183,7 +177,7 @@ test "what's listed follows another tab's change, which accepting doesn't undo" 
 
 test "Shift+Enter in a field doesn't accept changes to her plan" {
   tab = open_figures()
-  _ = tab.bounding_box(css("main"))  // This needs a real browser's ways of submitting a form.
+  use_a_real_browser(tab)
   tab.type("On 1 May", "200")
   tab.press("shift+enter")
   expect grid(tab) is Grid { cows: "22", heifers: "12", .. }
@@ -192,7 +186,7 @@ test "Shift+Enter in a field doesn't accept changes to her plan" {
 test "Enter in any field, with any key held, keeps figures only if her plan needs no change" {
   set_time_limit(120s)
   tab = open_figures()
-  _ = tab.bounding_box(css("main"))  // This needs a real browser's ways of submitting a form.
+  use_a_real_browser(tab)
   before = grid(tab)
   tab.type("On 1 May", "200")
   for field in ["On 1 May", "Hectares of Far Ley", "Water in Top Moor"] {
@@ -280,9 +274,7 @@ test "another tab's figures neither count as her typing nor mend it" {
   (untouched, mistyped, other) = (open_figures(), open_figures(), open_tab("/"))
   mistyped.type("Heifer", "lots")
   for appetite in ["7", "6"] {
-    other.click("Farm figures")
-    other.type("Heifer", appetite)
-    other.click("Use these figures")
+    use_figures(other, [("Heifer", appetite)])
     expect untouched.value("Heifer") == appetite and mistyped.value("Heifer") == "lots"
   }
 
@@ -363,8 +355,8 @@ test "the bales carried over are checked and kept like any figure" {
 
 test "in a dry summer, she keeps her herd by feeding hay" {
   set_time_limit(120s)
-  tab = open_figures()
-  type_a_dry_summer(tab)
+  tab = open_tab("/")
+  try_figures(tab, dry_summer)
   expect tab.texts(css(".outcome li")) == ["Allow 100% hay instead of 0%"]
   expect not tab.is_visible(more_cattle)
   tab.click("Use them and change my plan")
@@ -386,8 +378,8 @@ test "five carried bales see the herd through a late spring, and four don't" {
 
 test "hay that's mown but not yet in the barn can't be fed" {
   tab = open_tab("/")
-  for step in ["100% hay", "Farm figures"] { tab.click(step) }
-  tab.type("Growth in Top Moor", "10")
+  tab.click("100% hay")
+  try_figures(tab, [("Growth in Top Moor", "10")])
   expect tab.texts(css(".outcome p"))[0]
     == "Your plan wouldn't work. On 11 Jun the herd would reach Top Moor and need 1 bale, when the barn has 0."
   tab.type("Bales carried over", "1")
@@ -399,8 +391,8 @@ const fill_in = "Fill in the made-up figures"
 test "the made-up figures are a draft until she uses them, and leave her plan alone" {
   tab = open_tab("/")
   use_figures(tab, [("Cow and calf", "10"), ("Hectares of Long Meadow", "5.5")])
-  for step in ["24 cows", "Farm figures"] { tab.click(step) }
-  tab.type("May", "")
+  tab.click("24 cows")
+  try_figures(tab, [("May", "")])
   tab.click(fill_in)
   expect ["Cow and calf", "Hectares of Long Meadow", "May"].map(field => tab.value(field))
     == ["15", "4.6", "55"]

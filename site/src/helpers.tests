@@ -1,5 +1,4 @@
-import test_tabs { BrowserTab, css, open_blank_tab }
-import ./dates { Month }
+import test_tabs { BrowserTab, css, open_blank_tab, open_tab, wait }
 
 pub fn is_chosen(tab: BrowserTab, option: Str) -> Bool {
   tab.count(css(".option[aria-pressed=true][aria-label='{option}']")) == 1
@@ -42,16 +41,38 @@ pub fn summary(tab: BrowserTab) -> Totals {
   Totals { shortest_rest, least_spare, hay_made, hay_fed, hay_left, moves }
 }
 
-pub fn type_a_dry_summer(tab: BrowserTab) {
-  for at, growth in [55, 30, 10, 5, 5] { tab.type(Month.all[at].label, "{growth}") }
-}
-
-// Opens the sheet, types each field's figure, and keeps them. Her plan has to work with them.
-pub fn use_figures(tab: BrowserTab, figures: [(Str, Str)]) {
+// Opens the sheet, types each field's figure, and leaves it open.
+pub fn try_figures(tab: BrowserTab, figures: [(Str, Str)]) {
   tab.click("Farm figures")
   for (field, figure) in figures { tab.type(field, figure) }
+}
+
+// Tries the figures, and keeps them. Her plan has to work with them.
+pub fn use_figures(tab: BrowserTab, figures: [(Str, Str)]) {
+  try_figures(tab, figures)
   tab.click("Use these figures")
 }
+
+// A new tab, in which the sheet is open and untouched.
+pub fn open_figures() -> BrowserTab {
+  tab = open_tab("/")
+  try_figures(tab, [])
+  tab
+}
+
+pub const dry_summer: List<(Str, Str)> = [
+  ("May", "55"), ("June", "30"), ("July", "10"), ("August", "5"), ("September", "5"),
+]
+
+// The example's plan works with this, but Spring Bank couldn't feed the herd on 1 May.
+pub const little_grass: List<(Str, Str)> = [("On 1 May", "1000")]
+
+// A press that comes any sooner after the last may be taken for half of a double click.
+pub fn wait_between_clicks() { wait(600ms) }
+
+// The simulated browser has no layout, and its own ways with forms and the focus. A test moves to
+// Chromium once it measures anything.
+pub fn use_a_real_browser(tab: BrowserTab) { _ = tab.bounding_box(css("main")) }
 
 // A tab that's frozen, or in the back/forward cache, isn't told what other tabs save.
 pub fn miss_a_change(tab: BrowserTab) -> Text {

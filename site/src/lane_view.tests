@@ -1,5 +1,5 @@
 import test_tabs { css, open_tab, role }
-import ./helpers { type_a_dry_summer }
+import ./helpers { dry_summer, try_figures }
 
 with test_tabs
 
@@ -65,9 +65,9 @@ test "just the unrested stays are marked" {
 
 test "just the stays that get hay have a bale, and those that can't get it are bad" {
   tab = open_tab("/")
-  for step in ["100% hay", "Farm figures"] { tab.click(step) }
+  tab.click("100% hay")
   expect tab.count(css(".hay-fed")) == 0 and tab.texts(css(".key-fed")) == ["Herd fed hay"]
-  type_a_dry_summer(tab)
+  try_figures(tab, dry_summer)
   expect tab.count(css(".hay-fed")) == 16 and tab.count(css(".faulty")) == 0
 
   // The barn runs out at the very last stay.

@@ -1,6 +1,6 @@
 import test_tabs { BrowserTab, css, open_tab, wait }
 import ./farm { Paddock }
-import ./helpers { grid, summary }
+import ./helpers { grid, little_grass, summary, try_figures, use_figures }
 
 with test_tabs
 
@@ -41,7 +41,8 @@ test "an explanation holds the calendar, except to preview its own offer" {
 }
 
 test "a blocked drag isn't shown as working, after an earlier offer was accepted" {
-  tab = open_with_little_grass()
+  tab = open_tab("/")
+  use_figures(tab, little_grass)
   tab.click("26 cows")
   tab.click("Make both changes")
   tab.drag("Move Spring Bank", "Move Home Field")
@@ -51,7 +52,8 @@ test "a blocked drag isn't shown as working, after an earlier offer was accepted
 
 test "however an explanation ends, its offer isn't previewed in the next" {
   set_time_limit(120s)
-  tab = open_with_little_grass()
+  tab = open_tab("/")
+  use_figures(tab, little_grass)
   tab.click("20 days of rest")
   tab.click("26 cows")
   tab.hover("Make both changes")
@@ -67,15 +69,6 @@ test "however an explanation ends, its offer isn't previewed in the next" {
   tab.drag("Move Spring Bank", "Move Home Field")
   wait(200ms)
   expect tab.texts(css(".verdict strong")) == ["Preview: Spring Bank 1st in the round"]
-}
-
-// Spring Bank then can't feed the herd on 1 May.
-fn open_with_little_grass() -> BrowserTab {
-  tab = open_tab("/")
-  tab.click("Farm figures")
-  tab.type("On 1 May", "1000")
-  tab.click("Use these figures")
-  tab
 }
 
 test "an offer is previewed while its button has the focus" {
@@ -122,14 +115,8 @@ test "whatever she's looking at, it's her own plan that's printed, and she can t
       tab.click("30 cows")
       tab.hover("Make both changes")
     }
-    "figures" => {
-      tab.click("Farm figures")
-      tab.type("Water in Far Ley", "Never")
-    }
-    "mistyped" => {
-      tab.click("Farm figures")
-      tab.type("Heifer", "lots")
-    }
+    "figures" => try_figures(tab, [("Water in Far Ley", "Never")])
+    "mistyped" => try_figures(tab, [("Heifer", "lots")])
     else => tab.click("Start over")
   }
 

@@ -2,7 +2,9 @@ import json
 import test_tabs { BrowserTab, css, open_tab }
 import ./choices { Choice }
 import ./farm { Farm, Land, Paddock }
-import ./helpers { Grid, Totals, grid, is_chosen, is_struck, summary, use_figures, water_in }
+import ./helpers {
+  Grid, Totals, grid, is_chosen, is_struck, summary, try_figures, use_figures, water_in,
+}
 import ./setup { Setup }
 
 with test_tabs
@@ -185,8 +187,7 @@ test "figures that another tab saves while she's being asked are kept, and their
 test "in a small window, she passes the whole list on her way to the button" {
   set_time_limit(120s)
   tab = open_tab("/")
-  tab.click("Farm figures")
-  tab.type("On 1 May", "200")
+  try_figures(tab, [("On 1 May", "200")])
   for paddock in Paddock.all[..5] { tab.type("Water in {paddock.label}", "0") }
   tab.click("Use them and change my plan")
   for (width, height) in [(320, 480), (740, 340)] {

@@ -1,5 +1,5 @@
 import test_tabs { BrowserTab, css, open_tab, wait }
-import ./helpers { Totals, summary, type_a_dry_summer }
+import ./helpers { Totals, dry_summer, summary, try_figures }
 
 with test_tabs
 
@@ -52,8 +52,7 @@ test "a preview's totals stand beside her own" {
 
 test "a total of one is singular" {
   tab = open_tab("/")
-  tab.click("Farm figures")
-  tab.type("Hectares of Long Meadow", "0.1")
+  try_figures(tab, [("Hectares of Long Meadow", "0.1")])
   expect summary(tab).hay_made == "1 bale"
 }
 
@@ -93,11 +92,11 @@ test "what winter needs follows the herd and the weeks on show" {
 
 test "the hay adds up in a dry summer, and with bales carried over" {
   tab = open_tab("/")
-  for step in ["100% hay", "Farm figures"] { tab.click(step) }
-  type_a_dry_summer(tab)
+  tab.click("100% hay")
+  try_figures(tab, dry_summer)
   expect hay(tab) == "55 bales made, 29 bales fed, 26 bales left"
-  for step in ["Cancel", "Farm figures"] { tab.click(step) }
-  tab.type("Bales carried over", "5")
+  tab.click("Cancel")
+  try_figures(tab, [("Bales carried over", "5")])
   expect hay(tab) == "55 bales made, 0 bales fed, 60 bales left"
   tab.type("On 1 May", "600")
   expect hay(tab) == "49 bales made, 5 bales fed, 49 bales left"
