@@ -14,46 +14,43 @@ test "the plan outlasts a reload" {
   expect grid(tab) == before and is_chosen(tab, "6 heifers")
 }
 
+const example_order = `"home_field","long_meadow","spring_bank","top_moor","oak_piece","far_ley",`
+  + `"river_flat","mill_close"`
+
+const top_moor_first = `"top_moor","home_field","long_meadow","spring_bank","oak_piece","far_ley",`
+  + `"river_flat","mill_close"`
+
+// The very bytes that the versions without a barn wrote, for the example with this herd and order.
+// They're spelled out, since today's types would write today's format.
+fn old_save(cows: Int, heifers: Int, order: Str = example_order) -> Text {
+  `{"farm":{"lands":[{"area":34,"vigor":105,"dry_from":153},`
+    + `{"area":46,"vigor":100,"dry_from":153},{"area":28,"vigor":95,"dry_from":92},`
+    + `{"area":35,"vigor":75,"dry_from":71},{"area":29,"vigor":90,"dry_from":153},`
+    + `{"area":33,"vigor":100,"dry_from":153},{"area":31,"vigor":120,"dry_from":153},`
+    + `{"area":22,"vigor":110,"dry_from":153}],"growth":[55,44,30,21,18],"opening_grass":1400,`
+    + `"cow_appetite":15,"heifer_appetite":8},"plan":{`
+    + "\"cows\":{cows},\"heifers\":{heifers},\"rest\":22,\"order\":[{order}],"
+    + `"usages":[{"days":5,"strips":2,"hay":"no_cut"},`
+    + `{"days":5,"strips":3,"hay":"june"},{"days":4,"strips":1,"hay":"no_cut"},`
+    + `{"days":4,"strips":1,"hay":"no_cut"},{"days":4,"strips":2,"hay":"no_cut"},`
+    + `{"days":5,"strips":2,"hay":"no_cut"},{"days":6,"strips":3,"hay":"no_cut"},`
+    + `{"days":4,"strips":2,"hay":"no_cut"}]}}`
+}
+
 test "a plan that was saved by the first version still loads" {
-  saved = [
-    `{"farm":{"lands":[{"area":34,"vigor":105,"dry_from":153},`,
-    `{"area":46,"vigor":100,"dry_from":153},{"area":28,"vigor":95,"dry_from":92},`,
-    `{"area":35,"vigor":75,"dry_from":71},{"area":29,"vigor":90,"dry_from":153},`,
-    `{"area":33,"vigor":100,"dry_from":153},{"area":31,"vigor":120,"dry_from":153},`,
-    `{"area":22,"vigor":110,"dry_from":153}],"growth":[55,44,30,21,18],"opening_grass":1400,`,
-    `"cow_appetite":15,"heifer_appetite":8},"plan":{"cows":22,"heifers":6,"rest":22,`,
-    `"order":["top_moor","home_field","long_meadow","spring_bank","oak_piece","far_ley",`,
-    `"river_flat","mill_close"],"usages":[{"days":5,"strips":2,"hay":"no_cut"},`,
-    `{"days":5,"strips":3,"hay":"june"},{"days":4,"strips":1,"hay":"no_cut"},`,
-    `{"days":4,"strips":1,"hay":"no_cut"},{"days":4,"strips":2,"hay":"no_cut"},`,
-    `{"days":5,"strips":2,"hay":"no_cut"},{"days":6,"strips":3,"hay":"no_cut"},`,
-    `{"days":4,"strips":2,"hay":"no_cut"}]}}`,
-  ]
+  saved = old_save(cows: 22, heifers: 6, order: top_moor_first)
   tab = open_tab("/")
-  tab.store(:local, "setup", saved.join(""))
+  tab.store(:local, "setup", saved)
   tab.reload()
   expect grid(tab) is Grid { cows: "22", heifers: "6", rest: "22", share: "0%", weeks: "0", .. }
   expect grid(tab).paddocks[0] == "Top Moor"
 }
 
 test "a plan that was saved when cattle came in twos opens as it was" {
-  saved = [
-    `{"farm":{"lands":[{"area":34,"vigor":105,"dry_from":153},`,
-    `{"area":46,"vigor":100,"dry_from":153},{"area":28,"vigor":95,"dry_from":92},`,
-    `{"area":35,"vigor":75,"dry_from":71},{"area":29,"vigor":90,"dry_from":153},`,
-    `{"area":33,"vigor":100,"dry_from":153},{"area":31,"vigor":120,"dry_from":153},`,
-    `{"area":22,"vigor":110,"dry_from":153}],"growth":[55,44,30,21,18],"opening_grass":1400,`,
-    `"cow_appetite":15,"heifer_appetite":8},"plan":{"cows":26,"heifers":12,"rest":22,`,
-    `"order":["home_field","long_meadow","spring_bank","top_moor","oak_piece","far_ley",`,
-    `"river_flat","mill_close"],"usages":[{"days":5,"strips":2,"hay":"no_cut"},`,
-    `{"days":5,"strips":3,"hay":"june"},{"days":4,"strips":1,"hay":"no_cut"},`,
-    `{"days":4,"strips":1,"hay":"no_cut"},{"days":4,"strips":2,"hay":"no_cut"},`,
-    `{"days":5,"strips":2,"hay":"no_cut"},{"days":6,"strips":3,"hay":"no_cut"},`,
-    `{"days":4,"strips":2,"hay":"no_cut"}]}}`,
-  ]
+  saved = old_save(cows: 26, heifers: 12)
   tab = open_tab("/")
   example = grid(tab)
-  tab.store(:local, "setup", saved.join(""))
+  tab.store(:local, "setup", saved)
   tab.reload()
   expect grid(tab) == Grid { ..example, cows: "26" }
   expect summary(tab).least_spare == "9%"
@@ -62,29 +59,16 @@ test "a plan that was saved when cattle came in twos opens as it was" {
   // Every other choice and figure is saved again just as it was read, beside the newer ones.
   tab.click("13 heifers")
   expect tab.stored(:local, "setup")
-    == saved.join("")
+    == saved
       .replace(`"heifers":12`, `"heifers":13`)
       .replace(`"heifer_appetite":8`, `"heifer_appetite":8,"carried_over":0`)
       .replace(`"rest":22`, `"rest":22,"share":0,"weeks":0`)
 }
 
 test "a plan that was saved before there was a barn opens with no hay to feed or keep" {
-  saved = [
-    `{"farm":{"lands":[{"area":34,"vigor":105,"dry_from":153},`,
-    `{"area":46,"vigor":100,"dry_from":153},{"area":28,"vigor":95,"dry_from":92},`,
-    `{"area":35,"vigor":75,"dry_from":71},{"area":29,"vigor":90,"dry_from":153},`,
-    `{"area":33,"vigor":100,"dry_from":153},{"area":31,"vigor":120,"dry_from":153},`,
-    `{"area":22,"vigor":110,"dry_from":153}],"growth":[55,44,30,21,18],"opening_grass":1400,`,
-    `"cow_appetite":15,"heifer_appetite":8},"plan":{"cows":27,"heifers":11,"rest":22,`,
-    `"order":["home_field","long_meadow","spring_bank","top_moor","oak_piece","far_ley",`,
-    `"river_flat","mill_close"],"usages":[{"days":5,"strips":2,"hay":"no_cut"},`,
-    `{"days":5,"strips":3,"hay":"june"},{"days":4,"strips":1,"hay":"no_cut"},`,
-    `{"days":4,"strips":1,"hay":"no_cut"},{"days":4,"strips":2,"hay":"no_cut"},`,
-    `{"days":5,"strips":2,"hay":"no_cut"},{"days":6,"strips":3,"hay":"no_cut"},`,
-    `{"days":4,"strips":2,"hay":"no_cut"}]}}`,
-  ]
+  saved = old_save(cows: 27, heifers: 11)
   tab = open_tab("/")
-  tab.store(:local, "setup", saved.join(""))
+  tab.store(:local, "setup", saved)
   tab.reload()
   expect grid(tab) is Grid { cows: "27", heifers: "11", rest: "22", share: "0%", weeks: "0", .. }
   expect summary(tab).least_spare == "3%"
