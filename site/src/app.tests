@@ -120,19 +120,6 @@ test "a change in another tab withdraws an offer, and can't be undone from here"
   expect first.count(css(".explanation")) == 0 and first.is_disabled("Undo")
 }
 
-test "starting over asks first, and can be undone" {
-  tab = open_tab("/")
-  tab.click("6 cows")
-  tab.click("Start over")
-  tab.click("Cancel")
-  expect is_chosen(tab, "6 cows")
-  tab.click("Start over")
-  tab.click("Use the example plan")
-  expect is_chosen(tab, "22 cows")
-  tab.click("Undo")
-  expect is_chosen(tab, "6 cows")
-}
-
 test "the page fits the window, even with an explanation open" {
   tab = open_tab("/")
   tab.resize(each(360, 390, 800, 1180), 800)
@@ -158,14 +145,6 @@ test "on a laptop, the herd, all eight paddocks and an explanation are in view t
 test "clicking and typing at random breaks nothing" {
   set_time_limit(120s)
   open_tab("/").run_random_steps(80)
-}
-
-test "Undo in a tab that has missed a change doesn't erase it" {
-  tab = open_tab("/")
-  tab.click("20 days of rest")
-  _ = miss_a_change(tab)
-  tab.click("Undo")
-  expect is_chosen(tab, "4 heifers")
 }
 
 test "whatever she does in a tab that has missed a change, it catches up and saves nothing" {

@@ -270,15 +270,6 @@ test "in any window, no button of an explanation moves from one offer to the nex
   }
 }
 
-test "Escape closes an explanation that she has asked for twice" {
-  tab = open_tab("/")
-  tab.click("28 cows")
-  wait_between_clicks()
-  tab.click("28 cows")
-  tab.press("escape")
-  expect tab.count(css(".explanation")) == 0
-}
-
 test "however she asks for an explanation, it takes the focus, and Escape closes it" {
   set_time_limit(120s)
   tab = open_tab("/")

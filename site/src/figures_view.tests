@@ -175,14 +175,6 @@ test "what's listed follows another tab's change, which accepting doesn't undo" 
   expect grid(other) == Grid { ..before, cows: "4", heifers: "4" }
 }
 
-test "Shift+Enter in a field doesn't accept changes to her plan" {
-  tab = open_figures()
-  use_a_real_browser(tab)
-  tab.type("On 1 May", "200")
-  tab.press("shift+enter")
-  expect grid(tab) is Grid { cows: "22", heifers: "12", .. }
-}
-
 test "Enter in any field, with any key held, keeps figures only if her plan needs no change" {
   set_time_limit(120s)
   tab = open_figures()
@@ -228,16 +220,6 @@ test "in any window, she passes the whole list on her way to the button" {
 
   tab.click("Use them and change my plan")
   expect tab.stored(:local, "setup") is not none
-}
-
-test "an open sheet doesn't put back a figure that another tab has changed" {
-  (tab, other) = (open_figures(), open_figures())
-  tab.type("Heifer", "7")
-  other.type("May", "70")
-  other.click("Use these figures")
-  tab.click("Use these figures")
-  other.click("Farm figures")
-  expect (other.value("Heifer"), other.value("May")) == ("7", "70")
 }
 
 test "every field follows another tab's figures, unless she has changed it here" {

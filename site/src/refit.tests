@@ -23,15 +23,6 @@ test "three watered paddocks can still make a round" {
 
 expect changes_for(Farm { ..example_farm, opening_grass: 0 }) is none
 
-test "a refit changes only what it lists" (farm: Farm, setting: choices.Setting) {
-  found = refit_for(farm, example_plan) else return
-  is_listed = found.changes.any(change => {
-    change.setting() == setting or (change is :place(_, _) and setting is :place(_))
-  })
-
-  expect is_listed or found.setup.plan.chosen(setting) == example_plan.chosen(setting)
-}
-
 fn lists_what_differs(plan: Plan, found: Refit) -> Bool {
   fitted = found.setup.plan
   differences = choices.all_choices().filter(it => fitted.has(it) and not plan.has(it))
