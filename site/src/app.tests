@@ -101,6 +101,15 @@ test "a fix is one step to undo, and choosing what's chosen is none" {
   expect grid(tab) is Grid { cows: "28", heifers: "12", rest: "22", share: "25%", .. }
 }
 
+test "the keys undo and redo one step at a time, and a new choice leaves nothing to redo" {
+  tab = open_tab("/")
+  for option in ["24 cows", "10 heifers"] { tab.click(option) }
+  for keys in ["ctrl+z", "ctrl+z", "ctrl+shift+z"] { tab.press(keys) }
+  expect grid(tab) is Grid { cows: "24", heifers: "12", .. } and tab.is_enabled("Redo")
+  tab.click("20 days of rest")
+  expect tab.is_disabled("Redo")
+}
+
 test "Undo withdraws an offer" {
   tab = open_tab("/")
   tab.click("20 heifers")

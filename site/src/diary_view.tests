@@ -1,7 +1,7 @@
 import json
 import test_tabs { BrowserTab, css, open_tab }
 import ./farm { Farm, Land, Paddock, example_farm }
-import ./helpers { all_fit_in, dry_summer, use_figures }
+import ./helpers { all_fit_in, dry_summer, use_figures, wait_between_clicks }
 import ./plan { example_plan }
 import ./setup { Setup }
 
@@ -25,6 +25,34 @@ test "the download has every job" {
   expect lines.has(`10 Jun,"Cut Long Meadow, for 55 bales",,`)
   expect lines.filter(line => line.starts_with("15 Jun")).map(line => line.cut_text(", strip").0)
     == ["15 Jun,Stack 55 bales from Long Meadow,,", `15 Jun,"Herd to Oak Piece`]
+}
+
+test "the diary sorts by spare grass, either way, and the download stays in order of date" {
+  set_time_limit(120s)
+  tab = open_tab("/")
+  tab.resize(1366, 768)
+  tab.click("Download")
+  heading = css(".diary th button", showing: "Spare grass, %")
+  tab.click(heading)
+  rows = tab.texts(css(".diary tbody tr"))
+  expect rows[..3] == [
+    "1 May Herd to Home Field, strip 1 of 2 56",
+    "6 May Herd to Spring Bank 63",
+    "29 Sep Herd to Mill Close, strip 1 of 2 27 66",
+  ]
+  expect rows[rows.size - 3..] == [
+    "1 May Shut Long Meadow up for hay",
+    "10 Jun Cut Long Meadow, for 55 bales",
+    "15 Jun Stack 55 bales from Long Meadow",
+  ]
+  wait_between_clicks()
+  tab.click(heading)
+  first = tab.texts(css(".diary tbody tr"))[0]
+  expect first.starts_with("20 Jul ") and first.ends_with(" 230")
+  tab.click("Download")
+  [by_date, after_sorting] = tab.downloads() else panic("she downloaded it twice")
+  expect after_sorting.text() == by_date.text()
+  expect after_sorting.text().lines()[1] == "1 May,Shut Long Meadow up for hay,,"
 }
 
 test "on a phone, the diary has just its dates and jobs, and the download has all four columns" {

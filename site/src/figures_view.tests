@@ -1,7 +1,7 @@
 import test_tabs { BrowserTab, css, open_tab }
 import ./helpers {
   Grid, Totals, dry_summer, grid, is_struck, open_figures, open_on_a_phone, scroll_from_each,
-  summary, swipe, try_figures, use_a_real_browser, use_figures, water_in,
+  summary, swipe, try_figures, use_a_real_browser, use_figures, wait_between_clicks, water_in,
 }
 
 with test_tabs
@@ -520,4 +520,78 @@ test "the first and last answers for water are saved as they always were" {
   tab.reload()
   tab.click("Farm figures")
   expect water_in(tab, "Top Moor") == water_answers()[days]
+}
+
+test "with water in only three paddocks, six changes are listed in order, and all are made" {
+  set_time_limit(120s)
+  tab = open_figures()
+  for paddock in Paddock.all[..5] { tab.type("Water in {paddock.label}", "Never") }
+  expect tab.texts(css(".outcome li")) == [
+    "Allow 75% hay instead of 0%",
+    "Carry 1 heifer instead of 12",
+    "Carry 19 cows instead of 22",
+    "Rest the grass for 16 days instead of 22",
+    "Graze Far Ley for 8 days instead of 5",
+    "Graze River Flat for 8 days instead of 6",
+  ]
+  tab.click("Use them and change my plan")
+  expect summary(tab) is Totals { hay_fed: "45 bales", hay_left: "10 bales", moves: "52", .. }
+}
+
+test "a tiny, poor paddock gets a shorter turn, once the herd can give no more" {
+  set_time_limit(120s)
+  tab = open_tab("/")
+  try_figures(tab, [
+    ("Cow and calf", "30"),
+    ("Hectares of Mill Close", "0.1"),
+    ("Growth in Mill Close", "10"),
+  ])
+  expect tab.texts(css(".outcome li")) == [
+    "Allow 100% hay instead of 0%",
+    "Carry 0 heifers instead of 12",
+    "Carry 1 cow instead of 22",
+    "Graze Mill Close for 3 days instead of 4",
+  ]
+  tab.click("Use them and change my plan")
+  expect summary(tab) is Totals { shortest_rest: "25 days", hay_fed: "8 bales", moves: "69", .. }
+}
+
+test "several mistakes are listed in the sheet's order, and not in the order that she made them" {
+  tab = open_tab("/")
+  try_figures(tab, [
+    ("Growth in Home Field", "201"),
+    ("Bales carried over", ""),
+    ("Hectares of Long Meadow", "100"),
+    ("September", "151"),
+    ("Heifer", "41"),
+  ])
+  expect tab.texts(css(".outcome li")) == [
+    "Heifer: a whole number from 1 to 40",
+    "September: a whole number from 0 to 150",
+    "Bales carried over: a whole number from 0 to 999",
+    "Growth in Home Field: a whole number from 10 to 200",
+    "Hectares of Long Meadow: from 0.1 to 99.9, to one decimal place",
+  ]
+}
+
+// The calendar is out of reach while the sheet is open, so this goes by where it's drawn.
+fn click_the_calendar(tab: BrowserTab) {
+  (lane, sheet) = (tab.bounding_boxes(css(".lane"))[0], tab.bounding_box(css("dialog")))
+  tab.point_at(css("dialog"), lane.x + lane.width - 20.0 - sheet.x, lane.y + 5.0 - sheet.y)
+  tab.pointer_down()
+  tab.pointer_up()
+  wait_between_clicks()
+}
+
+test "a click on the calendar closes the sheet, but asks before it throws typing away" {
+  set_time_limit(120s)
+  tab = open_figures()
+  tab.resize(1366, 768)
+  click_the_calendar(tab)
+  expect tab.count(css("dialog")) == 0
+  try_figures(tab, [("Heifer", "9")])
+  click_the_calendar(tab)
+  expect tab.is_visible("Discard these figures?")
+  tab.click("Keep editing")
+  expect tab.value("Heifer") == "9"
 }

@@ -27,6 +27,25 @@ test "the arrow keys preview too" {
   expect tab.is_visible("Your plan works")
 }
 
+test "End and Home preview a row's last and first options, and save nothing" {
+  tab = open_tab("/")
+  tab.press_in("22 cows", "end")
+  wait(200ms)
+  expect tab.is_focused("40 cows")
+  expect tab.texts(css(".verdict strong, .verdict span"))
+    == ["Preview: 40 cows", "Home Field is short of grass on 1 May"]
+  tab.press("right")
+  expect tab.is_focused("40 cows")
+  tab.press("home")
+  wait(200ms)
+  expect tab.is_focused("1 cow")
+  expect tab.texts(css(".day-tip")) == [
+    "In the preview: Oak Piece, strip 1 of 2, 15 Jun to 16 Jun. Rested 30 days. "
+      + "Offers 3,045 kg, and the herd needs 222 kg.",
+  ]
+  expect tab.stored(:local, "setup") is none
+}
+
 test "an explanation holds the calendar, except to preview its own offer" {
   tab = open_tab("/")
   tab.click("28 cows")

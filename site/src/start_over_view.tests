@@ -158,6 +158,26 @@ test "if the example's plan doesn't suit her figures, she gets it with just the 
   expect tab.stored(:local, "setup") == before
 }
 
+test "starting over lists the same changes that her figures came with, in the same words" {
+  set_time_limit(120s)
+  tab = open_tab("/")
+  try_figures(tab, [
+    ("Water in Long Meadow", "Until 31 Aug"),
+    ("Water in Mill Close", "Until 31 Aug"),
+    ("Water in Oak Piece", "Until 14 Sep"),
+  ])
+  listed = tab.texts(css(".outcome li"))
+  expect listed == [
+    "Allow 75% hay instead of 0%",
+    "Carry 10 heifers instead of 12",
+    "Rest the grass for 16 days instead of 22",
+    "Graze Home Field for 8 days instead of 5",
+  ]
+  for step in ["Use them and change my plan", "Start over"] { tab.click(step) }
+  expect tab.texts(css(".trouble li")) == listed
+  expect tab.has_text(css(".trouble"), "Other turns, strips or hay may carry more cattle.")
+}
+
 test "if no way is found to make the example's plan work, she's told, and keeps her own" {
   tab = open_tab("/")
   for option in ["1 cow", "0 heifers", "2 days in Home Field"] { tab.click(option) }
