@@ -1,5 +1,5 @@
-import ./farm { Grass, example_farm }
-import ./plan { example_plan }
+import ./choices { Setting }
+import ./farm { Grass, Paddock, example_farm }
 
 fn changes_for(farm: Farm) -> List<Choice>? { refit_for(farm, example_plan)?.changes }
 
