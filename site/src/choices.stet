@@ -13,6 +13,17 @@ pub type Place = Int where 0 <= it < paddock_count
 pub type Strips = Int where 1 <= it <= 4
 pub type Days = Int where 2 <= it <= 8
 
+// The ends of those ranges. The types don't name these, since any edit to a saved type has to be
+// vouched for, so their types and these claims hold them to the ranges instead.
+pub const shortest_rest: Rest = 16
+pub const most_strips: Strips = 4
+pub const shortest_turn: Days = 2
+pub const longest_turn: Days = 8
+
+claim every rest: Rest { shortest_rest <= rest }
+claim every strips: Strips { strips <= most_strips }
+claim every days: Days { shortest_turn <= days <= longest_turn }
+
 pub table Hay | label: Str | phrase: Str {
   no_cut      | "No"       | "No hay"
   june        | "Jun"      | "June hay"
@@ -80,7 +91,7 @@ pub fn all_choices() -> List<Choice> {
   for weeks in [0, 2, 4, 6, 8, 10, 12, 14, 16, 18, 20, 22, 24] { choices.push(:weeks(weeks)) }
   prove every weeks: Weeks { choices.has(:weeks(weeks)) }
   for heifers in 0..40 { choices.push(:heifers(heifers)) }
-  for days in 16..36 { choices.push(:rest(days)) }
+  for days in shortest_rest..36 { choices.push(:rest(days)) }
   for share in [0, 25, 50, 75, 100] { choices.push(:share(share)) }
   prove every share: Share { choices.has(:share(share)) }
   choices + paddock_choices()
@@ -94,8 +105,8 @@ fn paddock_choices() -> List<Choice> {
   var choices = List<Choice>()
   for paddock in Paddock.all {
     for place in 0..paddock_count { choices.push(:place(paddock, place)) }
-    for strips in 1..5 { choices.push(:strips(paddock, strips)) }
-    for days in 2..9 { choices.push(:days(paddock, days)) }
+    for strips in 1..most_strips + 1 { choices.push(:strips(paddock, strips)) }
+    for days in shortest_turn..longest_turn + 1 { choices.push(:days(paddock, days)) }
     for hay in Hay.all { choices.push(:hay(paddock, hay)) }
   }
 

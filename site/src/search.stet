@@ -1,11 +1,17 @@
 // Looks for changes that make a plan work. It tries every single change, but only some ways of
-// making several, so it can miss a plan that exists.
+// making several, so it can miss a plan that exists. Its stages are:
+//
+// 1. If any single change works, the gentlest of those is the answer.
+// 2. Otherwise, for each concession in `retreats`, it takes the first retreat that works.
+// 3. It softens that retreat, by taking back as much of each change as the season allows.
+// 4. It drops any change that's no longer needed, and softens the rest again, until all are needed.
+// 5. That leaves at most one list for each concession, and the gentlest of those is the answer.
 import ./changes { after_all, are_separate, changes_make_one_plan, least_demanding }
 import ./choices { Choice }
 import ./farm { Farm }
 import ./fixes { gentlest_first, upheaval }
 import ./plan { Plan }
-import ./retreats { are_about_feed, orders_of_giving_way }
+import ./retreats { concessions_for, hay_then_herd, herd_alone, is_a_concession, retreats_from }
 import ./season { works }
 
 pub fn needed_changes(farm: Farm, plan: Plan) -> List<Choice>? {
@@ -33,15 +39,16 @@ pub fn needed_changes(farm: Farm, plan: Plan) -> List<Choice>? {
     return [change]
   }
 
-  orders = orders_of_giving_way(plan)
-  prove identical(after_all(plan, orders[0]), plan.after(:heifers(0)).after(:cows(1)))
-  proof changes_make_one_plan(plan, orders[1], least_demanding(plan))
-  lists = orders.filter_map(first => several_changes(farm, plan, first))
+  // These two concessions reach the two plans with which she's never turned away.
+  prove identical(after_all(plan, herd_alone), plan.after(:heifers(0)).after(:cows(1)))
+  proof changes_make_one_plan(plan, hay_then_herd, least_demanding(plan))
+  lists = concessions_for(plan).filter_map(concession => several_changes(farm, plan, concession))
   lists.min_by(changes => changes.sum(change => upheaval(plan, change)))
 }
 
-fn several_changes(farm: Farm, plan: Plan, first: List<Choice>) -> List<Choice>? {
-  proved require are_about_feed(first)
+// What comes of one concession, if any of its retreats works.
+fn several_changes(farm: Farm, plan: Plan, concession: List<Choice>) -> List<Choice>? {
+  proved require is_a_concession(concession)
   claim if result is some(changes) {
     are_separate(changes) and works(farm, after_all(plan, changes)) and every change in changes {
       not plan.has(change)
@@ -49,9 +56,9 @@ fn several_changes(farm: Farm, plan: Plan, first: List<Choice>) -> List<Choice>?
     }
   }
 
-  claim if works(farm, after_all(plan, first)) { result is not none }
+  claim if works(farm, after_all(plan, concession)) { result is not none }
 
-  retreat = try retreats.retreats(farm, plan, first)
+  retreat = try retreats_from(farm, plan, concession)
     .first_where(changes => works(farm, after_all(plan, changes)))
   var changes = softened(farm, plan, retreat)
 
@@ -74,7 +81,7 @@ fn is_needless(farm: Farm, plan: Plan, changes: [Choice], change: Choice) -> Boo
   works(farm, after_all(plan, changes).after(plan.chosen(change.setting())))
 }
 
-// Takes back as much of each change as the season allows.
+// Takes back as much of each change as the season allows, starting with the last.
 fn softened(farm: Farm, plan: Plan, take changes: List<Choice>) -> List<Choice> {
   proved require are_separate(changes) and works(farm, after_all(plan, changes))
   claim are_separate(result) and every change in result { not plan.has(change) }
