@@ -6,6 +6,7 @@ import widgets/tooltips
 import ./blocked_view { Blocked }
 import ./board_view { Board }
 import ./diary_view { Diary }
+import ./draft
 import ./figures_view { Figures }
 import ./guide_view { Guide }
 import ./map_view { FarmMap }
@@ -46,7 +47,7 @@ view Page() {
       <Diary/>
     </div>
     <Guide/>
-    if figures_view.is_open { <Figures/> }
+    if draft.is_open { <Figures/> }
     if @is_starting_over { <StartOver on.close={@is_starting_over = false}/> }
     <toasts.ToastList/>
     <tooltips.Tooltips/>
@@ -80,7 +81,7 @@ view Masthead(on.start_over) {
         <Icon name={icons.redo_2}/>
       </button>
       <button class="ghost" on.click={on.start_over()}>"Start over"</button>
-      <button on.click={figures_view.open()}>
+      <button on.click={draft.open()}>
         <Icon name={icons.sliders_horizontal}/>"Farm figures"
       </button>
     </div>

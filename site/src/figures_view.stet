@@ -1,17 +1,15 @@
-// The sheet in which she edits the farm's figures. They're a draft until she accepts them, together
-// with any changes that her plan then needs.
+// The sheet in which she edits the farm's figures.
 import fields
 import router
 import extra/data_table
 import widgets/dialog
 import ./barn { kilograms_in_a_bale }
-import ./dates { Month }
+import ./dates { Day, Month }
+import ./draft
 import ./entries { Entries }
 import ./explain
 import ./farm { Paddock, example_farm }
 import ./planner
-import ./refit { refit_for }
-import ./season { forecast }
 import ./words
 
 data LandRow { name: Text, index: Int }
@@ -19,55 +17,41 @@ LandRow is fields.Fields
 
 const land_rows = Paddock.all.map(paddock => LandRow { name: paddock.label, index: Int(paddock) })
 
-pub var is_open = false
-var draft = Entries {}
-live figures = @draft.farm()
-live is_untouched = @figures == planner.accepted.farm
-
-// Her plan, as it would go with the draft's figures, if they can all be read.
-pub live tried = @figures.map(farm => forecast(farm, planner.accepted.plan))
-
-live offer = if @figures is some(farm) { refit_for(farm, planner.accepted.plan) } else { none }
-live needs_changes = @offer is some(found) and not found.changes.is_empty()
-
-pub fn open() {
-  planner.dismiss()
-  @draft = Entries.of(planner.accepted.farm)
-  @is_open = true
-}
-
-fn accept() {
-  found = @offer else return
-  if planner.adopt(found.setup) { @is_open = false }
-}
-
 // A stray click on the calendar shouldn't cost her a sheet of typing.
 action ask_to_close() {
   skip if running
 
-  if @is_untouched
+  if draft.is_untouched
       or await dialog.confirm(
         "Discard these figures?",
         accept: "Discard",
         decline: "Keep editing",
       ) {
-    @is_open = false
+    draft.close()
   }
 }
 
 pub view Figures() {
+  // A field can only be tied to a var of its own file, so what she types is held here.
+  var entries = Entries.of(planner.accepted.farm)
   var copied = planner.accepted.farm
 
   // Otherwise, accepting the draft would put back the figures that another tab has just replaced.
   task follow_other_tab {
     restart on planner.accepted.farm
 
-    @draft.follow(@copied, planner.accepted.farm)
+    @entries.follow(@copied, planner.accepted.farm)
     @copied = planner.accepted.farm
   }
 
+  task revise_the_draft {
+    restart on @entries
+
+    draft.revise(@entries.farm())
+  }
+
   task guard_her_typing {
-    run while not @is_untouched
+    run while not draft.is_untouched
 
     await router.ask_before_leaving("Discard these figures?")
   }
@@ -79,7 +63,7 @@ pub view Figures() {
     on.close={ask_to_close()}
   >
     // A key in any field can submit the form, so only their own button accepts changes to her plan.
-    <form on.submit={if not @needs_changes { accept() }}>
+    <form on.submit={if not draft.needs_changes { draft.accept() }}>
       <div class="entries">
         <hgroup>
           <h2>"Farm figures"</h2>
@@ -88,33 +72,33 @@ pub view Figures() {
             "what stands above the stubble that you always leave."
           </p>
         </hgroup>
-        <GrassFields/>
-        <LandTable/>
+        <GrassFields entries={edit @entries}/>
+        <LandTable entries={edit @entries}/>
       </div>
-      <Outcome/>
+      <Outcome entries={edit @entries}/>
     </form>
   </dialog.Sheet>
 }
 
-view GrassFields() {
+view GrassFields(edit entries: Entries) {
   <fieldset>
     <legend>"Appetite, in kg a day"</legend>
     <label>
-      "Cow and calf" <input inputmode="numeric" required value={edit @draft.cow_appetite}/>
+      "Cow and calf" <input inputmode="numeric" required value={edit @entries.cow_appetite}/>
     </label>
     <label>
-      "Heifer" <input inputmode="numeric" required value={edit @draft.heifer_appetite}/>
+      "Heifer" <input inputmode="numeric" required value={edit @entries.heifer_appetite}/>
     </label>
     <small class="rounding muted">"Round up to whole kilograms."</small>
   </fieldset>
   <fieldset>
     <legend>"Grass at turnout and daily growth, in kg a hectare"</legend>
     <label>
-      "On 1 May" <input inputmode="numeric" required value={edit @draft.opening_grass}/>
+      "On 1 May" <input inputmode="numeric" required value={edit @entries.opening_grass}/>
     </label>
     for at, month in Month.all key month {
       <label>
-        {month.label} <input inputmode="numeric" required value={edit @draft.growth[at]}/>
+        {month.label} <input inputmode="numeric" required value={edit @entries.growth[at]}/>
       </label>
     }
   </fieldset>
@@ -123,12 +107,12 @@ view GrassFields() {
       "Hay in the barn at turnout, in bales of {words.kilograms(kilograms_in_a_bale)}"
     </legend>
     <label class="wide">
-      "Bales carried over" <input inputmode="numeric" required value={edit @draft.carried_over}/>
+      "Bales carried over" <input inputmode="numeric" required value={edit @entries.carried_over}/>
     </label>
   </fieldset>
 }
 
-view LandTable() {
+view LandTable(edit entries: Entries) {
   live columns = [
     data_table.column("name", "Paddock", sortable: false),
     data_table.column("area", "Hectares", has_data: false),
@@ -145,16 +129,16 @@ view LandTable() {
           inputmode="decimal"
           aria-label="Hectares of {row.name}"
           required
-          value={edit @draft.lands[row.index].hectares}
+          value={edit @entries.lands[row.index].hectares}
         />
         "vigor" => <input
           class="short"
           inputmode="numeric"
           aria-label="Growth in {row.name}"
           required
-          value={edit @draft.lands[row.index].vigor}
+          value={edit @entries.lands[row.index].vigor}
         />
-        "water" => <WaterField row={row}/>
+        "water" => <WaterField name={row.name} dry_from={edit @entries.lands[row.index].dry_from}/>
         else => "{row.name}"
       }
     }
@@ -163,60 +147,58 @@ view LandTable() {
 
 // This isn't a slider, which would jump to a finger that's only scrolling, and has fewer pixels
 // than there are dates.
-view WaterField(row: LandRow) {
-  <select
-    class="water"
-    aria-label="Water in {row.name}"
-    value={edit @draft.lands[row.index].dry_from}
-  >
-    for dry_from in 0..=dates.season_days {
-      <option value={dry_from}>{words.water_lasts(dry_from)}</option>
+view WaterField(name: Str, edit dry_from: Day) {
+  <select class="water" aria-label="Water in {name}" value={edit @dry_from}>
+    for day in 0..=dates.season_days {
+      <option value={day}>{words.water_lasts(day)}</option>
     }
   </select>
 }
 
-view Outcome() {
-  <div class="outcome" class.broken={@tried is none or @tried?.fault is not none}>
+view Outcome(edit entries: Entries) {
+  live with_figures = draft.season_with_figures
+
+  <div class="outcome" class.broken={@with_figures is none or @with_figures?.fault is not none}>
     <div aria-live="polite">
-      if @tried is none {
-        <Mistakes/>
-      } else if @tried is some(tried) and tried.fault is some(fault) {
-        <p><strong>"Your plan wouldn't work. "</strong>{explain.fault_text(tried, fault)}</p>
+      if @with_figures is none {
+        <Mistakes entries={@entries}/>
+      } else if @with_figures is some(season) and season.fault is some(fault) {
+        <p><strong>"Your plan wouldn't work. "</strong>{explain.fault_text(season, fault)}</p>
         <NeededChanges/>
       } else {
         <p><strong>"Your plan works with these figures."</strong></p>
       }
     </div>
     <div class="row">
-      if @needs_changes {
-        <button type="button" class="primary" on.click={accept()}>
+      if draft.needs_changes {
+        <button type="button" class="primary" on.click={draft.accept()}>
           "Use them and change my plan"
         </button>
       } else {
         // While a figure can't be read, pressing this takes her to its field.
-        <button class="primary" disabled={@figures is not none and @offer is none}>
+        <button class="primary" disabled={draft.figures is not none and draft.found_refit is none}>
           "Use these figures"
         </button>
       }
-      <button type="button" on.click={@is_open = false}>"Cancel"</button>
-      <button type="button" class="end" on.click={@draft = Entries.of(example_farm)}>
+      <button type="button" on.click={draft.close()}>"Cancel"</button>
+      <button type="button" class="end" on.click={@entries = Entries.of(example_farm)}>
         "Fill in the made-up figures"
       </button>
     </div>
   </div>
 }
 
-view Mistakes() {
+view Mistakes(entries: Entries) {
   <p><strong>"These figures can't be tried yet."</strong>" Please enter:"</p>
   <ul>
-    for mistake in @draft.mistakes() {
+    for mistake in entries.mistakes() {
       <li>{mistake}</li>
     }
   </ul>
 }
 
 view NeededChanges() {
-  if @offer is some(found) {
+  if draft.found_refit is some(found) {
     <p>"To make it work:"</p>
     <ul>
       for at, change in found.changes key at {

@@ -2,7 +2,7 @@
 // screen.
 import browser
 import ./choices { Choice }
-import ./figures_view
+import ./draft
 import ./planner
 import ./season { Season, forecast }
 import ./words { choice_name }
@@ -53,9 +53,10 @@ pub fn stop() {
 
 fn titled_season() -> (Text, Season) {
   if @is_printing { return @her_own }
-  if figures_view.is_open {
-    tried = figures_view.tried else return ("With your earlier figures", planner.current)
-    return ("Preview: these figures", tried)
+  if draft.is_open {
+    with_figures =
+      draft.season_with_figures else return ("With your earlier figures", planner.current)
+    return ("Preview: these figures", with_figures)
   }
 
   (farm, plan) = (planner.accepted.farm, planner.accepted.plan)

@@ -1,7 +1,7 @@
 // Says which season is on show, and sums it up.
 import icons { Icon }
 import ./barn
-import ./figures_view
+import ./draft
 import ./planner
 import ./preview
 import ./totals
@@ -13,7 +13,7 @@ pub view Summary() {
   live works = @shown.fault is none
   live for_winter = barn.bales_for_winter(@shown.farm, @shown.plan)
 
-  <section class="summary" class.beside-sheet={figures_view.is_open} aria-label="The season">
+  <section class="summary" class.beside-sheet={draft.is_open} aria-label="The season">
     <div class="verdict" class.broken={not @works} class.preview={@shown != @current}>
       <Icon name={if @works { icons.circle_check } else { icons.circle_x }}/>
       <strong>{preview.title}</strong>
