@@ -22,6 +22,6 @@ input:invalid { border-color: var(--trouble); background: var(--trouble-wash) }
 /* The buttons scroll with the list, so that she can't reach them without passing every change. */
 .outcome { display: grid; gap: 10px; max-height: 50dvh; overflow: auto; padding: 14px 20px; background: var(--option) }
 .outcome.broken { background: var(--trouble-wash) }
-.outcome p { margin: 0 0 4px }
-.outcome ul { margin: 0; font-weight: 700 }
-.outcome ul + p { margin-top: 6px }
+.outcome :global(p) { margin: 0 0 4px }
+.outcome :global(ul) { margin: 0; font-weight: 700 }
+.outcome :global(ul + p) { margin-top: 6px }

@@ -4,18 +4,22 @@ import router
 import extra/data_table
 import widgets/dialog
 import ./barn { kilograms_in_a_bale }
-import ./dates { Day, Month }
+import ./dates { Month }
 import ./draft
-import ./entries { Entries }
+import ./entries { Entries, LandEntries }
 import ./explain
-import ./farm { Paddock, example_farm }
+import ./farm { Paddock, example_farm, paddock_count }
 import ./planner
+import ./refit_view { NeededChanges }
 import ./words
 
 data LandRow { name: Text, index: Int }
 LandRow is fields.Fields
 
 const land_rows = Paddock.all.map(paddock => LandRow { name: paddock.label, index: Int(paddock) })
+
+const no_plan_found = "No working plan was found for these figures, even with one cow. "
+  + "Not every order and length of turn was tried."
 
 // A stray click on the calendar shouldn't cost her a sheet of typing.
 action ask_to_close() {
@@ -73,7 +77,7 @@ pub view Figures() {
           </p>
         </hgroup>
         <GrassFields entries={edit @entries}/>
-        <LandTable entries={edit @entries}/>
+        <LandTable lands={edit @entries.lands}/>
       </div>
       <Outcome entries={edit @entries}/>
     </form>
@@ -112,7 +116,7 @@ view GrassFields(edit entries: Entries) {
   </fieldset>
 }
 
-view LandTable(edit entries: Entries) {
+view LandTable(edit lands: [LandEntries; paddock_count]) {
   live columns = [
     data_table.column("name", "Paddock", sortable: false),
     data_table.column("area", "Hectares", has_data: false),
@@ -129,16 +133,16 @@ view LandTable(edit entries: Entries) {
           inputmode="decimal"
           aria-label="Hectares of {row.name}"
           required
-          value={edit @entries.lands[row.index].hectares}
+          value={edit @lands[row.index].hectares}
         />
         "vigor" => <input
           class="short"
           inputmode="numeric"
           aria-label="Growth in {row.name}"
           required
-          value={edit @entries.lands[row.index].vigor}
+          value={edit @lands[row.index].vigor}
         />
-        "water" => <WaterField name={row.name} dry_from={edit @entries.lands[row.index].dry_from}/>
+        "water" => <WaterField row={row} lands={edit @lands}/>
         else => "{row.name}"
       }
     }
@@ -147,10 +151,10 @@ view LandTable(edit entries: Entries) {
 
 // This isn't a slider, which would jump to a finger that's only scrolling, and has fewer pixels
 // than there are dates.
-view WaterField(name: Str, edit dry_from: Day) {
-  <select class="water" aria-label="Water in {name}" value={edit @dry_from}>
-    for day in 0..=dates.season_days {
-      <option value={day}>{words.water_lasts(day)}</option>
+view WaterField(row: LandRow, edit lands: [LandEntries; paddock_count]) {
+  <select class="water" aria-label="Water in {row.name}" value={edit @lands[row.index].dry_from}>
+    for dry_from in 0..=dates.season_days {
+      <option value={dry_from}>{words.water_lasts(dry_from)}</option>
     }
   </select>
 }
@@ -164,7 +168,12 @@ view Outcome(edit entries: Entries) {
         <Mistakes entries={@entries}/>
       } else if @with_figures is some(season) and season.fault is some(fault) {
         <p><strong>"Your plan wouldn't work. "</strong>{explain.fault_text(season, fault)}</p>
-        <NeededChanges/>
+        <NeededChanges
+          plan={planner.accepted.plan}
+          refit={draft.found_refit}
+          lead="To make it work:"
+          if_none={no_plan_found}
+        />
       } else {
         <p><strong>"Your plan works with these figures."</strong></p>
       }
@@ -195,21 +204,4 @@ view Mistakes(entries: Entries) {
       <li>{mistake}</li>
     }
   </ul>
-}
-
-view NeededChanges() {
-  if draft.found_refit is some(found) {
-    <p>"To make it work:"</p>
-    <ul>
-      for at, change in found.changes key at {
-        <li>{words.change_text(planner.accepted.plan, found.setup.plan, change.setting())}</li>
-      }
-    </ul>
-    if found.lowers_the_herd(planner.accepted.plan) { <p>{words.may_carry_more}</p> }
-  } else {
-    <p>
-      "No working plan was found for these figures, even with one cow. Not every order and length "
-      "of turn was tried."
-    </p>
-  }
 }

@@ -4,13 +4,13 @@ import widgets/dialog
 import ./explain
 import ./plan { example_plan }
 import ./planner
-import ./refit { Refit, fresh_start }
+import ./refit { fresh_start }
+import ./refit_view { NeededChanges }
 import ./season { forecast }
-import ./words
 
 pub view StartOver(on.close) {
-  live tried = forecast(planner.accepted.farm, example_plan)
-  live offer = fresh_start(planner.accepted)
+  live example_season = forecast(planner.accepted.farm, example_plan)
+  live fresh = fresh_start(planner.accepted)
 
   fn accept() {
     planner.start_over()
@@ -26,8 +26,8 @@ pub view StartOver(on.close) {
     // The focus would otherwise start at Cancel, and scroll a long list of changes out of sight.
     <h2
       id="start-over-title"
-      tabindex={@tried.fault.map(_ => -1)}
-      autofocus={@tried.fault is not none}
+      tabindex={@example_season.fault.map(_ => -1)}
+      autofocus={@example_season.fault is not none}
     >
       "Start over?"
     </h2>
@@ -35,35 +35,26 @@ pub view StartOver(on.close) {
       <p class="muted">
         "This replaces your plan with the example's, and keeps your farm figures."
       </p>
-      if @tried.fault is some(fault) {
+      if @example_season.fault is some(fault) {
         <div class="trouble">
           <p>
             <strong>"The example's plan wouldn't work with your figures. "</strong>
-            {explain.fault_text(@tried, fault)}
+            {explain.fault_text(@example_season, fault)}
           </p>
-          <NeededChanges offer={@offer}/>
+          <NeededChanges
+            plan={example_plan}
+            refit={@fresh}
+            lead="If you use it, it's changed to make it work:"
+            if_none="No changes were found that would make it work, so your plan stays as it is."
+          />
         </div>
       }
     </div>
     <div class="row answers">
       <button on.click={on.close()}>"Cancel"</button>
-      <button class="primary" disabled={@offer is none} on.click={accept()}>
+      <button class="primary" disabled={@fresh is none} on.click={accept()}>
         "Use the example plan"
       </button>
     </div>
   </dialog.AlertDialog>
-}
-
-view NeededChanges(offer: Refit?) {
-  if offer is some(fresh) {
-    <p>"If you use it, it's changed to make it work:"</p>
-    <ul>
-      for at, change in fresh.changes key at {
-        <li>{words.change_text(example_plan, fresh.setup.plan, change.setting())}</li>
-      }
-    </ul>
-    if fresh.lowers_the_herd(example_plan) { <p>{words.may_carry_more}</p> }
-  } else {
-    <p>"No changes were found that would make it work, so your plan stays as it is."</p>
-  }
 }

@@ -6,6 +6,7 @@ import ./helpers {
   Grid, Totals, grid, is_chosen, is_struck, summary, try_figures, use_figures, water_in,
 }
 import ./setup { Setup }
+import ./words
 
 with test_tabs
 
