@@ -7,6 +7,7 @@ import ./blocked_view { Blocked }
 import ./board_view { Board }
 import ./diary_view { Diary }
 import ./draft
+import ./explanation
 import ./figures_view { Figures }
 import ./guide_view { Guide }
 import ./map_view { FarmMap }
@@ -41,7 +42,9 @@ view Page() {
     }
     <Summary/>
     <Board/>
-    if planner.wanted is some(wanted) { <Blocked key={planner.times_asked} wanted={wanted}/> }
+    if explanation.wanted is some(wanted) {
+      <Blocked key={explanation.times_asked} wanted={wanted}/>
+    }
     <div class="panels">
       <FarmMap/>
       <Diary/>

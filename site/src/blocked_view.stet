@@ -2,6 +2,7 @@
 // and the calendar can point at the same trouble.
 import ./choices { Choice }
 import ./explain { Blocker }
+import ./explanation
 import ./options_view { focus_option }
 import ./planner
 import ./preview
@@ -17,17 +18,17 @@ pub view Blocked(wanted: Choice) {
   >
     <div>
       <h2 id="blocked-title">"Blocked: {words.choice_name(wanted)}"</h2>
-      if planner.tried.fault is some(fault) {
-        <p class="fault">{explain.fault_text(planner.tried, fault)}</p>
+      if explanation.season_with_wanted.fault is some(fault) {
+        <p class="fault">{explain.fault_text(explanation.season_with_wanted, fault)}</p>
       }
     </div>
     <div>
       <h3>"Your choices in the way"</h3>
       <RoomForEveryOffer>
         view shown() {
-          <BlockerList class="blockers" blockers={planner.blockers}/>
+          <BlockerList class="blockers" blockers={explanation.blockers}/>
         }
-        view unseen(fix) { <BlockerList blockers={planner.blockers_beside(fix)}/> }
+        view unseen(fix) { <BlockerList blockers={explanation.blockers_beside(fix)}/> }
       </RoomForEveryOffer>
     </div>
     <Offer wanted={wanted}/>
@@ -39,7 +40,7 @@ pub view Blocked(wanted: Choice) {
 view RoomForEveryOffer(shown: view(), unseen: view(Choice)) {
   <div class="room">
     shown()
-    for at, fix in planner.fixes key at {
+    for at, fix in explanation.fixes key at {
       <div class="unseen">unseen(fix)</div>
     }
   </div>
@@ -58,11 +59,11 @@ view Offer(wanted: Choice) {
 
   fn accept(fix: Choice) {
     focus_option(wanted)
-    planner.accept_fix(wanted, fix)
+    explanation.accept_fix(wanted, fix)
   }
 
   <div class="offer">
-    if planner.offered_fix is some(fix) {
+    if explanation.offered_fix is some(fix) {
       <h3>"One change would free it"</h3>
       <RoomForEveryOffer>
         view shown() { <p class="fix" aria-live="polite">{text_of(fix)}</p> }
@@ -75,7 +76,7 @@ view Offer(wanted: Choice) {
       </p>
     }
     <div class="row">
-      if planner.offered_fix is some(fix) {
+      if explanation.offered_fix is some(fix) {
         <button
           class="primary"
           on.pointermove={if not event.touch { preview.point_at(:offer) }}
@@ -89,10 +90,10 @@ view Offer(wanted: Choice) {
       }
       <button on.click={close(wanted)}>"Keep my plan"</button>
     </div>
-    if planner.fixes.size > 1 {
+    if explanation.fixes.size > 1 {
       <p class="another">
-        <button class="link" on.click={planner.skip_fix()}>"Suggest another"</button>
-        " ({planner.fix_index + 1} of {planner.fixes.size})"
+        <button class="link" on.click={explanation.skip_fix()}>"Suggest another"</button>
+        " ({explanation.fix_index + 1} of {explanation.fixes.size})"
       </p>
     }
   </div>
@@ -104,5 +105,5 @@ fn choice_names(blocker: Blocker) -> Text {
 
 fn close(wanted: Choice) {
   focus_option(wanted)
-  planner.dismiss()
+  explanation.dismiss()
 }

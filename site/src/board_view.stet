@@ -3,6 +3,7 @@ import extra/sortable { Sortable }
 import ./calendar_view { FeedChart, Legend, Months }
 import ./choices { Setting }
 import ./dates { date_text, season_days }
+import ./explanation
 import ./farm { Paddock }
 import ./lane_view { Lane }
 import ./options_view { Options }
@@ -58,11 +59,13 @@ view Paddocks() {
     name={paddock => paddock.label}
     label="Paddocks, in grazing order"
     by_handle_only
-    on.move={if not planner.select(:place(value.id, value.to.index)) { @drops_refused += 1 }}
+    on.move={
+      if not explanation.choose_or_explain(:place(value.id, value.to.index)) { @drops_refused += 1 }
+    }
   >
     view row(paddock) { <PaddockRow paddock={paddock}/> }
   </Sortable>
-  <p class="sr-only" role="status">{words.order_news(planner.accepted.plan, planner.wanted)}</p>
+  <p class="sr-only" role="status">{words.order_news(planner.accepted.plan, explanation.wanted)}</p>
 }
 
 view PaddockRow(paddock: Paddock) {

@@ -1,5 +1,6 @@
 // The figures in the sheet. They're a draft until she accepts them, together with any changes that
 // her plan then needs.
+import ./explanation
 import ./farm { Farm }
 import ./planner
 import ./refit { refit_for }
@@ -24,7 +25,7 @@ pub live found_refit = if @figures is some(farm) {
 pub live needs_changes = @found_refit is some(found) and not found.changes.is_empty()
 
 pub fn open() {
-  planner.dismiss()
+  explanation.dismiss()
   @figures = planner.accepted.farm
   @is_open = true
 }

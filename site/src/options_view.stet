@@ -2,6 +2,7 @@
 // since pressing it is how to ask why.
 import widgets/list_keys
 import ./choices { Choice, Setting }
+import ./explanation
 import ./planner
 import ./preview
 import ./words
@@ -15,7 +16,7 @@ pub fn focus_option(option: Choice) { Window.focus("option-{number_of(option)}")
 pub view Options(setting: Setting) {
   live options = setting.options()
   live chosen = planner.accepted.plan.chosen(setting)
-  live is_in_the_way = planner.blockers.any(blocker => blocker.settings.has(setting))
+  live is_in_the_way = explanation.blockers.any(blocker => blocker.settings.has(setting))
 
   // The arrows only move the focus, so that passing over an option doesn't choose it.
   fn move_focus(key: KeyEvent, from: Size) {
@@ -28,7 +29,7 @@ pub view Options(setting: Setting) {
 
   fn select(option: Choice) {
     preview.stop()
-    planner.select(option)
+    explanation.choose_or_explain(option)
   }
 
   <div class="options" role="toolbar" aria-label={words.setting_name(setting)}>
@@ -38,7 +39,7 @@ pub view Options(setting: Setting) {
         id="option-{number_of(option)}"
         class="plain option"
         class.blocked={is_blocked}
-        class.wanted={planner.wanted == option}
+        class.wanted={explanation.wanted == option}
         class.in-the-way={@is_in_the_way and option == @chosen}
         tabindex={if option == @chosen { 0 } else { -1 }}
         aria-label={words.choice_name(option)}

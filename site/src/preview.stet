@@ -3,6 +3,7 @@
 import browser
 import ./choices { Choice }
 import ./draft
+import ./explanation
 import ./planner
 import ./season { Season, forecast }
 import ./words { choice_name }
@@ -23,7 +24,7 @@ task settle {
 
 // An offer's button can go from under the pointer, which then never leaves it.
 task forget_offer {
-  restart on planner.wanted
+  restart on explanation.wanted
 
   stop()
 }
@@ -60,12 +61,12 @@ fn titled_season() -> (Text, Season) {
   }
 
   (farm, plan) = (planner.accepted.farm, planner.accepted.plan)
-  if planner.wanted is some(wanted) {
-    if @settled is some(:offer) and planner.offered_fix is some(fix) {
+  if explanation.wanted is some(wanted) {
+    if @settled is some(:offer) and explanation.offered_fix is some(fix) {
       return ("Preview: both changes", forecast(farm, plan.after(fix).after(wanted)))
     }
 
-    return ("Preview: {choice_name(wanted)}", planner.tried)
+    return ("Preview: {choice_name(wanted)}", explanation.season_with_wanted)
   }
 
   if @settled is some(:option(option)) and not plan.has(option) {
