@@ -10,6 +10,8 @@ import ./words { choice_name }
 
 pub type Target = option(Choice) | offer
 
+data Showing { title: Text, season: Season }
+
 var pointed: Target? = none
 var settled: Target? = none
 var is_printing = false
@@ -36,10 +38,10 @@ pub fn follow_printing() {
   window.match_media("print").on_change(media => @is_printing = media.matches)
 }
 
-live her_own: (Text, Season) = ("Your plan works", planner.current)
-live on_show = titled_season()
-pub live title = @on_show.0
-pub live shown = @on_show.1
+live her_own = Showing { title: "Your plan works", season: planner.current }
+live on_show = what_to_show()
+pub live title = @on_show.title
+pub live shown = @on_show.season
 
 pub fn point_at(target: Target) { @pointed = target }
 
@@ -52,26 +54,30 @@ pub fn stop() {
   @settled = none
 }
 
-fn titled_season() -> (Text, Season) {
+fn what_to_show() -> Showing {
   if @is_printing { return @her_own }
   if draft.is_open {
-    with_figures =
-      draft.season_with_figures else return ("With your earlier figures", planner.current)
-    return ("Preview: these figures", with_figures)
+    with_figures = draft.season_with_figures
+      else return Showing { title: "With your earlier figures", season: planner.current }
+    return preview_of("these figures", with_figures)
   }
 
   (farm, plan) = (planner.accepted.farm, planner.accepted.plan)
   if explanation.wanted is some(wanted) {
     if @settled is some(:offer) and explanation.offered_fix is some(fix) {
-      return ("Preview: both changes", forecast(farm, plan.after(fix).after(wanted)))
+      return preview_of("both changes", forecast(farm, plan.after(fix).after(wanted)))
     }
 
-    return ("Preview: {choice_name(wanted)}", explanation.season_with_wanted)
+    return preview_of(choice_name(wanted), explanation.season_with_wanted)
   }
 
   if @settled is some(:option(option)) and not plan.has(option) {
-    return ("Preview: {choice_name(option)}", forecast(farm, plan.after(option)))
+    return preview_of(choice_name(option), forecast(farm, plan.after(option)))
   }
 
   @her_own
+}
+
+fn preview_of(what: Str, take season: Season) -> Showing {
+  Showing { title: "Preview: {what}", season }
 }
