@@ -2,27 +2,21 @@
 import ./dates { Day }
 import ./farm { Paddock, paddock_count }
 
+pub const shortest_rest = 16
+pub const most_strips = 4
+pub const shortest_turn = 2
+pub const longest_turn = 8
+
 pub type Cows = Int where 1 <= it <= 40
 pub type Heifers = Int where 0 <= it <= 39
-pub type Rest = Int where 16 <= it <= 35
+pub type Rest = Int where shortest_rest <= it <= 35
 
 // The most that hay may make up of a stay's need, as a percentage.
 pub type Share = Int where 0 <= it <= 100 and it % 25 == 0
 pub type Weeks = Int where 0 <= it <= 24 and it % 2 == 0
 pub type Place = Int where 0 <= it < paddock_count
-pub type Strips = Int where 1 <= it <= 4
-pub type Days = Int where 2 <= it <= 8
-
-// The ends of those ranges. The types don't name these, since any edit to a saved type has to be
-// vouched for, so their types and these claims hold them to the ranges instead.
-pub const shortest_rest: Rest = 16
-pub const most_strips: Strips = 4
-pub const shortest_turn: Days = 2
-pub const longest_turn: Days = 8
-
-claim every rest: Rest { shortest_rest <= rest }
-claim every strips: Strips { strips <= most_strips }
-claim every days: Days { shortest_turn <= days <= longest_turn }
+pub type Strips = Int where 1 <= it <= most_strips
+pub type Days = Int where shortest_turn <= it <= longest_turn
 
 pub table Hay | label: Str | phrase: Str {
   no_cut      | "No"       | "No hay"

@@ -1,9 +1,52 @@
 // The farm's figures as she has typed them. Each is none while its field is blank or mistyped, so
 // that no verdict is given on a figure that she can't see.
+import fields
 import ./dates { Day, Month }
-import ./farm { Appetite, Bales, Farm, Grass, Growth, Land, Paddock, Vigor, paddock_count }
+import ./farm { Appetite, Area, Bales, Farm, Grass, Growth, Land, Paddock, Vigor, paddock_count }
 
-pub type Hectares = Decimal(1) where 0.1 <= it <= 99.9, "Enter an area from 0.1 to 99.9."
+// An Area, as she types it.
+pub type Hectares = Decimal(1) where 0.1 <= it <= 99.9
+
+claim every hectares: Hectares { Area.of(hectares.units) is not none }
+
+// One of the fields that she types in.
+pub type Figure =
+  | cow_appetite
+  | heifer_appetite
+  | opening_grass
+  | growth(Month)
+  | carried_over
+  | hectares(Paddock)
+  | vigor(Paddock)
+
+pub fn Figure.label(self) -> Text {
+  match self {
+    :cow_appetite => "Cow and calf"
+    :heifer_appetite => "Heifer"
+    :opening_grass => "On 1 May"
+    :growth(month) => month.label
+    :carried_over => "Bales carried over"
+    :hectares(paddock) => "Hectares of {paddock.label}"
+    :vigor(paddock) => "Growth in {paddock.label}"
+  }
+}
+
+fn Figure.needs(self) -> Text {
+  match self {
+    :cow_appetite | :heifer_appetite => "a whole number from {range_of<Appetite>}"
+    :opening_grass => "a whole number from {range_of<Grass>}"
+    :growth(_) => "a whole number from {range_of<Growth>}"
+    :carried_over => "a whole number from {range_of<Bales>}"
+    :hectares(_) => "from {range_of<Hectares>}, to one decimal place"
+    :vigor(_) => "a whole number from {range_of<Vigor>}"
+  }
+}
+
+// What the type's `where` allows, such as "1 to 40".
+const range_of<T: fields.Fields>: Text = match fields.shape<T>() {
+  :checked(_, some(rule)) if rule.bounds != "" => rule.bounds
+  else => panic("a figure's type has to be a plain range, with no message")
+}
 
 pub data LandEntries { hectares: Hectares? = none, vigor: Vigor? = none, dry_from: Day = 0 }
 
@@ -80,29 +123,21 @@ pub fn Entries.farm(self) -> Farm? {
 
 // What each unreadable field needs, in the sheet's order.
 pub fn Entries.mistakes(self) -> List<Text> {
-  var found = List<Text>()
-  if @cow_appetite is none { found.push("Cow and calf: a whole number from 1 to 40") }
-  if @heifer_appetite is none { found.push("Heifer: a whole number from 1 to 40") }
-  if @opening_grass is none { found.push("On 1 May: a whole number from 0 to 3000") }
+  var unreadable = List<Figure>()
+  if @cow_appetite is none { unreadable.push(:cow_appetite) }
+  if @heifer_appetite is none { unreadable.push(:heifer_appetite) }
+  if @opening_grass is none { unreadable.push(:opening_grass) }
   for at, month in Month.all {
-    if @growth[at] is none { found.push("{month.label}: a whole number from 0 to 150") }
+    if @growth[at] is none { unreadable.push(:growth(month)) }
   }
 
-  if @carried_over is none {
-    found.push("Bales carried over: a whole number from 0 to 999")
-  }
-
+  if @carried_over is none { unreadable.push(:carried_over) }
   for at, paddock in Paddock.all {
-    if @lands[at].hectares is none {
-      found.push("Hectares of {paddock.label}: from 0.1 to 99.9, to one decimal place")
-    }
-
-    if @lands[at].vigor is none {
-      found.push("Growth in {paddock.label}: a whole number from 10 to 200")
-    }
+    if @lands[at].hectares is none { unreadable.push(:hectares(paddock)) }
+    if @lands[at].vigor is none { unreadable.push(:vigor(paddock)) }
   }
 
-  found
+  unreadable.map(figure => "{figure.label()}: {figure.needs()}")
 }
 
 test "any farm's figures read back as they were" (farm: Farm) {

@@ -19,11 +19,12 @@ pub table Paddock | label: Str {
   mill_close      | "Mill Close"
 }
 
-pub type Grass = Int where 0 <= it <= tallest_grass, "Enter a whole number from 0 to 3000."
-pub type Growth = Int where 0 <= it <= 150, "Enter a whole number from 0 to 150."
-pub type Appetite = Int where 1 <= it <= 40, "Enter a whole number from 1 to 40."
-pub type Vigor = Int where 10 <= it <= 200, "Enter a whole number from 10 to 200."
-pub type Bales = Int where 0 <= it <= 999, "Enter a whole number from 0 to 999."
+// The sheet takes the range of each figure from its type.
+pub type Grass = Int where 0 <= it <= tallest_grass
+pub type Growth = Int where 0 <= it <= 150
+pub type Appetite = Int where 1 <= it <= 40
+pub type Vigor = Int where 10 <= it <= 200
+pub type Bales = Int where 0 <= it <= 999
 
 // An area in tenths of a hectare.
 pub type Area = Int where 1 <= it <= 999

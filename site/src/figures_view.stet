@@ -6,7 +6,7 @@ import widgets/dialog
 import ./barn { kilograms_in_a_bale }
 import ./dates { Month }
 import ./draft
-import ./entries { Entries, LandEntries }
+import ./entries { Entries, Figure, LandEntries }
 import ./explain
 import ./farm { Paddock, example_farm, paddock_count }
 import ./planner
@@ -88,21 +88,25 @@ view GrassFields(edit entries: Entries) {
   <fieldset>
     <legend>"Appetite, in kg a day"</legend>
     <label>
-      "Cow and calf" <input inputmode="numeric" required value={edit @entries.cow_appetite}/>
+      {Figure.cow_appetite.label()}
+      <input inputmode="numeric" required value={edit @entries.cow_appetite}/>
     </label>
     <label>
-      "Heifer" <input inputmode="numeric" required value={edit @entries.heifer_appetite}/>
+      {Figure.heifer_appetite.label()}
+      <input inputmode="numeric" required value={edit @entries.heifer_appetite}/>
     </label>
     <small class="rounding muted">"Round up to whole kilograms."</small>
   </fieldset>
   <fieldset>
     <legend>"Grass at turnout and daily growth, in kg a hectare"</legend>
     <label>
-      "On 1 May" <input inputmode="numeric" required value={edit @entries.opening_grass}/>
+      {Figure.opening_grass.label()}
+      <input inputmode="numeric" required value={edit @entries.opening_grass}/>
     </label>
     for at, month in Month.all key month {
       <label>
-        {month.label} <input inputmode="numeric" required value={edit @entries.growth[at]}/>
+        {Figure.growth(month).label()}
+        <input inputmode="numeric" required value={edit @entries.growth[at]}/>
       </label>
     }
   </fieldset>
@@ -111,7 +115,8 @@ view GrassFields(edit entries: Entries) {
       "Hay in the barn at turnout, in bales of {words.kilograms(kilograms_in_a_bale)}"
     </legend>
     <label class="wide">
-      "Bales carried over" <input inputmode="numeric" required value={edit @entries.carried_over}/>
+      {Figure.carried_over.label()}
+      <input inputmode="numeric" required value={edit @entries.carried_over}/>
     </label>
   </fieldset>
 }
@@ -131,14 +136,14 @@ view LandTable(edit lands: [LandEntries; paddock_count]) {
         "area" => <input
           class="short"
           inputmode="decimal"
-          aria-label="Hectares of {row.name}"
+          aria-label={Figure.hectares(Paddock.all[row.index]).label()}
           required
           value={edit @lands[row.index].hectares}
         />
         "vigor" => <input
           class="short"
           inputmode="numeric"
-          aria-label="Growth in {row.name}"
+          aria-label={Figure.vigor(Paddock.all[row.index]).label()}
           required
           value={edit @lands[row.index].vigor}
         />
