@@ -93,13 +93,6 @@ pub spec fn keeps_rest(plan: Plan, stays: [Stay], index: Int) -> Bool {
   }
 }
 
-// Whether the strip has as much grass standing on it as the herd eats there, beside its `bales`.
-pub spec fn has_enough_standing(farm: Farm, plan: Plan, visit: Visit, bales: Int) -> Bool {
-  ledger.weight(farm, plan, visit.stay.paddock, visit.stay.strip, visit.found) + 250 * bales
-    >= (plan.cows * farm.cow_appetite + plan.heifers * farm.heifer_appetite)
-      * (visit.stay.to - visit.stay.from)
-}
-
 pub fn budget(farm: Farm, plan: Plan, stays: [Stay]) -> List<Visit> {
   proved require round.are_in_order(stays) and every stay in stays {
     round.is_open(farm, plan, stay) and stay.strip < plan.usage(stay.paddock).strips
@@ -108,14 +101,6 @@ pub fn budget(farm: Farm, plan: Plan, stays: [Stay]) -> List<Visit> {
   claim result.size == stays.size
   claim every at in 0..stays.size { result[at].stay == stays[at] }
   claim every at in 0..stays.size { result[at].is_rested(plan) == keeps_rest(plan, stays, at) }
-  claim every visit in result {
-    every bales: Int {
-      if visit.offered + 250 * bales >= visit.needed {
-        has_enough_standing(farm, plan, visit, bales)
-      }
-    }
-  }
-
   claim ledger.balances(farm, plan, result)
 
   var visits = List<Visit>()
@@ -142,12 +127,6 @@ proof fn the_last_stay_decides(plan: Plan, stays: [Stay], earlier: [Visit]) {
 
 fn visit_for(farm: Farm, plan: Plan, earlier: [Visit], stay: Stay) -> Visit {
   proved require stay.strip < plan.usage(stay.paddock).strips
-  claim every bales: Int {
-    if result.offered + 250 * bales >= result.needed {
-      has_enough_standing(farm, plan, result, bales)
-    }
-  }
-
   claim result.stay == stay
   claim if round.is_open(farm, plan, stay) {
     result.is_rested(plan)

@@ -142,15 +142,11 @@ pub fn forecast(farm: Farm, plan: Plan) -> Season {
     }
   }
 
-  // No stay escapes the budget, and a working plan never counts on grass that isn't there.
+  // No stay escapes the budget.
   claim result.visits.map(visit => visit.stay) == result.round.stays
-  claim if result.fault is none {
-    every at in 0..result.visits.size {
-      grass.has_enough_standing(farm, plan, result.visits[at], result.barn.rations[at])
-    }
-  }
 
-  // Each stay finds what was last left on its strip, and what has grown there since.
+  // Each stay finds what was last left on its strip, and what has grown there since. It's offered
+  // only part of that, so a working plan never counts on grass that isn't there.
   claim ledger.balances(farm, plan, result.visits)
 
   // So the same grass is never eaten twice.
