@@ -19,6 +19,13 @@ test "each cut is the crop that the calendar draws" (farm: Farm, picks: List<Cho
   }
 }
 
+test "a second cut has only what grew since the first" {
+  twice = forecast(example_farm, example_plan.after(:hay(:long_meadow, :both)))
+
+  // On 4.6 ha, that's 3,000 kg, and then 21 days at 44 kg and 19 at 30.
+  expect twice.barn.made() == 55 + 27
+}
+
 test "the cuts come in on 15 June and 25 July" {
   barn = forecast(example_farm, example_plan.after(:hay(:long_meadow, :both))).barn
   days: List<Day> = [44, 45, 84, 85]

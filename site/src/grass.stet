@@ -135,7 +135,7 @@ fn visit_for(farm: Farm, plan: Plan, earlier: [Visit], stay: Stay) -> Visit {
       }
   }
 
-  claim ledger.takes_its_share(farm, plan, result)
+  claim ledger.grazes_what_it_needs(farm, plan, result)
   claim if every visit in earlier { visit.stay.to <= stay.from } {
     ledger.finds_what_grew_back(farm, plan, earlier, result)
   }

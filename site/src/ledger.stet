@@ -103,9 +103,9 @@ pub spec fn appetite_for(farm: Farm, plan: Plan, stay: Stay) -> Int {
   (plan.cows * farm.cow_appetite + plan.heifers * farm.heifer_appetite) * (stay.to - stay.from)
 }
 
-// Whether the herd is offered all that it finds and doesn't trample, and leaves the share of it
+// Whether the herd is offered all that it finds and doesn't trample, and leaves the part of it
 // that it has no need of.
-pub spec fn takes_its_share(farm: Farm, plan: Plan, visit: Visit) -> Bool {
+pub spec fn grazes_what_it_needs(farm: Farm, plan: Plan, visit: Visit) -> Bool {
   opaque
 
   stay = visit.stay
@@ -125,6 +125,6 @@ pub spec fn takes_its_share(farm: Farm, plan: Plan, visit: Visit) -> Bool {
 pub spec fn balances(farm: Farm, plan: Plan, visits: [Visit]) -> Bool {
   every at in 0..visits.size {
     finds_what_grew_back(farm, plan, visits[..at], visits[at])
-      and takes_its_share(farm, plan, visits[at])
+      and grazes_what_it_needs(farm, plan, visits[at])
   }
 }

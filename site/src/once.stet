@@ -1,7 +1,7 @@
 // The harm that the budget is there to prevent, which is that the same grass is eaten twice.
 import ./farm { Farm, Paddock }
 import ./grass { Visit }
-import ./ledger { appetite_for, grown, growth_until }
+import ./ledger { appetite_for, grown }
 import ./plan { Plan }
 import ./round { Stay }
 import ./turns { days_before }
@@ -132,7 +132,7 @@ proof fn holds_for_one_more(farm: Farm, plan: Plan, stays: [Stay], visits: [Visi
   supply = ever_grown(farm, paddock, visit.stay.from)
   (size, whole) = (extent(farm, plan, paddock, strip), 10 * plan.usage(paddock).days)
   prove ledger.finds_what_grew_back(farm, plan, visits[..at], visit)
-    and ledger.takes_its_share(farm, plan, visit)
+    and ledger.grazes_what_it_needs(farm, plan, visit)
   last = visits[..at].last_where(it => it.stay.paddock == paddock and it.stay.strip == strip)
   growth_is_counted_once(farm, paddock, last?.stay.from else 0, visit.sward.since, visit.stay.from)
   gone = if last is some(before) {
@@ -161,23 +161,23 @@ proof fn growth_is_counted_once(farm: Farm, paddock: Paddock, until: Int, from: 
 proof fn a_meal_comes_off_the_sward(
   found: Int,
   offered: Int,
-  needed: Int,
+  meal: Int,
   left: Int,
   size: Int,
   whole: Int,
 ) {
-  require found >= 0 and size >= 0 and whole > 0 and 0 <= needed <= offered <= found * size / whole
-  require left == if offered > needed { found * (offered - needed) / offered } else { 0 }
-  claim needed * whole <= (found - left) * size
+  require found >= 0 and size >= 0 and whole > 0 and 0 <= meal <= offered <= found * size / whole
+  require left == if offered > meal { found * (offered - meal) / offered } else { 0 }
+  claim meal * whole <= (found - left) * size
 
   prove offered * whole <= found * size
-  prove found * needed * size <= (found - left) * offered * size
+  prove found * meal * size <= (found - left) * offered * size
 }
 
 proof fn meals_add_up(
   eaten: Int,
   gone: Int,
-  needed: Int,
+  meal: Int,
   found: Int,
   left: Int,
   supply: Int,
@@ -185,7 +185,7 @@ proof fn meals_add_up(
   whole: Int,
 ) {
   require size >= 0 and whole > 0 and left >= 0 and gone + found <= supply and supply >= 0
-  require eaten * whole <= gone * size and needed * whole <= (found - left) * size
-  claim (eaten + needed) * whole <= (supply - left) * size
-  claim eaten + needed <= supply * size / whole
+  require eaten * whole <= gone * size and meal * whole <= (found - left) * size
+  claim (eaten + meal) * whole <= (supply - left) * size
+  claim eaten + meal <= supply * size / whole
 }

@@ -4,7 +4,6 @@ import ./farm { Paddock }
 import ./grass { Visit }
 import ./round
 import ./season { Season }
-import ./timeline
 import ./plan
 
 pub fn shortest_rest(visits: [Visit]) -> Int? { visits.filter_map(it => it.days_rested()).min() }
@@ -41,13 +40,6 @@ test "feed grows only where the herd could go" {
   // paddock's feed is in tenths of a kilogram.
   expect feed_grown(example, 0) == (1374 + 878 + 866 + 1005 + 1271 + 1555 + 932) / 10
   expect feed_grown(example, 152) == (450 + 629 + 329 + 416 + 509 + 305) / 10
-}
-
-test "a second cut has only what grew since the first" {
-  twice = season.forecast(farm.example_farm, plan.example_plan.after(:hay(:long_meadow, :both)))
-
-  // On 4.6 ha, that's 3,000 kg, and then 21 days at 44 kg and 19 at 30.
-  expect twice.barn.made() == 55 + 27
 }
 
 test "slow grass still counts as feed" {

@@ -55,12 +55,12 @@ pub spec fn place_due(plan: Plan, last: Stay?) -> Int {
   if last is some(stay) { (plan.place(stay.paddock) + 1) % paddock_count } else { 0 }
 }
 
-// The days of a turn that go by before the herd reaches `strip`. They're shared out evenly.
+// The days of a turn that go by before the herd reaches `strip`. They're divided evenly.
 pub spec fn days_before(usage: Usage, strip: Int) -> Int {
   (strip * usage.days + usage.strips - 1) / usage.strips
 }
 
-pub proof fn shares_fill_the_turn(usage: Usage, strip: Int) {
+pub proof fn strips_fill_the_turn(usage: Usage, strip: Int) {
   require 0 <= strip < usage.strips
   claim days_before(usage, 0) == 0 and days_before(usage, usage.strips) == usage.days
   claim 0 <= days_before(usage, strip) <= days_before(usage, strip + 1) <= usage.days
@@ -141,12 +141,12 @@ pub proof fn a_turn_follows_the_plan(
   claim after.end == season_days or is_between_turns(plan, after.stays.last())
   claim after.stays.last()?.paddock == paddock
 
-  shares_fill_the_turn(usage, 0)
+  strips_fill_the_turn(usage, 0)
   prove not runs_dry(farm, plan, paddock, before.end) and not meets_hay(plan, paddock, before.end)
   prove comes_next(farm, plan, before.stays.last(), after.stays[before.stays.size])
   prove every at in before.stays.size + 1..after.stays.size {
     comes_next(farm, plan, after.stays[at - 1], after.stays[at])
   } by {
-    shares_fill_the_turn(usage, after.stays[at].strip)
+    strips_fill_the_turn(usage, after.stays[at].strip)
   }
 }
