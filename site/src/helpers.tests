@@ -60,6 +60,8 @@ pub fn open_figures() -> BrowserTab {
   tab
 }
 
+pub const fill_in = "Fill in the made-up figures"
+
 pub const dry_summer: List<(Str, Str)> = [
   ("May", "55"), ("June", "30"), ("July", "10"), ("August", "5"), ("September", "5"),
 ]
