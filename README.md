@@ -1,106 +1,180 @@
 # Grazing Round Setup
 
-A page for planning a summer's grazing rotation, where herd size, paddock order, hay and rest limit one another. It opens on a made-up farm of eight paddocks, with a plan that works from 1 May to 30 September.
+This page helps a cattle farmer plan her summer's grazing before she moves any fence. Her herd, the order of her paddocks, her hay and the grass's rest all limit one another. Shut one paddock up for hay, and the herd comes back sooner to all the others.
 
-It's written in Stet, whose pages are experimental. It has no server, and has only been tried in Chromium.
+She makes her choices in a grid, beside a calendar of the grass growing back. Any option that wouldn't get the herd from 1 May to 30 September is struck through, and the page can say why. It opens on a made-up farm of eight paddocks, with a plan that works.
 
-    stet run --watch    # serves the page, and needs Node 22.15 or later
-    stet test
-    stet prove
+## Start it
 
-## Using it
+You need Stet, and Node 22.15 or later. Run this, and open the address that it prints:
 
-- **Choose** the herd, its rest period, the hay in its diet and its weeks of winter hay, and each paddock's place, strips, days and hay. The herd is any number of cows from 1 to 40, and of heifers from 0 to 39. A row can also be moved by its handle, by dragging or with Space and the arrow keys. A screen reader is told when a move is blocked, and the new order whenever it changes.
-- **Point at an option,** or reach it with the arrow keys, to preview it on the calendar. There, taller green is more grass, and it darkens once it has rested. A round bale marks a stay that gets hay.
-- **Select a struck option** to see what would go wrong, which of your choices are in its way, and one change that would free it. "Suggest another" stays where it is from one offer to the next. The explanation takes the focus, and Escape closes it. Point at the offer's button, or Tab to it, to preview both.
-- **Farm figures** has the growth, appetites, areas, water dates and bales carried over, to replace with your own. Grass is counted above the stubble. Appetites are in whole kilograms, and the sheet says to round them up. A paddock's water is picked from a list of "Never", every last day of water, and "All season". While a figure is blank or mistyped, the sheet says what it needs and gives no verdict, and the calendar shows your earlier figures.
-- **"Fill in the made-up figures",** in that sheet, fills every field as if you had typed them, blank or mistyped ones too. It doesn't ask first. They're a draft like any other, until you use them.
-- **"Start over"** asks first, then puts back the example's plan and keeps your farm figures. The plan is everything in the grid, and the figures are everything in Farm figures, bales carried over included. It never changes a figure, and one Undo brings back exactly the plan that you had.
-- **The map** plays the season through, and gives each day's rest, grass and bales under its slider. **The diary** lists every move, cut, stacking and feeding, to download. A phone shows just its dates and jobs, and the download has the rest and spare grass too.
-- **Printing** gives the plan that you have, with the whole diary in four columns, on as many pages as it takes. It leaves out any preview, explanation or dialog, Farm figures included.
+    stet run --watch
 
-The plan is kept in the browser alone, and the diary's download is your copy. Clearing the browser's data loses the plan, and a crash can lose the last minute's changes. Each change, even "Start over", can be undone until you reload, or until another tab changes the plan. A tab that has missed such a change catches up and says so, in place of saving. An open sheet takes up another tab's figures, apart from those that you've changed in it, and the browser asks before a reload would lose those.
+The page has no server, and keeps your plan in the browser. Stet's pages are experimental, and this one has only been tried in Chromium.
 
-## Hay and the barn
+## Plan a summer
 
-- **Three settings** are 0 in the example, and in a plan that was saved without them. "Hay in the diet" is up to 0, 25, 50, 75 or 100%, and "Winter hay" is 0 to 24 weeks, in twos. "Bales carried over", in Farm figures, is 0 to 999.
-- **The herd eats the grass first.** If a stay's grass falls short, it's grazed bare and hay makes up the rest, provided that the shortfall is at most her share of that stay's need, compared exactly. Hay changes no dates, and never excuses unrested grass or a lack of water.
-- **A shortfall is rounded up to whole bales** of 250 kg, which all leave the barn on the stay's first day. What's left of a bale is lost.
-- **The barn** starts with the bales carried over. A cut reaches it five days after mowing, on 15 June or 25 July, and can be fed that day. No bale is fed twice, or before it's in the barn.
-- **After 30 September** the barn must hold the herd's daily appetite for her weeks of winter, rounded up once to whole bales.
-- **Within a stay,** an explanation looks at rest, then her share, then the barn. Winter comes last of all.
-- **In offers and lists,** allowing more hay, at the least share that works, comes after selling one or two heifers and before any other change. Each week less of winter hay counts like one cow fewer. Figures are never refused if her plan would work with one cow, no heifers, 100% hay and no winter weeks.
-- **"Least grass to spare" counts only grass,** so it's below zero in a plan that feeds hay.
+The example has 22 cows and 12 heifers. Say that you'd like 27 cows.
 
-## Where the brief was open
+1. In the row "Cows with calves", 27 is struck through. Select it anyway.
+2. The page explains: "On 29 Sep the herd would reach strip 1 of Mill Close and find 973 kg to eat, when it needs 1,002 kg." It offers one change that would free the option, "Carry 11 heifers instead of 12".
+3. You'd rather keep the heifers, so press "Suggest another". The offer is now "Allow 25% hay instead of 0%".
+4. Press "Make both changes". You have 27 cows, and the totals show 1 bale fed and 54 left for winter.
+5. Scroll down to "Diary of moves". Its last job, on 29 Sep, is "Feed 1 bale in Mill Close, strip 1 of 2". Press "Download" to keep a copy.
 
-- **An option is judged with her other choices as they stand.** One that would work only after some other change is struck, and that change is what's offered.
-- **New figures may break her plan.** They then stay a draft until she accepts the listed changes with them.
-- **She gets one list of changes.** It's a single change if one will do, and otherwise the gentlest of a few lists in which her share of hay, her herd and her winter weeks give way first. Whenever it lowers her cows or heifers, and only then, the sheet says that other turns, strips or hay may carry more.
-- **Figures for which no working plan is found can be previewed, but not kept.** The search tries every single change, and goes down to one cow, no heifers, 100% hay and no winter weeks before it gives up.
-- **The example's plan may not work with her figures.** "Start over?" then says why, and lists the changes that the example's plan would come with, which are found as they are for new figures. "Use the example plan" accepts them too. If none are found, it says so, that button is disabled, and she keeps her plan. That can happen though her own plan works, as in "Limits of the search for changes".
-- **Starting over is always one step to undo,** even if she had the example's plan already. Otherwise Undo would take back the change before it, which could be her figures.
-- **A paddock that would be dry or shut up on any day of its turn is passed by.** Only the end of the season cuts a turn short. A small change can therefore add or drop a whole turn, so that with July hay from Oak Piece, 18 days of rest is struck though 22 works.
-- **Rest is counted for each strip,** from the day that the herd leaves it or it's mown. Its share of the paddock is its share of the days.
-- **A strip needs at least a whole day.** More strips than days is struck, even in a paddock that's never grazed.
-- **A hay paddock stays shut until its stubble has rested.** So even a shorter rest, or giving up a cut, can be struck, if it shifts the herd's turns onto worse dates.
-- **A paddock's place is just its order among the rest.** Moving one renumbers those that it passes, but they keep their order. So Top Moor 1st and then Far Ley 2nd leaves Far Ley 2nd, and the reverse leaves it 3rd.
-- **A finger on a row's handle drags that row at once,** and doesn't scroll. A swipe that starts anywhere else changes neither her plan nor her figures, though one on the map's slider may change the day that's shown.
-- **An explanation is about the first thing that goes wrong.** The calendar marks every bad stay, and an offer mends them all.
-- **In the preview of a plan that fails,** a stay that her share or the barn can't cover gets no hay at all, so those bales are still there for later stays and for the totals.
-- **When offers tie,** two cows fewer comes just before two weeks less of winter hay, and both come before six heifers fewer.
-- **The note about water** follows a sentence about rest or grass, and not one about the barn.
+To plan your own farm, put its growth, appetites, areas and water dates into "Farm figures". If you get in a tangle, press Undo or "Start over".
 
-The grass model is a simple one, and the foot of the page spells it out. It hasn't been checked against a real farm. Its trampling losses and hay dates are fixed. A bale's 250 kg count as dry matter, and none is lost in mowing or storage.
+## What is proved, and what is only tested
 
-## Limits of the search for changes
+Stet's prover has shown that these hold for every farm and every plan.
 
-The search tries only some combinations. These limits hold for "Start over" as for new figures, and the owner has accepted them.
+- **The herd has exactly one watered place** on each of the 153 days, in any plan that you've accepted.
+- **The round is the one that you planned.** The herd follows your order, days and strips, and passes a paddock by exactly when it would be dry or shut up. It has nowhere to go only when a turn is over and all eight would be passed by.
+- **A season works exactly when it meets the [five conditions](#when-a-season-works) below.** Even in a preview, cattle are never in a standing crop or on unrested stubble.
+- **An option is blocked exactly when the season fails with it.** That depends only on your present figures and plan. Two accepted choices for different settings give the same plan in either order, unless both move a paddock.
+- **Grass is counted once.** The herd finds just what was last left on a strip and what has grown since, up to a limit, and it leaves what it doesn't need. It never grazes more from a strip than stood there on 1 May and has grown since.
+- **No bale is fed twice, or before it's in the barn.** Each cut comes in once, and each stay gets the bales that the rules below give it. What's left is the bales carried over and made, less those fed.
+- **The fault that's explained is real.** Unless it's a paddock with more strips than days, no stay goes wrong before it, and a stay's faults are taken in the order given below.
+- **A struck option says what blocks it.** The choices named as in the way include the one that the offer would change, and never the one that you're changing.
+- **Every offer frees the option that you wanted,** and there's an offer for every other setting that could free it.
+- **A choice changes only its own setting.** A refused one changes nothing, and an accepted offer makes just its two changes. When a paddock moves, the rest keep their order.
+- **New figures leave your plan alone if it still works,** and otherwise make just the listed changes. You're asked for one change whenever one would do, and of several, none can be left out.
+- **Changes are always found** if your plan would work with one cow and no heifers, either with your own hay settings or with 100% hay and no winter weeks.
+- **Starting over never changes a farm figure.** You get the example's plan if that works, and otherwise that plan with just the listed changes. Those are always found if one change would do, or if one cow, no heifers and 100% hay would.
+- **Working all this out always finishes, and never crashes.** That covers a season, the blocked options, the offers, the changes for new figures and a fresh start.
 
-- **It may miss a plan,** even one that carries her whole herd. Her new figures are then turned away, or she can't start over. From the example, it finds none if Long Meadow, Oak Piece, Far Ley and Mill Close are dry from 15 Sep. Yet all 22 cows and 12 heifers fit, with 16 days of rest, 6 days in Top Moor, 5 in Mill Close, 8 in River Flat, and 4 strips and 8 days in Home Field.
-- **It may leave her 1 cow.** With 250 kg on 1 May she's offered 1 cow beside her 12 heifers, though 7 cows and 1 heifer work too.
-- **It may go further than it must.** If Long Meadow and Mill Close have water until 31 Aug, and Oak Piece until 14 Sep, its list has 10 heifers and 8 days in Home Field. With 6 days there, she could keep all 12.
+The rest is only tested, and the proofs rest on the first two of these.
 
-## The rules, and how they're checked
+- **How many bales a cut gives** is tested, as is that grazed grass isn't counted again as hay. If that number were wrong, a plan that feeds hay or keeps it for winter could be wrongly passed or struck.
+- **The page itself** is tested. That means reading what you type, striking options in the grid, the wording, the totals, the calendar, the map, the diary, scrolling, printing, announcements, saving and Undo.
+- **The page acts only when you ask.** Tests check that it shows a whole list of changes above its button, saves what it listed, and doesn't save over another tab's change.
+- **The advice** is tested: which other choices are named, that each reason is true, which offer comes first, and that an offer goes no further than it must. How far a listed change goes is tested on just a few farms, along with when you're told that the farm may carry more.
 
-Two things are only tested, and the rules below rest on them:
+The proofs show that the page keeps to its grass model, and not that real grass does. Tests compare that model and its bales with figures worked by hand, and with a separate model that goes day by day. It hasn't been checked against a real farm.
 
-- **How many bales a cut gives.** The proofs take that number as it comes. If it were wrong, a plan that feeds hay or keeps it for winter could be wrongly passed or struck.
-- **The page itself.** The proofs are about what's worked out. They don't cover reading the figures that she types, striking options in the grid, the wording, the totals, the calendar, the map, the diary, scrolling, printing, what's announced, saving or Undo.
+The tests haven't met a real phone, screen reader or printer. They use Chromium's emulated touch, read the page's live regions, and don't split a printout into sheets. They pick a water date with real keys, but can't click or tap inside the browser's own list, so there they set it by name.
 
-| Rule | Proved | Also only tested |
-|-|-|-|
-| The herd has exactly one watered place each day | In any plan that she has accepted, the herd is on just one strip on each of the 153 days, and that paddock has water that day (`setup`, `season`, `round`) | |
-| The round is the one that she planned | The herd follows her order, days and strips. It passes a paddock by exactly when that would be dry or shut on some day of its turn. It has nowhere to go only when a turn is over and all eight paddocks would be passed by (`round`, `turns`) | |
-| An option is available exactly when the season works with it | An option is blocked exactly when the season fails with it. That depends only on her present figures and plan (`setup`). If two choices for different settings are both accepted, their order doesn't matter, unless both move a paddock (`plan`) | |
-| Cattle never go onto unrested or insufficient grass | A season works exactly when the herd has a place every day, no paddock has more strips than days, every strip gets its rest, every stay has enough to eat with no more than her share of hay, and the hay that's left lasts her weeks of winter. With 0% hay and 0 weeks, the barn plays no part (`season`, `grass`). Even in a preview, cattle are never in a standing crop or on unrested stubble (`hay`) | |
-| Grass is counted once | The herd finds just what was last left on a strip and what has grown since, up to the limit. It leaves the share that it doesn't need (`ledger`). Over the season, it never grazes more from a strip than stood there on 1 May and has grown since (`once`) | That grass which was grazed isn't counted again as hay |
-| No bale is fed twice, or before it's in the barn | Each cut reaches the barn once, five days after mowing. A stay gets the fewest bales that make up its shortfall, or none if her share or the barn won't allow that. Only bales that are in the barn on its first day are fed. What's left after 30 September is the bales carried over and made, less those fed (`stock`, `barn`, `season`) | |
-| A struck option says what blocks it | The fault that's explained is real. More strips than days comes first, and otherwise no stay goes wrong before that fault. Within a stay the order is rest, her share and then the barn, and winter comes last (`season`). The choices in the way include the one that the offer would change, and never the one that she's changing (`explain`) | Which other choices are named, and that the reason beside each is true |
-| A single change is offered if there is one | Every offer makes the season work with the option that she wanted. There's an offer for every other setting that could free it (`fixes`) | Which offer comes first, and that it goes no further than it must |
-| New figures come with the changes that her plan needs | She's asked for just one change whenever one would do. If she's asked for several, none can be left out. Changes are always found if her plan would work with one cow and no heifers, either with her own hay settings or with 100% hay and no winter weeks (`refit`) | How far each change goes, on a few farms, and when she's told that the farm may carry more |
-| Nothing changes without her accepting it | A choice changes only its own setting, a refused one changes nothing, and an accepted offer makes just its two changes (`plan`, `setup`). New figures leave her plan alone if it still works, and otherwise make just the listed changes (`refit`). When a paddock moves, the rest keep their order | That the page acts only when she asks, shows the whole list above its button, and doesn't save over another tab's change |
-| Starting over never changes a farm figure | The fresh start has exactly her figures. Its plan is the example's if that works with them, and otherwise differs from it by just the listed changes. One is always found if the example's plan would work after a single change, or with one cow, no heifers and 100% hay (`refit`) | That this fresh start is what the page lists and saves |
-| One Undo after starting over brings back her plan | | All of it, including when she had the example's plan already |
-| Scrolling, or looking through the offers, never changes her plan or her figures | | All of it: the wheel and a swipe from every figure and from the grid, the calendar, the map and the diary, and that no button moves between offers, in six sizes of window |
-| What the page prints or announces is the plan that she has | | All of it: that nothing printed is cut off or is a preview, and what's announced for a move that's made, blocked or lost to another tab |
+## The rules
 
-Touch is tested with Chromium's emulation, and announcements by reading the page's live regions, so neither has met a real phone or screen reader. The tests don't split a printout into sheets. They pick a water date with real keys, but can't click or tap inside the browser's own list, so there they set it by name.
+### When a season works
 
-It's also proved that working out a season, the blocked options, the offers, a fresh start or the changes for new figures always finishes, and never crashes. A saved plan is checked each time that it's loaded.
+Your plan is everything in the grid, and your figures are everything in "Farm figures". A paddock's turn is divided among its strips, and the herd's days on one strip are a stay. A season works when:
 
-The proofs show that the page keeps to its grass model, and not that real grass does. Tests also compare that model, and its bales, with figures worked by hand, and with a separate one that goes day by day.
+1. The herd has a watered place on every day.
+2. No paddock has more strips than days, even one that's never grazed, since a strip needs a whole day.
+3. Every strip gets its rest.
+4. Every stay has enough to eat, with no more than your share of hay.
+5. After 30 September, the barn holds the herd's daily appetite for your weeks of winter, rounded up once to whole bales.
+
+With 0% hay and 0 weeks of winter, the barn plays no part.
+
+### The grid
+
+- You choose the herd, its rest period, the hay in its diet and its weeks of winter hay, and each paddock's place, strips, days and hay.
+- The herd is any number of cows from 1 to 40, and of heifers from 0 to 39.
+- "Hay in the diet" is your share of hay, which is up to 0, 25, 50, 75 or 100%. "Winter hay" is 0 to 24 weeks, in twos.
+- An option is judged with your other choices as they stand. One that would work only after some other change is struck, and that change is what's offered.
+- A paddock's place is just its order among the rest, and moving one renumbers those that it passes. So Top Moor 1st and then Far Ley 2nd leaves Far Ley 2nd, and the reverse leaves it 3rd.
+- You can also move a row by its handle, by dragging or with Space and the arrow keys. A screen reader is told when a move is blocked, and the new order whenever it changes.
+
+### The round and the grass
+
+- A paddock that would be dry or shut up on any day of its turn is passed by. Only the end of the season cuts a turn short.
+- Rest is counted for each strip, from the day that the herd leaves it or it's mown. A strip has the same part of the paddock as it has of the days.
+- A hay paddock stays shut until its stubble has rested.
+- A small change can add or drop a whole turn, and shift the rest onto worse dates. So even a shorter rest, or giving up a cut, can be struck. With July hay from Oak Piece, 18 days of rest is struck though 22 works.
+- The grass model is a simple one, which the foot of the page spells out. Its trampling losses and hay dates are fixed.
+
+### Hay and the barn
+
+- The herd eats the grass first. If a stay's grass falls short, it's grazed bare and hay makes up the rest. The shortfall has to be at most your share of that stay's need, compared exactly.
+- A shortfall is rounded up to whole bales, which all leave the barn on the stay's first day. What's left of a bale is lost.
+- A bale is 250 kg of dry matter, and none is lost in mowing or storage.
+- The barn starts with the bales carried over. A cut reaches it five days after mowing, on 15 June or 25 July, and can be fed that day.
+- Hay changes no dates, and never excuses unrested grass or a lack of water.
+- "Least grass to spare" counts only grass, so it's below zero in a plan that feeds hay.
+
+### Previews
+
+- Point at an option, or reach it with the arrow keys, to preview it on the calendar. Point at an offer's button, or Tab to it, to preview both changes.
+- On the calendar, taller green is more grass, and it darkens once it has rested. A round bale marks a stay that gets hay, and every bad stay is marked too.
+- In the preview of a plan that fails, a stay that your share or the barn can't cover gets no hay at all. Those bales are still there for later stays, and for the totals.
+
+### Explanations and offers
+
+- Selecting a struck option shows what would go wrong, which of your choices are in its way, and one change that would free it, if there is one. The explanation takes the focus, and Escape closes it.
+- It's about the first thing that goes wrong, though an offer mends them all. More strips than days comes first, then the stays in order, and winter last. Within a stay it looks at rest, then your share, then the barn.
+- A note about water may follow a sentence about rest or grass, but not one about the barn.
+- No button moves from one offer to the next, so looking through them never changes your plan.
+- In offers and in lists of changes, allowing more hay comes after selling one or two heifers, and before any other change. It's the least share that works.
+- Each week less of winter hay counts like one cow fewer. When offers tie, two cows fewer comes just before two weeks less, and both come before six heifers fewer.
+
+### Farm figures
+
+- The sheet has the growth, appetites, areas and water dates, and from 0 to 999 bales carried over.
+- Grass is counted above the stubble. Appetites are in whole kilograms, and the sheet says to round them up.
+- A paddock's water is picked from a list of "Never", every last day of water, and "All season".
+- While a figure is blank or mistyped, the sheet says what it needs and gives no verdict, and the calendar shows your earlier figures.
+- New figures that break your plan stay a draft until you accept the listed changes with them. If no working plan is found, you can preview them but not keep them.
+- "Fill in the made-up figures" fills every field as if you had typed it, even a blank or mistyped one. It doesn't ask first, and its figures are a draft like any other.
+
+### Starting over
+
+- "Start over" asks first, and then puts back the example's plan. It keeps all your figures, including the bales carried over.
+- If the example's plan doesn't work with your figures, it says why, and lists the changes that would come with it. "Use the example plan" accepts those too.
+- If no changes are found, it says so and disables that button, and you keep your plan. That can happen though your own plan works.
+- One Undo brings back exactly the plan that you had, even if it was the example's already.
+
+### The list of changes
+
+New figures and "Start over" use the same search, and you get one list. It's a single change if one will do. Otherwise it's the gentlest of a few lists in which your share of hay, your herd and your winter weeks give way first. If it lowers your cows or heifers, and only then, the page says that other turns, strips or hay may carry more.
+
+The search tries every single change, and goes down to one cow, no heifers, 100% hay and no winter weeks before it gives up. But it tries only some combinations, so it has three limits. Each case here starts from the example.
+
+- **It may miss a plan,** even one that carries your whole herd. It finds none if Long Meadow, Oak Piece, Far Ley and Mill Close are dry from 15 Sep. Yet all 22 cows and 12 heifers fit, with 16 days of rest, 6 days in Top Moor, 5 in Mill Close, 8 in River Flat, and 4 strips and 8 days in Home Field.
+- **It may leave you 1 cow.** With 250 kg on 1 May you're offered 1 cow beside your 12 heifers, though 7 cows and 1 heifer work too.
+- **It may go further than it must.** If Long Meadow and Mill Close have water until 31 Aug, and Oak Piece until 14 Sep, its list has 10 heifers and 8 days in Home Field. With 6 days there, you could keep all 12.
+
+### The map, the diary and printing
+
+- The map plays the season through, and gives each day's rest, grass and bales under its slider.
+- The diary lists every move, cut, stacking and feeding. A phone shows just its dates and jobs, and the download has the rest and spare grass too.
+- Printing gives the plan that you have, with the whole diary in four columns, on as many pages as it takes. It leaves out any preview, explanation or dialog, including Farm figures.
+
+### Scrolling and touch
+
+- Scrolling, by the wheel or by a swipe, changes neither your plan nor your figures. A swipe on the map's slider may change the day that's shown.
+- A finger on a row's handle doesn't scroll, but drags that row at once.
+
+### Saving, Undo and other tabs
+
+- The plan is kept in the browser alone, and the diary's download is your copy. Clearing the browser's data loses the plan, and a crash can lose the last minute's changes.
+- A saved plan is checked each time that it's loaded. If it was saved without a share of hay, winter weeks or bales carried over, those are 0, as they are in the example.
+- Each change can be undone until you reload, or until another tab changes the plan.
+- A tab that has missed another's change catches up and says so, in place of saving.
+- An open sheet takes up another tab's figures, apart from those that you've changed in it. The browser asks before a reload would lose those.
 
 ## The code
 
-It's in site/src.
+The code is in site/src. Check a change with `stet test`, and then `stet prove`.
 
-- **Rules,** with no vars or views: `dates`, `farm`, `choices`, `plan`, `round`, `grass`, `barn`, `season`, `setup`, `fixes` and `refit`, each of which builds on those before it.
-- **What the claims judge those by:** `hay`, `turns`, `ledger`, `once` and `stock`, which never run. They give the hay dates, a bale's weight, the months and the trampling losses again on purpose, so a change to the model has to be made there too.
-- **What's said and drawn about them,** also as plain functions: `explain`, `words`, `entries`, `timeline`, `totals`, `diary` and `sketch`.
-- **State:** `planner`, `preview` and `playhead`.
-- **Views:** `app`, and the files that end in `_view`.
+| Part | Files |
+|-|-|
+| The rules, each of which builds on those before it | `dates`, `farm`, `choices`, `plan`, `round`, `grass`, `barn`, `season`, `setup`, `fixes` |
+| The list of changes | `refit` has the promises, `search` the stages, `retreats` the guesses, and `changes` makes a list's changes |
+| What the claims judge the rules by, which never runs | `hay`, `turns`, `ledger`, `once`, `stock` |
+| What's said and drawn, as plain functions | `explain`, `words`, `entries`, `timeline`, `totals`, `diary`, `sketch` |
+| The page's state | `planner` keeps the accepted farm and plan, `explanation` the struck option and its offers, `draft` the sheet's figures, `preview` the season on show, and `playhead` the map's day |
+| The views | `app`, and the files that end in `_view` |
 
-A saved plan has to work, so `stet check` treats a change to the code behind `works` as a change to saved data (`stet doc old-bytes`).
+Only the last two rows have vars, and no state imports a view. The sheet's view holds its fields' entries and passes their figures to `draft`, since a field can only be tied to a var of its own file. A file's tests are beside it or at its foot, and the page's tests share `helpers.tests`.
 
-It uses Stet's look, icons, sortable list, data table, dialogs, toasts, tooltips, shortcuts, list keys and undo. The grid of choices isn't a data table, because its rows are dragged, and extra/sortable doesn't suit a `<table>`. An explanation isn't a dialog, a popover or a toast, because it has to stay open beside the grid and the calendar that it points at. A water date is the browser's own `<select>`, and not a combobox, which is for picking by typing and would bring up a phone's keyboard.
+The files that judge the rules give the hay dates, a bale's weight, the months and the trampling losses again on purpose. A change to the model has to be made there too, and in the slow models in the tests.
+
+A saved plan has to work, so `stet check` treats an edit to its types, or to the code behind `works`, as a change to saved data. See `stet doc old-bytes`.
+
+The page uses Stet's look, icons, sortable list, data table, dialogs, toasts, tooltips, shortcuts, list keys and undo. It leaves such parts out in three places.
+
+- The grid isn't a data table, because its rows are dragged, and extra/sortable doesn't suit a `<table>`.
+- An explanation isn't a dialog, a popover or a toast, because it has to stay open beside the grid and the calendar that it points at.
+- A water date is the browser's own `<select>`. A combobox is for picking by typing, and would bring up a phone's keyboard.

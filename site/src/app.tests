@@ -1,9 +1,30 @@
 import test_tabs { css, open_tab }
 import ./helpers {
-  Grid, grid, is_chosen, is_struck, miss_a_change, open_on_a_phone, scroll_from_each, summary,
+  Grid, Totals, grid, is_chosen, is_struck, miss_a_change, open_on_a_phone, scroll_from_each,
+  summary,
 }
 
 with test_tabs
+
+test "the summer in README.md goes as it's shown there" {
+  tab = open_tab("/")
+  expect grid(tab) is Grid { cows: "22", heifers: "12", .. } and is_struck(tab, "27 cows")
+  tab.click("27 cows")
+  expect tab.has_text(
+    css(".fault"),
+    "On 29 Sep the herd would reach strip 1 of Mill Close and find 973 kg to eat, when it needs 1,002 kg.",
+  )
+  expect tab.texts(css(".fix")) == ["Carry 11 heifers instead of 12"]
+  tab.click("Suggest another")
+  expect tab.texts(css(".fix")) == ["Allow 25% hay instead of 0%"]
+  tab.click("Make both changes")
+  expect grid(tab).cows == "27"
+  expect summary(tab) is Totals { hay_fed: "1 bale", hay_left: "54 bales", .. }
+  expect tab.texts(css(".diary tbody tr:last-child"))
+    == ["29 Sep Feed 1 bale in Mill Close, strip 1 of 2"]
+  tab.click("Download")
+  expect tab.downloads().size == 1
+}
 
 test "the plan outlasts a reload" {
   tab = open_tab("/")
