@@ -31,7 +31,7 @@ pub fn concessions_for(plan: Plan) -> List<List<Choice>> {
 pub fn retreats_from(farm: Farm, plan: Plan, concession: List<Choice>) -> List<List<Choice>> {
   proved require is_a_concession(concession)
   claim every retreat in result { are_separate(retreat) }
-  claim result.has(concession)
+  claim result.size > 0 and identical(result[0], concession)
 
   short_rest = concession + [Choice.rest(shortest_rest)]
   no_cuts = short_rest + Paddock.all.map(paddock => Choice.hay(paddock, :no_cut))
